@@ -1,0 +1,14 @@
+# Notes
+
+## Open questions for the owner
+- **Which mechanism is it?** SPEC.md names none. The driver assumes the usual handheld one: 58 mm paper, 384 dots, 8 rows to the millimeter and one motor step to a row. The default numbers for the head, the battery and the motor are typical ones, and need replacing from the real data sheets.
+- **How soon is "off whenever"?** Software can't act before it's told. The driver needs the board to wake it when the paper runs out, the lid opens or the motor faults, and switches the heaters off as its next act. On a real board they stay on for that wake-up time, unless the board also gates the strobe.
+- **Should a receipt start again on a new roll?** The driver carries on from the dot where it stopped. Only the application knows whether a second copy of a payment slip is allowed.
+
+## Rules that always hold
+1. No burst heats more dots than the battery voltage that was just measured allows.
+2. Every black dot gets its calculated heating time exactly, however often printing is interrupted.
+3. A white dot gets no heat.
+4. The heaters are off whenever the paper is missing, the motor has faulted or the lid is open.
+5. A pause never loses, repeats or shifts a row, and an overheated head rests until it has cooled.
+6. The motor is never asked to speed up faster than it can, and slows down ahead of heavy rows.
