@@ -1,0 +1,48 @@
+// What the battery can supply, and how long a dot has to be heated with it.
+import ../profile { Celsius, Micros, Millivolts, Profile }
+import ../row { DotCount, dots_per_row }
+
+// No pulse is worked out for a head outside this range.
+pub type WorkingCelsius = Celsius where -40 <= it <= 100
+
+// Whether the battery can heat this many dots without harm, by Ohm's law. Each heater draws
+// battery / ohms at most, so the currents here are multiplied by ohms to keep them whole.
+pub spec fn can_supply(profile: Profile, battery: Int, dots: Int) -> Bool {
+  ohms = profile.head.ohms
+  current = dots * battery + Int(profile.battery.reserved_milliamps) * ohms
+  sag = current * profile.battery.milliohms
+  current <= Int(profile.battery.max_milliamps) * ohms
+    and sag <= (battery - profile.battery.floor_millivolts) * 1000 * ohms
+}
+
+// The most dots that may be heated at once, given the voltage with the heaters off.
+pub fn dot_limit(profile: Profile, battery: Millivolts) -> DotCount {
+  claim result == 0 or can_supply(profile, battery, result)
+
+  headroom = Int(battery) - profile.battery.floor_millivolts
+  if headroom <= 0 { return 0 }
+
+  milliamps = min(headroom * 1000 / profile.battery.milliohms, Int(profile.battery.max_milliamps))
+  spare = milliamps - Int(profile.battery.reserved_milliamps)
+  if spare <= 0 { return 0 }
+
+  min(spare * profile.head.ohms / Int(battery), dots_per_row)
+}
+
+// How long to heat a cold dot, when `together` dots share the battery and pull its voltage down.
+// That has to be a number that `dot_limit` allows.
+pub fn cold_pulse(
+  profile: Profile,
+  battery: Millivolts,
+  celsius: WorkingCelsius,
+  together: DotCount,
+) -> Micros {
+  head_milliohms = profile.head.ohms * 1000
+  loaded = Int(battery) * head_milliohms / (head_milliohms + together * profile.battery.milliohms)
+
+  // The head needs 1% less energy for each degree above 25 °C, and 1% more for each below.
+  percent = 125 - celsius
+
+  // Time is energy * resistance / voltage². The 10,000 converts from percent and millivolts.
+  (profile.head.microjoules * percent * profile.head.ohms * 10_000).ceil_div(loaded * loaded)
+}

@@ -1,0 +1,51 @@
+import ../profile { Battery }
+
+fn default_limit(battery: Millivolts) -> Int { dot_limit(Profile {}, battery) }
+
+// These were worked out by hand. Above 7.75 V the pack's 3.5 A is the limit, and below it the sag.
+test default_limit {
+  8400   => 64
+  7750   => 70
+  7400   => 57
+  6800   => 31
+  6400   => 11
+  6218   => 1
+  6217   => 0
+  6000   => 0
+  0      => 0
+  65_535 => 8
+}
+
+test "a strong supply heats the whole row at once" {
+  strong = Profile { battery: Battery { milliohms: 10, max_milliamps: 30_000 } }
+  expect dot_limit(strong, 8000) == 384
+}
+
+fn default_pulse(battery: Millivolts, celsius: WorkingCelsius, together: DotCount) -> Int {
+  cold_pulse(Profile {}, battery, celsius, together)
+}
+
+// 140 µJ into 176 Ω takes 385 µs at 8 V.
+test default_pulse {
+  8000, 25, 0  => 385
+  8000, 45, 0  => 308
+  8000, -15, 0 => 539
+  8000, 25, 64 => 538
+  6400, 25, 11 => 640
+}
+
+test "a pulse delivers the dot's energy" (millivolts: u16, celsius: WorkingCelsius, dots: u8) {
+  battery = 6218 + millivolts % 2200
+  together = Int(dots) % dot_limit(Profile {}, battery) + 1
+  volts = F64(battery) / 1000.0 * 176.0 / (176.0 + 0.5 * F64(together))
+  wanted = 140.0 * (1.0 - F64(celsius - 25) / 100.0) * 176.0 / (volts * volts)
+
+  // The voltage is rounded down to a millivolt, and the time up to a microsecond.
+  pulse = F64(cold_pulse(Profile {}, battery, celsius, together))
+  expect wanted - 0.001 <= pulse <= wanted * 1.0004 + 1.0
+}
+
+test "any profile gives a pulse" (profile: Profile, battery: Millivolts, celsius: WorkingCelsius) {
+  limit = dot_limit(profile, battery)
+  expect limit == 0 or cold_pulse(profile, battery, celsius, limit) > 0
+}

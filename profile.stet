@@ -1,0 +1,30 @@
+// The numbers that describe one model of printer. The defaults suit a 58 mm mechanism that runs
+// from two lithium cells.
+
+pub module
+
+pub type Micros = Size
+pub type Millivolts = u16
+pub type Celsius = Int where -273 <= it <= 1000
+
+type Positive = Int where 1 <= it <= 65_535
+
+pub data Profile { head: Head = Head {}, battery: Battery = Battery {} }
+
+pub data Head {
+  // The resistance of one dot's heater.
+  ohms: Positive = 176,
+  // The energy that blackens a cold dot when the head is at 25 °C. More prints darker.
+  microjoules: Positive = 140,
+}
+
+pub data Battery {
+  // The terminal browns out if the battery sags below this.
+  floor_millivolts: Positive = 6000,
+  // The internal resistance of the pack and its wiring, which grows as the pack ages.
+  milliohms: Positive = 500,
+  // The most current that the pack may supply.
+  max_milliamps: u16 = 3500,
+  // The current that's kept back for the motor and the rest of the terminal.
+  reserved_milliamps: u16 = 400,
+}
