@@ -7,7 +7,10 @@ pub type Micros = Size
 pub type Millivolts = u16
 pub type Celsius = Int where -273 <= it <= 1000
 
-type Positive = Int where 1 <= it <= 65_535
+pub type Positive = Int where 1 <= it <= 65_535
+
+// Seven levels of any more would leave the warmest dots with no pulse at all.
+pub type LevelPercent = Int where 0 <= it <= 14
 
 pub data Profile { head: Head = Head {}, battery: Battery = Battery {} }
 
@@ -16,6 +19,10 @@ pub data Head {
   ohms: Positive = 176,
   // The energy that blackens a cold dot when the head is at 25 °C. More prints darker.
   microjoules: Positive = 140,
+  // Each of the seven levels of warmth takes this share off a dot's pulse.
+  percent_per_level: LevelPercent = 6,
+  // A printed dot loses one level of warmth in this time.
+  fade_micros: Positive = 3000,
 }
 
 pub data Battery {

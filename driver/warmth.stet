@@ -1,0 +1,106 @@
+// How warm each dot of a row already is, from the two rows before it and from its neighbors.
+//
+// A dot's level is the sum of these, for the dots around it that are black:
+// - 1 for each of the two beside it.
+// - 0 to 3 for the one above it, which is the heat that's left of the last row.
+// - 1 if there's one diagonally above it, and that heat is at least 2.
+// - 1 for the one two rows above it, if any of that row's heat is left.
+import ../profile { Head, Micros }
+import ../row { Row, words_per_row }
+
+pub const levels = 8
+
+pub type Level = Int where 0 <= it < levels
+pub type HeatLeft = Int where 0 <= it <= 3
+
+// A row that has been printed, and when its heating began.
+data Printed { dots: Row = Row.white(), began: Micros = 0 }
+
+pub type History { last: Printed = Printed {}, earlier: Printed = Printed {} }
+
+// Each dot's level is a number of three bits, which are kept in three masks.
+pub type Warmth { ones: Row, twos: Row, fours: Row }
+
+pub fn History.new() -> History { History {} }
+
+pub fn History.record(edit self, dots: Row, now: Micros) {
+  @earlier = @last
+  @last = Printed { dots, began: now }
+}
+
+// The warmth of a row whose heating begins now.
+pub fn History.warmth(self, head: Head, dots: Row, now: Micros) -> Warmth {
+  last_heat = heat_left(head, now - @last.began)
+  earlier_heat = heat_left(head, now - @earlier.began)
+  Warmth.of(dots, @last.dots, last_heat, @earlier.dots, earlier_heat)
+}
+
+// Heat fades with time and not with rows, so slow paper or a pause brings back the full pulse.
+fn heat_left(head: Head, age: Int) -> HeatLeft {
+  fade = head.fade_micros
+  Int(age < fade) + Int(age < 2 * fade) + Int(age < 3 * fade)
+}
+
+fn Warmth.of(
+  dots: Row,
+  last: Row,
+  last_heat: HeatLeft,
+  earlier: Row,
+  earlier_heat: HeatLeft,
+) -> Warmth {
+  var warmth = Warmth { ones: Row.white(), twos: Row.white(), fours: Row.white() }
+  for at in 0..words_per_row {
+    above_ones = last.words[at] & mask_if(last_heat & 1 == 1)
+    above_twos = last.words[at] & mask_if(last_heat >= 2)
+    corners = (left_neighbors(last, at) | right_neighbors(last, at)) & mask_if(last_heat >= 2)
+    two_back = earlier.words[at] & mask_if(earlier_heat >= 1)
+
+    (sides, first_carry) = add_bits(left_neighbors(dots, at), right_neighbors(dots, at), corners)
+    (ones, second_carry) = add_bits(sides, above_ones, two_back)
+    (twos, fours) = add_bits(first_carry, second_carry, above_twos)
+    warmth.ones.words[at] = ones
+    warmth.twos.words[at] = twos
+    warmth.fours.words[at] = fours
+  }
+
+  warmth
+}
+
+// Those of `dots` that are at this level.
+pub fn Warmth.at_level(self, dots: Row, level: Level) -> Row {
+  var row = dots
+  for at in 0..words_per_row {
+    row.words[at] &= @ones.words[at] ^ mask_if(level & 1 == 0)
+    row.words[at] &= @twos.words[at] ^ mask_if(level & 2 == 0)
+    row.words[at] &= @fours.words[at] ^ mask_if(level & 4 == 0)
+  }
+
+  row
+}
+
+// The pulse for a dot at this level. It's rounded up, so that no black dot goes without.
+pub fn shortened(head: Head, cold_pulse: Micros, level: Level) -> Micros {
+  claim result <= cold_pulse and (result > 0) == (cold_pulse > 0)
+
+  cold_pulse - cold_pulse * level * head.percent_per_level / 100
+}
+
+fn mask_if(condition: Bool) -> u64 {
+  if condition { u64.max_value() } else { 0 }
+}
+
+// Adds three bits in each of 64 places, and returns the sums' low bits and their carries.
+fn add_bits(a: u64, b: u64, c: u64) -> (u64, u64) { (a ^ b ^ c, (a & b) | (c & (a ^ b))) }
+
+// The places in one word that have a black dot on their left. Beyond the paper's edge is white.
+fn left_neighbors(row: Row, at: Int) -> u64 {
+  require 0 <= at < words_per_row
+
+  (row.words[at] >> 1) | (if at > 0 { row.words[at - 1] <<% 63 } else { 0 })
+}
+
+fn right_neighbors(row: Row, at: Int) -> u64 {
+  require 0 <= at < words_per_row
+
+  (row.words[at] <<% 1) | (if at + 1 < words_per_row { row.words[at + 1] >> 63 } else { 0 })
+}

@@ -1,0 +1,61 @@
+import ../row { dots_per_row }
+import ../tests/plain
+
+fn row_of(dots: [Int]) -> Row {
+  var row = Row.white()
+  for dot in dots { row.set(dot) }
+  row
+}
+
+// The levels that a dot is at, when rows are printed `apart` microseconds apart.
+fn levels_of(dot: Int, earlier: [Int], last: [Int], row: [Int], apart: Micros) -> List<Int> {
+  var history = History.new()
+  history.record(row_of(earlier), 0)
+  history.record(row_of(last), apart)
+  warmth = history.warmth(Head {}, row_of(row), 2 * apart)
+  List
+    .filled_by(levels, level => level)
+    .filter(level => warmth.at_level(row_of(row), level).has(dot))
+}
+
+test levels_of {
+  5, [], [], [5], 2000               => [0]
+  5, [], [], [4, 5, 6], 2000         => [2]
+  5, [5], [], [5], 2000              => [1]
+  5, [], [4, 6], [5], 2000           => [1]
+  5, [5], [4, 5, 6], [4, 5, 6], 2000 => [7]
+  5, [5], [4, 5, 6], [4, 6], 2000    => []
+  // Heat fades.
+  5, [], [5], [5], 2999              => [3]
+  5, [], [5], [5], 3000              => [2]
+  5, [], [5], [5], 6000              => [1]
+  5, [5], [4, 5, 6], [5], 9000       => [0]
+  // Neighbors count across words, but the two edges of the paper aren't neighbors.
+  63, [], [64], [63, 64], 2000       => [2]
+  64, [], [63], [63, 64], 2000       => [2]
+  0, [], [383], [0, 383], 2000       => [0]
+  383, [], [0], [0, 383], 2000       => [0]
+}
+
+test "the masks agree with the plain rule" (earlier: Row, last: Row, row: Row, a: u16, b: u16) {
+  (last_age, gap) = (Int(a) % 10_000, Int(b) % 10_000)
+  var history = History.new()
+  history.record(earlier, 0)
+  history.record(last, gap)
+  warmth = history.warmth(Head {}, row, gap + last_age)
+
+  around = plain.Surroundings { row, last, last_age, earlier, earlier_age: gap + last_age }
+  for level in 0..levels {
+    dots = warmth.at_level(row, level)
+    for dot in 0..dots_per_row {
+      expect dots.has(dot) == (row.has(dot) and plain.level(around, dot) == level)
+    }
+  }
+}
+
+test shortened {
+  Head {}, 500, 0                      => 500
+  Head {}, 500, 1                      => 470
+  Head {}, 501, 7                      => 291
+  Head { percent_per_level: 14 }, 1, 7 => 1
+}
