@@ -1,0 +1,87 @@
+// Divides the heat that a row still owes into bursts.
+//
+// The dots are heated in batches of about equal size, with the longest pulses first, so that dots
+// with like pulses share a batch. Each burst of a batch lasts until its warmest dots are done, and
+// the next carries on without them. So a dot gets its heat in one stretch, and not a little in each
+// of several passes over the row.
+import ../profile { Micros }
+import ../row { DotCount, Row }
+
+// Some dots that are all owed the same time.
+data Group { dots: Row, micros: Micros }
+
+pub type Work {
+  // The next dots to heat are at the end. No dot is in two groups, so there are at most 384.
+  groups: List<Group> = [],
+  // How many dots a new batch takes.
+  batch_size: DotCount = 0,
+  // How many dots of the current batch aren't done.
+  batch_left: DotCount = 0,
+}
+
+// A burst heats the groups from `first_group` on.
+pub type Burst { pub readonly dots: Row, pub readonly micros: Micros, first_group: Size }
+
+// The size of batch that heats `dots` in as few batches as the limit allows, and as evenly. Even
+// batches pull the voltage down alike, and so print equally dark.
+pub fn even_batch_size(dots: DotCount, limit: DotCount) -> DotCount {
+  require dots > 0, limit > 0
+  claim 0 < result <= limit
+
+  dots.ceil_div(dots.ceil_div(limit))
+}
+
+pub fn Work.new() -> Work { Work {} }
+
+pub fn Work.is_done(self) -> Bool { @groups.is_empty() }
+
+pub fn Work.begin_row(edit self, batch_size: DotCount) {
+  require @is_done(), batch_size > 0
+
+  @batch_size = batch_size
+}
+
+// Adds dots that haven't been added to this row yet. The last to be added are heated first.
+pub fn Work.add(edit self, dots: Row, micros: Micros) {
+  if not dots.is_white() { @groups.push(Group { dots, micros }) }
+}
+
+// Chooses the next burst. Nothing counts as heated until it's passed to `credit`.
+pub fn Work.next_burst(edit self, limit: DotCount) -> Burst {
+  require not @is_done(), limit > 0
+
+  var room = min(limit, if @batch_left > 0 { @batch_left } else { @batch_size })
+  var dots = Row.white(), micros = @groups[@groups.size - 1].micros, first_group = @groups.size
+  while room > 0 and first_group > 0 {
+    at = first_group - 1
+    var group = @groups[at]
+    if group.dots.count() > room {
+      // The dots that fit become a group of their own, and the rest wait below it.
+      group.dots = group.dots.leftmost(room)
+      @groups[at].dots = @groups[at].dots.without(group.dots)
+      @groups.insert(first_group, group)
+      return Burst { dots: dots.union(group.dots), micros: min(micros, group.micros), first_group }
+    }
+
+    dots = dots.union(group.dots)
+    micros = min(micros, group.micros)
+    room -= group.dots.count()
+    first_group = at
+  }
+
+  Burst { dots, micros, first_group }
+}
+
+// Records that the latest burst's dots were heated for `micros`, which is less than the burst's
+// time if it was interrupted.
+pub fn Work.credit(edit self, burst: Burst, micros: Micros) {
+  require micros <= burst.micros
+
+  var left = 0
+  for at in reverse burst.first_group..@groups.size {
+    @groups[at].micros -= micros
+    if @groups[at].micros == 0 { _ = @groups.remove(at) } else { left += @groups[at].dots.count() }
+  }
+
+  @batch_left = left
+}
