@@ -1,0 +1,76 @@
+import runtime
+import sim
+import tasks
+
+with Mechanism = Simulator.new()
+
+fn switch_on(dots: Int) {
+  _ = Mechanism.battery()
+  Mechanism.latch(Row.black().leftmost(dots))
+  Mechanism.heaters_on()
+}
+
+test "the paper records each dot's heat" {
+  for (dots, micros) in [(2, 300), (1, 200)] {
+    switch_on(dots)
+    expect Mechanism.wait(micros) == :elapsed
+    Mechanism.heaters_off()
+  }
+
+  Mechanism.idle(10_000)
+  expect Mechanism.step() == :moved
+  [line] = Mechanism.tear_off() else panic("one step feeds one line")
+  expect line.heat[..3] == [500, 300, 0] and line.fed_at == 10_596
+  expect Mechanism.paper.is_empty() and Mechanism.under_head.sum() == 0
+}
+
+test "an alarm wakes a wait, and other events don't" {
+  Mechanism.schedule(700, :raise(:lid_open))
+  Mechanism.schedule(100, :battery(7000))
+  expect Mechanism.wait(1000) == :woken(700)
+  expect Mechanism.wait(1000) == :woken(0)
+  expect Mechanism.alarm() == :lid_open and Mechanism.battery() == 7000
+}
+
+test "a jam fails one step" {
+  Mechanism.apply(:jam)
+  expect Mechanism.step() == :faulted
+  expect Mechanism.alarm() == :motor_fault and Mechanism.paper.is_empty()
+}
+
+test "the head warms with use, and cools toward the room" {
+  switch_on(50)
+  _ = Mechanism.wait(1_000_000)
+  Mechanism.heaters_off()
+  expect Mechanism.temperature() == 33
+  Mechanism.idle(120_000_000)
+  expect Mechanism.temperature() == 25
+}
+
+test "the largest load that the battery can bear is allowed" {
+  Mechanism.apply(:battery(6400))
+  switch_on(11)
+  expect Mechanism.most_dots_at_once == 11
+}
+
+// The panic that heating some dots for 100 µs ends in, if an event comes after `delay`.
+fn complaint(delay: Micros, event: Event, dots: Int) -> Text {
+  sim.allow_panics(1)
+  tasks.isolated(() => {
+    var simulator = Simulator.new()
+    simulator.schedule(delay, event)
+    with Mechanism = edit simulator { switch_on(dots) }
+    simulator.idle(100)
+  }) catch _ {
+    return (runtime.last_stop() else panic("it was stopped")).message
+  }
+
+  ""
+}
+
+test complaint {
+  0, :raise(:paper_missing), 1 => "the heaters were switched on during an alarm"
+  60, :raise(:motor_fault), 1  => "the heaters were on during an alarm"
+  0, :battery(6400), 12        => "a burst browned the terminal out"
+  0, :battery(8400), 90        => "a burst drew too much current"
+}
