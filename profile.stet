@@ -7,12 +7,15 @@ pub type Micros = Size
 pub type Millivolts = u16
 pub type Celsius = Int where -273 <= it <= 1000
 
+// No pulse is worked out for a head outside this range.
+pub type WorkingCelsius = Celsius where -40 <= it <= 100
+
 pub type Positive = Int where 1 <= it <= 65_535
 
 // Seven levels of any more would leave the warmest dots with no pulse at all.
 pub type LevelPercent = Int where 0 <= it <= 14
 
-pub data Profile { head: Head = Head {}, battery: Battery = Battery {} }
+pub data Profile { head: Head = Head {}, battery: Battery = Battery {}, motor: Motor = Motor {} }
 
 pub data Head {
   // The resistance of one dot's heater.
@@ -23,7 +26,10 @@ pub data Head {
   percent_per_level: LevelPercent = 6,
   // A printed dot loses one level of warmth in this time.
   fade_micros: Positive = 3000,
-}
+  // Printing pauses at the first temperature, until the head has cooled to the second.
+  pause_celsius: WorkingCelsius = 70,
+  resume_celsius: WorkingCelsius = 55,
+} where resume_celsius < pause_celsius
 
 pub data Battery {
   // The terminal browns out if the battery sags below this.
@@ -34,4 +40,9 @@ pub data Battery {
   max_milliamps: u16 = 3500,
   // The current that's kept back for the motor and the rest of the terminal.
   reserved_milliamps: u16 = 400,
+}
+
+pub data Motor {
+  // The motor can start at this speed and stop from it, in rows per second. 160 is 20 mm/s.
+  start_speed: Positive = 160,
 }

@@ -1,7 +1,156 @@
 // A driver for a handheld receipt printer's thermal head and paper motor.
+//
+// Push rows to a Printer, and call `print` with a provider of `Mechanism`. Between calls the
+// heaters are always off, and after a pause the next call carries on from where it stopped.
 
 pub module
 
+import ./driver/bursts { Work }
+import ./driver/power
+import ./driver/warmth { History }
+import ./mechanism { Alarm, Mechanism }
+import ./profile { Micros, WorkingCelsius }
 import ./row
 
 pub type Row = row.Row
+pub type Profile = profile.Profile
+
+pub type Pause =
+  | lid_open
+  | paper_missing
+  | motor_fault
+  | overheated
+  // The battery can't supply even one dot.
+  | battery_low
+  // The head reads below -40 °C, as it does when its thermistor has come loose.
+  | too_cold
+
+pub type Status = printing | finished | paused(Pause)
+
+// There's one for each head, since a copy would heat the same dots again.
+pub unique type Printer {
+  profile: Profile,
+  // The first row stays here until the paper has moved past it.
+  rows: Deque<Row> = Deque(),
+  // Whether the first row's pulses have been worked out. If so, `work` has what's left of them.
+  is_row_begun: Bool = false,
+  work: Work = Work.new(),
+  history: History = History.new(),
+  is_cooling: Bool = false,
+  stepped_at: Micros = 0,
+}
+
+pub fn Printer.new(profile: Profile = Profile {}) -> Printer { Printer { profile } }
+
+// Adds a row to the end of the queue.
+pub fn Printer.push(edit self, dots: Row) { @rows.push_back(dots) }
+
+// The rows that the paper hasn't moved past yet.
+pub fn Printer.rows_left(self) -> Size { @rows.size }
+
+// Prints until the queue is empty or something makes it pause. It never returns `:printing`.
+pub fn Printer.print(edit self) -> Status uses mechanism.Mechanism {
+  loop {
+    status = @advance()
+    if status is not :printing { return status }
+  }
+}
+
+// Prints one row, for an application that has other work to do between rows. The motor is released
+// unless this returns `:printing`.
+pub fn Printer.advance(edit self) -> Status uses mechanism.Mechanism {
+  if not @rows.is_empty() {
+    @print_row() catch reason {
+      @stop()
+      return :paused(reason)
+    }
+  }
+
+  if not @rows.is_empty() { return :printing }
+  @stop()
+  :finished
+}
+
+fn Printer.stop(edit self) { Mechanism.release_motor() }
+
+fn Printer.print_row(edit self) fails Pause {
+  check_alarms()
+  celsius = @check_temperature()
+  if not @is_row_begun { @begin_row(celsius) }
+  while not @work.is_done() { heat_burst(@profile, edit @work) }
+
+  wait_until(@stepped_at + 1_000_000.ceil_div(@profile.motor.start_speed))
+  if Mechanism.step() is :faulted { fail :motor_fault }
+  @stepped_at = Mechanism.now()
+  _ = @rows.pop_front()
+  @is_row_begun = false
+}
+
+// This is only asked between rows and after a pause. One row adds little heat, and stopping in the
+// middle of it would leave a pale line.
+fn Printer.check_temperature(edit self) -> WorkingCelsius fails Pause {
+  celsius = Mechanism.temperature()
+  if celsius < -40 { fail :too_cold }
+  if celsius >= @profile.head.pause_celsius { @is_cooling = true }
+  if celsius <= @profile.head.resume_celsius { @is_cooling = false }
+  if @is_cooling { fail :overheated }
+  celsius
+}
+
+// Works out every dot's pulse. They stay as they are, whatever happens before the row is done.
+fn Printer.begin_row(edit self, celsius: WorkingCelsius) fails Pause {
+  dots = @rows[0]
+  battery = Mechanism.battery()
+  limit = power.dot_limit(@profile, battery)
+  if limit == 0 { fail :battery_low }
+
+  now = Mechanism.now()
+  if not dots.is_white() {
+    batch_size = bursts.even_batch_size(dots.count(), limit)
+    cold_pulse = power.cold_pulse(@profile, battery, celsius, batch_size)
+    graded = @history.warmth(@profile.head, dots, now)
+    @work.begin_row(batch_size)
+    for level in reverse 0..warmth.levels {
+      @work.add(graded.at_level(dots, level), warmth.shortened(@profile.head, cold_pulse, level))
+    }
+  }
+
+  @history.record(dots, now)
+  @is_row_begun = true
+}
+
+// This is the only place where the heaters are switched on.
+fn heat_burst(printer: Profile, edit work: Work) fails Pause {
+  limit = power.dot_limit(printer, Mechanism.battery())
+  if limit == 0 { fail :battery_low }
+  burst = work.next_burst(limit)
+  Mechanism.latch(burst.dots)
+
+  // Latching takes time, so the alarms are read after it.
+  check_alarms()
+  Mechanism.heaters_on()
+  waited = Mechanism.wait(burst.micros)
+  Mechanism.heaters_off()
+
+  work.credit(burst, if waited is :woken(micros) { micros } else { burst.micros })
+}
+
+// When this succeeds, the last thing that it did was to find no alarm.
+fn wait_until(due: Micros) fails Pause {
+  loop {
+    now = Mechanism.now()
+    check_alarms()
+    if now >= due { return }
+    _ = Mechanism.wait(due - now)
+  }
+}
+
+fn check_alarms() fails Pause {
+  if Mechanism.alarm() is some(alarm) { fail pause_for(alarm) }
+}
+
+table pause_for(alarm: Alarm) -> Pause {
+  :lid_open      => :lid_open
+  :paper_missing => :paper_missing
+  :motor_fault   => :motor_fault
+}

@@ -1,9 +1,6 @@
 // What the battery can supply, and how long a dot has to be heated with it.
-import ../profile { Celsius, Micros, Millivolts, Profile }
+import ../profile { Micros, Millivolts, Profile, WorkingCelsius }
 import ../row { DotCount, dots_per_row }
-
-// No pulse is worked out for a head outside this range.
-pub type WorkingCelsius = Celsius where -40 <= it <= 100
 
 // Whether the battery can heat this many dots without harm, by Ohm's law. Each heater draws
 // battery / ohms at most, so the currents here are multiplied by ohms to keep them whole.

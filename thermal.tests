@@ -1,0 +1,111 @@
+import ./simulator { Simulator }
+
+with Mechanism = Simulator.new()
+
+fn printer_with(rows: [Row]) -> Printer {
+  var printer = Printer.new()
+  for dots in rows { printer.push(dots) }
+  printer
+}
+
+fn first_dots(count: Int) -> Row { Row.black().leftmost(count) }
+
+test "an empty queue finishes at once" {
+  var printer = Printer.new()
+  expect printer.print() == :finished
+  expect Mechanism.clock == 0 and Mechanism.paper.is_empty()
+}
+
+test "dots with warm neighbors get shorter pulses, and white dots get none" {
+  var printer = printer_with([first_dots(3), Row.white()])
+  expect printer.advance() == :printing and printer.rows_left() == 1
+  expect printer.advance() == :finished and not Mechanism.is_motor_powered
+
+  // A cold dot would get 458 µs.
+  expect Mechanism.paper[0].heat[..3] == [431, 404, 431]
+  expect Mechanism.paper[0].heat[3..].sum() == 0 and Mechanism.paper[1].heat.sum() == 0
+}
+
+test "a tired battery prints a black row in smaller bursts" {
+  (millivolts, most) = each((u16(8400), 64), (u16(6800), 30), (u16(6218), 1))
+  Mechanism.apply(:battery(millivolts))
+  var printer = printer_with([Row.black()])
+  expect printer.print() == :finished
+  expect Mechanism.most_dots_at_once == most
+  expect Mechanism.paper[0].heat.all(micros => micros > 0)
+}
+
+test "an alarm at any moment of a row pauses it, and changes no dot's heat" {
+  var calm = Simulator.new(), printer = printer_with([first_dots(70)])
+  expect (with Mechanism = edit calm { printer.print() }) == :finished
+
+  alarm = each(Alarm.all)
+  for delay in 0..1300 {
+    var troubled = Simulator.new()
+    troubled.schedule(delay, :raise(alarm))
+    printer = printer_with([first_dots(70)])
+    with Mechanism = edit troubled {
+      for _ in 0..2 {
+        expect printer.print() is :paused(reason) and reason.name == alarm.name
+      }
+    }
+
+    expect not troubled.is_heating and not troubled.is_motor_powered and troubled.paper.is_empty()
+    troubled.apply(:clear(alarm))
+    expect (with Mechanism = edit troubled { printer.print() }) == :finished
+    expect troubled.paper.size == 1 and troubled.paper[0].heat == calm.paper[0].heat
+  }
+}
+
+test "a failed step is tried again, without heating the row again" {
+  var printer = printer_with([first_dots(1)])
+  Mechanism.apply(:jam)
+  expect printer.print() == :paused(:motor_fault) and printer.rows_left() == 1
+  Mechanism.apply(:clear(:motor_fault))
+  expect printer.print() == :finished
+  expect Mechanism.paper.size == 1 and Mechanism.bursts == 1
+}
+
+test "a battery that dies in the middle of a row pauses it" {
+  var printer = printer_with([Row.black()])
+  Mechanism.schedule(1000, :battery(6100))
+  expect printer.print() == :paused(:battery_low)
+  Mechanism.apply(:battery(6400))
+  expect printer.print() == :finished
+
+  // The pulses are still those that were worked out at 7.4 V.
+  expect Mechanism.paper[0].heat[1..383].all(micros => micros == 530)
+}
+
+test "an overheated head finishes its row, and rests until it has cooled" {
+  var printer = printer_with([Row.black(), Row.black()])
+  Mechanism.schedule(100, :temperature(71))
+  expect printer.print() == :paused(:overheated)
+  expect Mechanism.paper.size == 1 and Mechanism.under_head.sum() == 0
+
+  Mechanism.apply(:temperature(56))
+  expect printer.print() == :paused(:overheated)
+  Mechanism.apply(:temperature(55))
+  expect printer.print() == :finished and Mechanism.paper.size == 2
+}
+
+fn status_at(celsius: Int) -> Status {
+  var simulator = Simulator.new(), printer = printer_with([first_dots(1)])
+  simulator.apply(:temperature(celsius))
+  with Mechanism = edit simulator { printer.print() }
+}
+
+test status_at {
+  -41  => :paused(:too_cold)
+  -40  => :finished
+  69   => :finished
+  70   => :paused(:overheated)
+  1000 => :paused(:overheated)
+}
+
+test "a wait that wakes for no reason costs no heat" {
+  var printer = printer_with([first_dots(1)])
+  Mechanism.wait.answer_next(:woken(0))
+  expect printer.print() == :finished
+  expect Mechanism.paper[0].heat[0] == 453 and Mechanism.bursts == 2
+}
