@@ -26,6 +26,8 @@ pub data Head {
   percent_per_level: LevelPercent = 6,
   // A printed dot loses one level of warmth in this time.
   fade_micros: Positive = 3000,
+  // The most time that the board takes between two bursts, to measure and latch.
+  burst_gap_micros: u16 = 60,
   // Printing pauses at the first temperature, until the head has cooled to the second.
   pause_celsius: WorkingCelsius = 70,
   resume_celsius: WorkingCelsius = 55,
@@ -45,4 +47,7 @@ pub data Battery {
 pub data Motor {
   // The motor can start at this speed and stop from it, in rows per second. 160 is 20 mm/s.
   start_speed: Positive = 160,
-}
+  top_speed: Positive = 640,
+  // The rows that it takes to go from one speed to the other, at a steady acceleration.
+  ramp_rows: Positive = 16,
+} where start_speed <= top_speed

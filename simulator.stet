@@ -46,6 +46,11 @@ pub type Simulator {
   pub readonly paper: List<Line> = [],
   pub readonly bursts: Size = 0,
   pub readonly most_dots_at_once: Size = 0,
+  stepped_at: Micros = 0,
+  // The time between the last two steps, if the motor has been powered since the first of them.
+  interval: Micros? = none,
+  // How often the paper slowed down or stopped faster than the motor's ramp, which can smear a row.
+  pub readonly hard_stops: Size = 0,
 }
 
 // A printer at 25 °C, with paper, a closed lid and a battery at 7.4 V.
@@ -123,6 +128,26 @@ fn Simulator.check_load(self) {
   }
 }
 
+// Checks the motor's change of speed, from its last interval to the one that ends now.
+fn Simulator.check_speed(edit self, interval: Micros) {
+  motor = @profile.motor
+  (start, top) = (F64(motor.start_speed), F64(motor.top_speed))
+  gain = (top * top - start * start) / F64(motor.ramp_rows)
+
+  // A driver's times are whole microseconds, so it gets the benefit of one.
+  reachable = if @interval is some(last) { (speed_of(last - 1).powi(2) + gain).sqrt() } else { 0.0 }
+  fastest = reachable.clamp(start, top)
+  if speed_of(interval) > fastest * (1.0 + 1e-9) { panic("the motor stalled") }
+
+  slowed_to = max(speed_of(interval - 1), start)
+  if @interval is some(last) and speed_of(last).powi(2) - gain > slowed_to * slowed_to {
+    @hard_stops += 1
+  }
+}
+
+// In rows per second.
+fn speed_of(interval: Int) -> F64 { 1e6 / F64(interval) }
+
 pub Simulator is Mechanism {
   fn now(self) -> Micros { @clock }
 
@@ -165,7 +190,13 @@ pub Simulator is Mechanism {
   fn step(edit self) -> Mechanism.step {
     if @is_heating { panic("the paper moved with the heaters on") }
     if not @alarms.is_empty() { panic("the motor was stepped during an alarm") }
+    if @is_motor_powered {
+      @check_speed(@clock - @stepped_at)
+      @interval = @clock - @stepped_at
+    }
+
     @is_motor_powered = true
+    @stepped_at = @clock
     if replace(edit @is_jammed, false) {
       @apply(:raise(:motor_fault))
       return :faulted
@@ -175,5 +206,12 @@ pub Simulator is Mechanism {
     :moved
   }
 
-  fn release_motor(edit self) { @is_motor_powered = false }
+  fn release_motor(edit self) {
+    if @interval is some(last) and last * @profile.motor.start_speed < 1_000_000 {
+      @hard_stops += 1
+    }
+
+    @interval = none
+    @is_motor_powered = false
+  }
 }

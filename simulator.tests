@@ -74,3 +74,24 @@ test complaint {
   0, :battery(6400), 12        => "a burst browned the terminal out"
   0, :battery(8400), 90        => "a burst drew too much current"
 }
+
+fn feed(intervals: [Int]) -> Simulator {
+  var simulator = Simulator.new()
+  for micros in [0] + intervals {
+    simulator.idle(micros)
+    _ = with Mechanism = edit simulator { Mechanism.step() }
+  }
+
+  simulator
+}
+
+test "slowing down by more than the ramp allows is counted" {
+  expect feed([6250, 4491, 3687, 4491, 6250]).hard_stops == 0
+  expect feed([6250, 4491, 3687, 6250]).hard_stops == 1
+}
+
+test "speeding up by more than the ramp allows stalls the motor" {
+  sim.allow_panics(2)
+  expect tasks.isolated(() => feed([6249]).clock) fails _
+  expect tasks.isolated(() => feed([6250, 4480]).clock) fails _
+}

@@ -6,11 +6,12 @@
 pub module
 
 import ./driver/bursts { Work }
+import ./driver/pace { Pace }
 import ./driver/power
 import ./driver/warmth { History }
 import ./mechanism { Alarm, Mechanism }
 import ./profile { Micros, WorkingCelsius }
-import ./row
+import ./row { DotCount }
 
 pub type Row = row.Row
 pub type Profile = profile.Profile
@@ -27,23 +28,32 @@ pub type Pause =
 
 pub type Status = printing | finished | paused(Pause)
 
+// The paper slows down this many degrees before the head overheats, so that it can stop cleanly.
+const braking_degrees = 3
+
+// Looking ahead reads each row's count many times.
+data Queued { dots: Row, count: DotCount }
+
 // There's one for each head, since a copy would heat the same dots again.
 pub unique type Printer {
   profile: Profile,
   // The first row stays here until the paper has moved past it.
-  rows: Deque<Row> = Deque(),
+  rows: Deque<Queued> = Deque(),
   // Whether the first row's pulses have been worked out. If so, `work` has what's left of them.
   is_row_begun: Bool = false,
   work: Work = Work.new(),
   history: History = History.new(),
   is_cooling: Bool = false,
-  stepped_at: Micros = 0,
+  pace: Pace,
 }
 
-pub fn Printer.new(profile: Profile = Profile {}) -> Printer { Printer { profile } }
+pub fn Printer.new(profile: Profile = Profile {}) -> Printer {
+  Printer { profile, pace: Pace.new(profile.motor) }
+}
 
-// Adds a row to the end of the queue.
-pub fn Printer.push(edit self, dots: Row) { @rows.push_back(dots) }
+// Adds a row to the end of the queue. The paper only goes as fast as it can stop within the rows
+// that are queued, so keep more than the motor's `ramp_rows` of them there.
+pub fn Printer.push(edit self, dots: Row) { @rows.push_back(Queued { dots, count: dots.count() }) }
 
 // The rows that the paper hasn't moved past yet.
 pub fn Printer.rows_left(self) -> Size { @rows.size }
@@ -71,7 +81,10 @@ pub fn Printer.advance(edit self) -> Status uses mechanism.Mechanism {
   :finished
 }
 
-fn Printer.stop(edit self) { Mechanism.release_motor() }
+fn Printer.stop(edit self) {
+  Mechanism.release_motor()
+  @pace.stop()
+}
 
 fn Printer.print_row(edit self) fails Pause {
   check_alarms()
@@ -79,9 +92,10 @@ fn Printer.print_row(edit self) fails Pause {
   if not @is_row_begun { @begin_row(celsius) }
   while not @work.is_done() { heat_burst(@profile, edit @work) }
 
-  wait_until(@stepped_at + 1_000_000.ceil_div(@profile.motor.start_speed))
+  ready_at = Mechanism.now()
+  wait_until(@pace.step_due())
   if Mechanism.step() is :faulted { fail :motor_fault }
-  @stepped_at = Mechanism.now()
+  @pace.record_step(ready_at, Mechanism.now())
   _ = @rows.pop_front()
   @is_row_begun = false
 }
@@ -97,16 +111,26 @@ fn Printer.check_temperature(edit self) -> WorkingCelsius fails Pause {
   celsius
 }
 
-// Works out every dot's pulse. They stay as they are, whatever happens before the row is done.
+// Works out the paper's speed and every dot's pulse. The pulses then stay as they are, whatever
+// happens before the row is done.
 fn Printer.begin_row(edit self, celsius: WorkingCelsius) fails Pause {
-  dots = @rows[0]
+  Queued { dots, count } = @rows[0]
   battery = Mechanism.battery()
   limit = power.dot_limit(@profile, battery)
   if limit == 0 { fail :battery_low }
 
+  if celsius >= @profile.head.pause_celsius - braking_degrees {
+    @pace.brake()
+  } else {
+    longest_pulse = power.cold_pulse(@profile, battery, celsius, limit)
+    @pace.plan(@rows.size, ahead => {
+      longest_row_time(@profile, @rows[ahead].count, limit, longest_pulse)
+    })
+  }
+
   now = Mechanism.now()
-  if not dots.is_white() {
-    batch_size = bursts.even_batch_size(dots.count(), limit)
+  if count > 0 {
+    batch_size = bursts.even_batch_size(count, limit)
     cold_pulse = power.cold_pulse(@profile, battery, celsius, batch_size)
     graded = @history.warmth(@profile.head, dots, now)
     @work.begin_row(batch_size)
@@ -117,6 +141,14 @@ fn Printer.begin_row(edit self, celsius: WorkingCelsius) fails Pause {
 
   @history.record(dots, now)
   @is_row_begun = true
+}
+
+// The time that a row takes if all of its dots are cold. Each batch is one burst, and each change
+// of level within a batch adds another.
+fn longest_row_time(printer: Profile, dots: DotCount, limit: DotCount, pulse: Micros) -> Int {
+  if dots == 0 { return 0 }
+  gap = Int(printer.head.burst_gap_micros)
+  dots.ceil_div(limit) * (pulse + gap) + (warmth.levels - 1) * gap
 }
 
 // This is the only place where the heaters are switched on.

@@ -109,3 +109,49 @@ test "a wait that wakes for no reason costs no heat" {
   expect printer.print() == :finished
   expect Mechanism.paper[0].heat[0] == 453 and Mechanism.bursts == 2
 }
+
+// The time that the paper took to move past each row but the first.
+fn Simulator.intervals(self) -> List<Int> {
+  List.filled_by(@paper.size - 1, at => @paper[at + 1].fed_at - @paper[at].fed_at)
+}
+
+test "the paper is fast over light rows, and slows down smoothly for a black bar" {
+  light = List.filled(60, first_dots(40))
+  var printer = printer_with(light + List.filled(10, Row.black()) + light)
+  expect printer.print() == :finished and Mechanism.hard_stops == 0
+
+  intervals = Mechanism.intervals()
+  expect intervals[0] == 6250 and intervals.last() == 6250
+  expect intervals[30] == 1563 and intervals[100] == 1563
+  expect intervals[50..60].is_sorted() and intervals[59..69].all(micros => micros > 4000)
+}
+
+test "a long black picture overheats the head, and is finished after it cools" {
+  var printer = printer_with(List.filled(1500, Row.black())), pauses = 0
+  Mechanism.apply(:temperature(66))
+  while printer.print() == :paused(:overheated) {
+    pauses += 1
+    Mechanism.idle(10_000_000)
+  }
+
+  expect pauses > 0 and Mechanism.hard_stops == 0 and Mechanism.paper.size == 1500
+}
+
+test "the paper slows down as the head nears its limit, and so stops gently" {
+  var printer = printer_with(List.filled(200, Row.white()))
+  Mechanism.schedule(100_000, :temperature(67))
+  Mechanism.schedule(160_000, :temperature(70))
+  expect printer.print() == :paused(:overheated) and Mechanism.hard_stops == 0
+  expect Mechanism.intervals().min() == 1563 and Mechanism.intervals().last() == 6250
+}
+
+test "the paper starts slowly again after the lid was opened at full speed" {
+  var printer = printer_with(List.filled(80, Row.white()))
+  Mechanism.schedule(80_000, :raise(:lid_open))
+  expect printer.print() == :paused(:lid_open) and Mechanism.hard_stops == 1
+
+  printed = Mechanism.paper.size
+  Mechanism.apply(:clear(:lid_open))
+  expect printer.print() == :finished and Mechanism.paper.size == 80
+  expect Mechanism.intervals()[printed - 2..printed + 2] == [1563, 6250, 6250, 4491]
+}

@@ -1,0 +1,78 @@
+// Chooses when the motor steps.
+//
+// The motor's speeds are numbered as gears. It can start in gear 0 and stop from it, and can change
+// by one gear in each row. Heating is never cut short to keep up: a row that takes longer than was
+// planned delays its step, and the motor then speeds up again from the speed that it really had.
+import ../profile { Micros, Motor }
+
+pub type Pace {
+  // The time between steps in each gear.
+  periods: List<Micros>,
+  // The gear of the last row, or none if that was slower than gear 0.
+  last_gear: Size? = none,
+  // The gear of the row that's being printed.
+  gear: Size = 0,
+  is_running: Bool = false,
+  stepped_at: Micros = 0,
+}
+
+pub fn Pace.new(motor: Motor) -> Pace {
+  // At a steady acceleration, each row adds the same to the square of the speed.
+  start = motor.start_speed * motor.start_speed
+  gain = motor.top_speed * motor.top_speed - start
+  periods = List.filled_by(motor.ramp_rows + 1, gear => {
+    period_at(start * motor.ramp_rows + gain * gear, motor.ramp_rows)
+  })
+
+  Pace { periods }
+}
+
+// The shortest whole period for a speed whose square is numerator / denominator.
+fn period_at(numerator: Int, denominator: Int) -> Micros {
+  square = (1_000_000_000_000 * denominator).ceil_div(numerator)
+  root = square.isqrt()
+  root + Int(root * root < square)
+}
+
+// Chooses the highest gear for the first of `rows` rows from which the motor can still slow down
+// for each of the others, and stop after the last. `row_time` says how long each takes to heat.
+pub fn Pace.plan(edit self, rows: Size, row_time: fn(Size) -> Int) {
+  require rows > 0
+
+  reachable = if @last_gear is some(last) { last + 1 } else { 0 }
+  var gear = min(reachable, min(@periods.size, rows) - 1), ahead = 0
+  while ahead < gear {
+    time = row_time(ahead)
+    while ahead < gear and time > @periods[gear - ahead] { gear -= 1 }
+    ahead += 1
+  }
+
+  // The work can grow without warning, as when the battery weakens. The times are the longest that
+  // a row can take, so it may still be ready for a gentle change of gear.
+  @gear = max(gear, @lowest_gear())
+}
+
+// Slows down as fast as the motor can, in place of `plan`.
+pub fn Pace.brake(edit self) { @gear = @lowest_gear() }
+
+fn Pace.lowest_gear(self) -> Size {
+  if @last_gear is some(last) and last > 0 { last - 1 } else { 0 }
+}
+
+pub fn Pace.step_due(self) -> Micros { @stepped_at + @periods[@gear] }
+
+// A step is late if its row wasn't ready when it was due. That's not judged by `now`, since a real
+// timer always wakes a little late, and the motor would never leave gear 0.
+pub fn Pace.record_step(edit self, ready_at: Micros, now: Micros) {
+  var gears_kept = if @is_running { @gear + 1 } else { 0 }
+  while gears_kept > 0 and ready_at - @stepped_at > @periods[gears_kept - 1] { gears_kept -= 1 }
+  @last_gear = if gears_kept > 0 { gears_kept - 1 } else { none }
+  @is_running = true
+  @stepped_at = now
+}
+
+pub fn Pace.stop(edit self) {
+  @last_gear = none
+  @gear = 0
+  @is_running = false
+}
