@@ -1,0 +1,39 @@
+// Prints a payment slip on the simulator, while the lid is opened and the battery tires. It saves
+// the paper as receipt.pgm, where a darker dot was heated for longer.
+import io
+import thermal { Printer }
+import thermal/mechanism { Mechanism }
+import thermal/simulator { Line, Simulator }
+import ./receipt
+
+fn main() {
+  var simulator = Simulator.new()
+  simulator.schedule(300_000, :raise(:lid_open))
+  simulator.schedule(700_000, :clear(:lid_open))
+  simulator.schedule(900_000, :battery(6700))
+
+  var printer = Printer.new()
+  for row in receipt.draw() { printer.push(row) }
+
+  // On a terminal, Mechanism would be your own board, and you'd tell the cashier what's wrong.
+  while (with Mechanism = edit simulator { printer.print() }) is :paused(reason) {
+    Console.print("{simulator.clock / 1000} ms: {reason}, with {printer.rows_left()} rows left")
+    simulator.idle(250_000)
+  }
+
+  Console.print("{simulator.clock / 1000} ms: printed {simulator.paper.size} rows")
+  Console.print("{simulator.bursts} bursts, of at most {simulator.most_dots_at_once} dots")
+  io.save("receipt.pgm", picture(simulator.paper))
+}
+
+fn picture(paper: [Line]) -> List<u8> {
+  longest = paper.map(line => line.heat.max() else 0).max() else 0
+  var bytes = concat(["P5 384 {paper.size} 255\n"])
+  for line in paper {
+    for micros in line.heat {
+      bytes.push(if micros == 0 { 255 } else { u8(255 - 255 * micros / longest) })
+    }
+  }
+
+  bytes
+}
