@@ -24,8 +24,8 @@ pub data Head {
   microjoules: Positive = 140,
   // Each of the seven levels of warmth takes this share off a dot's pulse.
   percent_per_level: LevelPercent = 6,
-  // A printed dot loses one level of warmth in this time.
-  fade_micros: Positive = 3000,
+  // A printed row loses a quarter of its heat in this time.
+  fade_micros: Positive = 2500,
   // The most time that the board takes between two bursts, to measure and latch.
   burst_gap_micros: u16 = 60,
   // Printing pauses at the first temperature, until the head has cooled to the second.

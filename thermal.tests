@@ -127,7 +127,9 @@ test "the paper is fast over light rows, and slows down smoothly for a black bar
 }
 
 test "a long black picture overheats the head, and is finished after it cools" {
-  var printer = printer_with(List.filled(1500, Row.black())), pauses = 0
+  // At the default darkness, slowing down is just enough to hold the head near 70 °C.
+  var printer = Printer.new(Profile { head: profile.Head { microjoules: 180 } }), pauses = 0
+  for _ in 0..1500 { printer.push(Row.black()) }
   Mechanism.apply(:temperature(66))
   while printer.print() == :paused(:overheated) {
     pauses += 1

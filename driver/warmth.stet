@@ -2,16 +2,21 @@
 //
 // A dot's level is the sum of these, for the dots around it that are black:
 // - 1 for each of the two beside it.
-// - 0 to 3 for the one above it, which is the heat that's left of the last row.
-// - 1 if there's one diagonally above it, and that heat is at least 2.
-// - 1 for the one two rows above it, if any of that row's heat is left.
+// - 1 for each quarter of the last row's heat that's left, up to 3, for the one above it.
+// - 1 if there's one diagonally above it, and all of that row's heat is left.
+// - 1 for the one two rows above it, if at least half of that row's heat is left.
+//
+// As the paper slows down, these fall away one at a time. If several went together, a small change
+// of speed would leave a band across a black area.
 import ../profile { Head, Micros }
 import ../row { Row, words_per_row }
 
 pub const levels = 8
 
 pub type Level = Int where 0 <= it < levels
-pub type HeatLeft = Int where 0 <= it <= 3
+
+// In quarters.
+pub type HeatLeft = Int where 0 <= it <= 4
 
 // A row that has been printed, and when its heating began.
 data Printed { dots: Row = Row.white(), began: Micros = 0 }
@@ -38,7 +43,7 @@ pub fn History.warmth(self, head: Head, dots: Row, now: Micros) -> Warmth {
 // Heat fades with time and not with rows, so slow paper or a pause brings back the full pulse.
 fn heat_left(head: Head, age: Int) -> HeatLeft {
   fade = head.fade_micros
-  Int(age < fade) + Int(age < 2 * fade) + Int(age < 3 * fade)
+  Int(age < fade) + Int(age < 2 * fade) + Int(age < 3 * fade) + Int(age < 4 * fade)
 }
 
 fn Warmth.of(
@@ -50,10 +55,10 @@ fn Warmth.of(
 ) -> Warmth {
   var warmth = Warmth { ones: Row.white(), twos: Row.white(), fours: Row.white() }
   for at in 0..words_per_row {
-    above_ones = last.words[at] & mask_if(last_heat & 1 == 1)
+    above_ones = last.words[at] & mask_if(last_heat == 1 or last_heat >= 3)
     above_twos = last.words[at] & mask_if(last_heat >= 2)
-    corners = (left_neighbors(last, at) | right_neighbors(last, at)) & mask_if(last_heat >= 2)
-    two_back = earlier.words[at] & mask_if(earlier_heat >= 1)
+    corners = (left_neighbors(last, at) | right_neighbors(last, at)) & mask_if(last_heat == 4)
+    two_back = earlier.words[at] & mask_if(earlier_heat >= 2)
 
     (sides, first_carry) = add_bits(left_neighbors(dots, at), right_neighbors(dots, at), corners)
     (ones, second_carry) = add_bits(sides, above_ones, two_back)

@@ -26,10 +26,12 @@ test levels_of {
   5, [5], [4, 5, 6], [4, 5, 6], 2000 => [7]
   5, [5], [4, 5, 6], [4, 6], 2000    => []
   // Heat fades.
-  5, [], [5], [5], 2999              => [3]
-  5, [], [5], [5], 3000              => [2]
-  5, [], [5], [5], 6000              => [1]
-  5, [5], [4, 5, 6], [5], 9000       => [0]
+  5, [5], [4, 5, 6], [5], 2499       => [5]
+  5, [5], [4, 5, 6], [5], 2500       => [4]
+  5, [5], [4, 5, 6], [5], 3750       => [3]
+  5, [5], [4, 5, 6], [5], 5000       => [2]
+  5, [5], [4, 5, 6], [5], 7500       => [1]
+  5, [5], [4, 5, 6], [5], 10_000     => [0]
   // Neighbors count across words, but the two edges of the paper aren't neighbors.
   63, [], [64], [63, 64], 2000       => [2]
   64, [], [63], [63, 64], 2000       => [2]
@@ -37,8 +39,17 @@ test levels_of {
   383, [], [0], [0, 383], 2000       => [0]
 }
 
+test "one change of gear moves a black area by one level at most" {
+  black = [4, 5, 6]
+  area = [6250, 4491, 3687, 3202, 2869, 2622, 2430, 1563].map(period => {
+    levels_of(5, black, black, black, period)[0]
+  })
+
+  expect area == [4, 5, 6, 6, 6, 6, 7, 7]
+}
+
 test "the masks agree with the plain rule" (earlier: Row, last: Row, row: Row, a: u16, b: u16) {
-  (last_age, gap) = (Int(a) % 10_000, Int(b) % 10_000)
+  (last_age, gap) = (Int(a) % 11_000, Int(b) % 11_000)
   var history = History.new()
   history.record(earlier, 0)
   history.record(last, gap)

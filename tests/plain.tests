@@ -11,12 +11,12 @@ pub data Surroundings { row: Row, last: Row, last_age: Int, earlier: Row, earlie
 
 pub fn level(around: Surroundings, dot: Int) -> Int {
   var sum = black(around.row, dot - 1) + black(around.row, dot + 1)
-  sum += black(around.last, dot) * max(3 - around.last_age / 3000, 0)
-  if around.last_age < 6000 {
+  sum += black(around.last, dot) * (4 - around.last_age / 2500).clamp(0, 3)
+  if around.last_age < 2500 {
     sum += max(black(around.last, dot - 1), black(around.last, dot + 1))
   }
 
-  if around.earlier_age < 9000 { sum += black(around.earlier, dot) }
+  if around.earlier_age < 7500 { sum += black(around.earlier, dot) }
   sum
 }
 
