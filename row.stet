@@ -44,6 +44,8 @@ pub fn Row.set(edit self, dot: Dot) { @words[dot / 64] |= u64(1) << (63 - dot % 
 
 // The number of black dots.
 pub fn Row.count(self) -> DotCount {
+  claim result == @words.sum(word => word.count_ones())
+
   var total = 0
   for word in @words { total += word.count_ones() }
   total
@@ -56,8 +58,16 @@ pub fn Row.is_white(self) -> Bool {
 }
 
 pub fn Row.union(self, other: Row) -> Row {
+  claim result.count() <= @count() + other.count()
+
   var row = self
   for at in 0..words_per_row { row.words[at] |= other.words[at] }
+  prove every at in 0..words_per_row {
+    row.words[at].count_ones() <= @words[at].count_ones() + other.words[at].count_ones()
+  } by {
+    union_has_no_more_ones(@words[at], other.words[at])
+  }
+
   row
 }
 
@@ -69,6 +79,8 @@ pub fn Row.without(self, other: Row) -> Row {
 
 // The first `wanted` black dots from the left, or all of them if there are no more than that.
 pub fn Row.leftmost(self, wanted: DotCount) -> Row {
+  claim result.count() <= wanted
+
   var row = Row.white(), room: Int = wanted
   for at, word in @words {
     if word.count_ones() > room {
@@ -85,7 +97,9 @@ pub fn Row.leftmost(self, wanted: DotCount) -> Row {
 
 // Keeps the highest `wanted` set bits of a word that has more, by a binary search on how many of
 // its top bits to keep.
-fn highest_ones(word: u64, wanted: Int) -> u64 {
+fn highest_ones(word: u64, wanted: DotCount) -> u64 {
+  claim result.count_ones() <= wanted
+
   var width = 0, kept: u64 = 0
   for power in reverse 0..6 {
     wider = width + (1 << power)
@@ -94,4 +108,8 @@ fn highest_ones(word: u64, wanted: Int) -> u64 {
   }
 
   kept
+}
+
+proof fn union_has_no_more_ones(a: u64, b: u64) {
+  claim (a | b).count_ones() <= a.count_ones() + b.count_ones()
 }

@@ -59,7 +59,10 @@ pub fn Printer.push(edit self, dots: Row) { @rows.push_back(Queued { dots, count
 pub fn Printer.rows_left(self) -> Size { @rows.size }
 
 // Prints until the queue is empty or something makes it pause. It never returns `:printing`.
-pub fn Printer.print(edit self) -> Status uses mechanism.Mechanism {
+pub fn Printer.print(edit self) -> Status uses Mechanism {
+  claim never uses Mechanism except [Printer.advance]
+  claim result is not :printing
+
   loop {
     status = @advance()
     if status is not :printing { return status }
@@ -68,7 +71,23 @@ pub fn Printer.print(edit self) -> Status uses mechanism.Mechanism {
 
 // Prints one row, for an application that has other work to do between rows. The motor is released
 // unless this returns `:printing`.
-pub fn Printer.advance(edit self) -> Status uses mechanism.Mechanism {
+pub fn Printer.advance(edit self) -> Status uses Mechanism {
+  // All heating keeps `heat_burst`'s rules, for this printer's battery.
+  claim never uses Mechanism.heaters_on except [heat_burst]
+  claim @profile == old @profile
+  claim before heat_burst(printer, _) { printer == old @profile }
+
+  // The paper only moves if there was no alarm when the driver last looked.
+  claim before Mechanism.step() { last Mechanism.alarm returned none }
+
+  // A row leaves the queue exactly when the paper has moved past it.
+  claim Mechanism.step.calls.size <= 1
+  claim if Mechanism.step returned :moved {
+    @rows.items() == (old @rows).items()[1..]
+  } else {
+    @rows.items() == (old @rows).items()
+  }
+
   if not @rows.is_empty() {
     @print_row() catch reason {
       @stop()
@@ -151,11 +170,34 @@ fn longest_row_time(printer: Profile, dots: DotCount, limit: DotCount, pulse: Mi
   dots.ceil_div(limit) * (pulse + gap) + (warmth.levels - 1) * gap
 }
 
-// This is the only place where the heaters are switched on.
 fn heat_burst(printer: Profile, edit work: Work) fails Pause {
-  limit = power.dot_limit(printer, Mechanism.battery())
+  // The battery, as it was measured for this burst, can supply the dots that are latched.
+  claim before Mechanism.heaters_on() {
+    last Mechanism.battery returned battery
+      and last Mechanism.latch(dots) returned _
+      and power.can_supply(printer, battery, dots.count())
+  }
+
+  // The heaters only go on if there was no alarm after the dots were latched.
+  claim before Mechanism.heaters_on() { last Mechanism.alarm returned none }
+  claim before Mechanism.latch(_) { Mechanism.alarm never called }
+
+  // They stay on for one wait, which an alarm ends, and nothing else is done until they're off.
+  claim after Mechanism.heaters_on() returned _ { Mechanism.heaters_off called }
+  claim Mechanism.heaters_on.calls.size <= 1 and Mechanism.wait.calls.size <= 1
+  claim before Mechanism.wait(_) {
+    Mechanism.heaters_on called and Mechanism.heaters_off never called
+  }
+
+  claim before Mechanism.battery() { Mechanism.latch never called }
+  claim before Mechanism.alarm() { Mechanism.heaters_on never called }
+  claim Mechanism.step never called
+
+  battery = Mechanism.battery()
+  limit = power.dot_limit(printer, battery)
   if limit == 0 { fail :battery_low }
   burst = work.next_burst(limit)
+  proof power.fewer_dots_are_safe(printer, battery, limit, burst.dots.count())
   Mechanism.latch(burst.dots)
 
   // Latching takes time, so the alarms are read after it.

@@ -49,10 +49,13 @@ pub fn Work.add(edit self, dots: Row, micros: Micros) {
 // Chooses the next burst. Nothing counts as heated until it's passed to `credit`.
 pub fn Work.next_burst(edit self, limit: DotCount) -> Burst {
   require not @is_done(), limit > 0
+  claim result.dots.count() <= limit
 
   var room = min(limit, if @batch_left > 0 { @batch_left } else { @batch_size })
   var dots = Row.white(), micros = @groups[@groups.size - 1].micros, first_group = @groups.size
   while room > 0 and first_group > 0 {
+    invariant dots.count() + room <= limit
+
     at = first_group - 1
     var group = @groups[at]
     if group.dots.count() > room {
