@@ -52,12 +52,17 @@ pub fn Row.count(self) -> DotCount {
 }
 
 pub fn Row.is_white(self) -> Bool {
+  claim if result {
+    every dot in 0..dots_per_row { not @has(dot) }
+  }
+
   var any_black: u64 = 0
   for word in @words { any_black |= word }
   any_black == 0
 }
 
 pub fn Row.union(self, other: Row) -> Row {
+  claim every dot in 0..dots_per_row { result.has(dot) == (@has(dot) or other.has(dot)) }
   claim result.count() <= @count() + other.count()
 
   var row = self
@@ -72,6 +77,8 @@ pub fn Row.union(self, other: Row) -> Row {
 }
 
 pub fn Row.without(self, other: Row) -> Row {
+  claim every dot in 0..dots_per_row { result.has(dot) == (@has(dot) and not other.has(dot)) }
+
   var row = self
   for at in 0..words_per_row { row.words[at] &= ~other.words[at] }
   row
@@ -79,6 +86,10 @@ pub fn Row.without(self, other: Row) -> Row {
 
 // The first `wanted` black dots from the left, or all of them if there are no more than that.
 pub fn Row.leftmost(self, wanted: DotCount) -> Row {
+  claim every dot in 0..dots_per_row {
+    if result.has(dot) { @has(dot) }
+  }
+
   claim result.count() <= wanted
 
   var row = Row.white(), room: Int = wanted
@@ -98,7 +109,7 @@ pub fn Row.leftmost(self, wanted: DotCount) -> Row {
 // Keeps the highest `wanted` set bits of a word that has more, by a binary search on how many of
 // its top bits to keep.
 fn highest_ones(word: u64, wanted: DotCount) -> u64 {
-  claim result.count_ones() <= wanted
+  claim result & word == result and result.count_ones() <= wanted
 
   var width = 0, kept: u64 = 0
   for power in reverse 0..6 {

@@ -8,10 +8,10 @@ pub module
 import ./driver/bursts { Work }
 import ./driver/pace { Pace }
 import ./driver/power
-import ./driver/warmth { History }
+import ./driver/warmth { History, Warmth }
 import ./mechanism { Alarm, Mechanism }
-import ./profile { Micros, WorkingCelsius }
-import ./row { DotCount }
+import ./profile { Head, Micros, WorkingCelsius }
+import ./row { DotCount, dots_per_row }
 
 pub type Row = row.Row
 pub type Profile = profile.Profile
@@ -46,6 +46,11 @@ pub unique type Printer {
   is_cooling: Bool = false,
   pace: Pace,
 }
+  // The paper never moves on while heat is owed, and heat is only owed to the first row's dots.
+  claim @is_row_begun or @work.is_done()
+  claim every dot in 0..dots_per_row {
+    if @work.has(dot) { @rows.size > 0 and @rows[0].dots.has(dot) }
+  }
 
 pub fn Printer.new(profile: Profile = Profile {}) -> Printer {
   Printer { profile, pace: Pace.new(profile.motor) }
@@ -76,6 +81,13 @@ pub fn Printer.advance(edit self) -> Status uses Mechanism {
   claim never uses Mechanism.heaters_on except [heat_burst]
   claim @profile == old @profile
   claim before heat_burst(printer, _) { printer == old @profile }
+
+  // Only the first row's black dots are heated.
+  claim before Mechanism.latch(dots) {
+    every dot in 0..dots_per_row {
+      if dots.has(dot) { old @rows.size > 0 and (old @rows)[0].dots.has(dot) }
+    }
+  }
 
   // The paper only moves if there was no alarm when the driver last looked.
   claim before Mechanism.step() { last Mechanism.alarm returned none }
@@ -153,13 +165,33 @@ fn Printer.begin_row(edit self, celsius: WorkingCelsius) fails Pause {
     cold_pulse = power.cold_pulse(@profile, battery, celsius, batch_size)
     graded = @history.warmth(@profile.head, dots, now)
     @work.begin_row(batch_size)
-    for level in reverse 0..warmth.levels {
-      @work.add(graded.at_level(dots, level), warmth.shortened(@profile.head, cold_pulse, level))
-    }
+    add_pulses(edit @work, @profile.head, dots, graded, cold_pulse)
   }
 
   @history.record(dots, now)
   @is_row_begun = true
+}
+
+fn add_pulses(edit work: Work, head: Head, dots: Row, graded: Warmth, cold_pulse: Micros) {
+  require work.is_done()
+
+  // Each black dot is owed the pulse for its level, and each white dot nothing.
+  claim every dot in 0..dots_per_row {
+    work.has(dot) == dots.has(dot)
+      and work.owed(dot)
+        == if dots.has(dot) { warmth.shortened(head, cold_pulse, graded.level(dot)) } else { 0 }
+  }
+
+  for level in reverse 0..warmth.levels {
+    invariant every dot in 0..dots_per_row {
+      is_added = dots.has(dot) and graded.level(dot) >= level
+      work.has(dot) == is_added
+        and work.owed(dot)
+          == if is_added { warmth.shortened(head, cold_pulse, graded.level(dot)) } else { 0 }
+    }
+
+    work.add(graded.at_level(dots, level), warmth.shortened(head, cold_pulse, level))
+  }
 }
 
 // The time that a row takes if all of its dots are cold. Each batch is one burst, and each change
@@ -192,6 +224,35 @@ fn heat_burst(printer: Profile, edit work: Work) fails Pause {
   claim before Mechanism.battery() { Mechanism.latch never called }
   claim before Mechanism.alarm() { Mechanism.heaters_on never called }
   claim Mechanism.step never called
+
+  // What a dot is owed falls by exactly the time that it was heated.
+  claim if fails { Mechanism.heaters_on never called }
+  claim if fails {
+    every dot in 0..dots_per_row { work.owed(dot) == (old work).owed(dot) }
+  }
+
+  claim if succeeds {
+    last Mechanism.latch(dots) returned _
+      and last Mechanism.wait(asked) returned waited
+      and every dot in 0..dots_per_row {
+        heated = match waited {
+          :elapsed => asked
+          :woken(micros) => micros
+        }
+
+        work.owed(dot) == (old work).owed(dot) - if dots.has(dot) { heated } else { 0 }
+      }
+  }
+
+  claim every dot in 0..dots_per_row {
+    if work.has(dot) { (old work).has(dot) }
+  }
+
+  claim before Mechanism.latch(dots) {
+    every dot in 0..dots_per_row {
+      if dots.has(dot) { (old work).has(dot) }
+    }
+  }
 
   battery = Mechanism.battery()
   limit = power.dot_limit(printer, battery)

@@ -9,7 +9,7 @@
 // As the paper slows down, these fall away one at a time. If several went together, a small change
 // of speed would leave a band across a black area.
 import ../profile { Head, Micros }
-import ../row { Row, words_per_row }
+import ../row { Dot, Row, dots_per_row, words_per_row }
 
 pub const levels = 8
 
@@ -25,6 +25,12 @@ pub type History { last: Printed = Printed {}, earlier: Printed = Printed {} }
 
 // Each dot's level is a number of three bits, which are kept in three masks.
 pub type Warmth { ones: Row, twos: Row, fours: Row }
+
+pub spec fn Warmth.level(self, dot: Dot) -> Int {
+  Int(@ones.has(dot)) + 2 * Int(@twos.has(dot)) + 4 * Int(@fours.has(dot))
+}
+
+spec fn black(row: Row, dot: Int) -> Int { Int(0 <= dot < dots_per_row and row.has(dot)) }
 
 pub fn History.new() -> History { History {} }
 
@@ -53,6 +59,16 @@ fn Warmth.of(
   earlier: Row,
   earlier_heat: HeatLeft,
 ) -> Warmth {
+  // The masks give each dot the level that's described at the top of this file.
+  claim every dot in 0..dots_per_row {
+    result.level(dot)
+      == black(dots, dot - 1)
+        + black(dots, dot + 1)
+        + (if last.has(dot) { min(last_heat, 3) } else { 0 })
+        + (if last_heat == 4 { max(black(last, dot - 1), black(last, dot + 1)) } else { 0 })
+        + (if earlier_heat >= 2 { black(earlier, dot) } else { 0 })
+  }
+
   var warmth = Warmth { ones: Row.white(), twos: Row.white(), fours: Row.white() }
   for at in 0..words_per_row {
     above_ones = last.words[at] & mask_if(last_heat == 1 or last_heat >= 3)
@@ -73,6 +89,8 @@ fn Warmth.of(
 
 // Those of `dots` that are at this level.
 pub fn Warmth.at_level(self, dots: Row, level: Level) -> Row {
+  claim every dot in 0..dots_per_row { result.has(dot) == (dots.has(dot) and @level(dot) == level) }
+
   var row = dots
   for at in 0..words_per_row {
     row.words[at] &= @ones.words[at] ^ mask_if(level & 1 == 0)
