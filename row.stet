@@ -69,8 +69,6 @@ pub fn Row.union(self, other: Row) -> Row {
   for at in 0..words_per_row { row.words[at] |= other.words[at] }
   prove every at in 0..words_per_row {
     row.words[at].count_ones() <= @words[at].count_ones() + other.words[at].count_ones()
-  } by {
-    union_has_no_more_ones(@words[at], other.words[at])
   }
 
   row
@@ -119,8 +117,4 @@ fn highest_ones(word: u64, wanted: DotCount) -> u64 {
   }
 
   kept
-}
-
-proof fn union_has_no_more_ones(a: u64, b: u64) {
-  claim (a | b).count_ones() <= a.count_ones() + b.count_ones()
 }

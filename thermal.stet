@@ -202,6 +202,7 @@ fn longest_row_time(printer: Profile, dots: DotCount, limit: DotCount, pulse: Mi
   dots.ceil_div(limit) * (pulse + gap) + (warmth.levels - 1) * gap
 }
 
+// Heats the next burst, or as much of it as there's time for before an alarm.
 fn heat_burst(printer: Profile, edit work: Work) fails Pause {
   // The battery, as it was measured for this burst, can supply the dots that are latched.
   claim before Mechanism.heaters_on() {
@@ -223,7 +224,14 @@ fn heat_burst(printer: Profile, edit work: Work) fails Pause {
 
   claim before Mechanism.battery() { Mechanism.latch never called }
   claim before Mechanism.alarm() { Mechanism.heaters_on never called }
-  claim Mechanism.step never called
+  claim never uses Mechanism except [
+    Mechanism.battery,
+    Mechanism.latch,
+    Mechanism.alarm,
+    Mechanism.heaters_on,
+    Mechanism.wait,
+    Mechanism.heaters_off,
+  ]
 
   // What a dot is owed falls by exactly the time that it was heated.
   claim if fails { Mechanism.heaters_on never called }
@@ -244,6 +252,7 @@ fn heat_burst(printer: Profile, edit work: Work) fails Pause {
       }
   }
 
+  // Only dots that are owed heat are latched.
   claim every dot in 0..dots_per_row {
     if work.has(dot) { (old work).has(dot) }
   }
@@ -258,7 +267,6 @@ fn heat_burst(printer: Profile, edit work: Work) fails Pause {
   limit = power.dot_limit(printer, battery)
   if limit == 0 { fail :battery_low }
   burst = work.next_burst(limit)
-  proof power.fewer_dots_are_safe(printer, battery, limit, burst.dots.count())
   Mechanism.latch(burst.dots)
 
   // Latching takes time, so the alarms are read after it.

@@ -92,7 +92,6 @@ pub fn Work.next_burst(edit self, limit: DotCount) -> Burst {
   var dots = Row.white(), micros = @groups[@groups.size - 1].micros, first_group = @groups.size
   while room > 0 and first_group > 0 {
     invariant dots.count() + room <= limit
-    invariant @groups == old @groups
     invariant every dot in 0..dots_per_row {
       dots.has(dot) == (holders(@groups[first_group..], dot) > 0)
     }
@@ -132,7 +131,6 @@ pub fn Work.credit(edit self, burst: Burst, micros: Micros) {
   var left = 0
   for at in reverse burst.first_group..@groups.size {
     invariant at <= @groups.size and @groups[..at] == (old @groups)[..at]
-    invariant every dot in 0..dots_per_row { holders(@groups, dot) <= holders(old @groups, dot) }
     invariant every dot in 0..dots_per_row {
       time_of(@groups, dot)
         == time_of(old @groups, dot) - micros * holders((old @groups)[at..], dot)

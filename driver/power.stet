@@ -12,11 +12,6 @@ pub spec fn can_supply(profile: Profile, battery: Int, dots: Int) -> Bool {
     and sag <= (battery - profile.battery.floor_millivolts) * 1000 * ohms
 }
 
-pub proof fn fewer_dots_are_safe(profile: Profile, battery: Millivolts, most: Size, dots: Size) {
-  require dots <= most, can_supply(profile, battery, most)
-  claim can_supply(profile, battery, dots)
-}
-
 // The most dots that may be heated at once, given the voltage with the heaters off.
 pub fn dot_limit(profile: Profile, battery: Millivolts) -> DotCount {
   claim result == 0 or can_supply(profile, battery, result)

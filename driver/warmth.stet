@@ -104,6 +104,7 @@ pub fn Warmth.at_level(self, dots: Row, level: Level) -> Row {
 // The pulse for a dot at this level. It's rounded up, so that no black dot goes without.
 pub fn shortened(head: Head, cold_pulse: Micros, level: Level) -> Micros {
   claim result <= cold_pulse and (result > 0) == (cold_pulse > 0)
+  claim (result - 1) * 100 < cold_pulse * (100 - level * head.percent_per_level) <= result * 100
 
   cold_pulse - cold_pulse * level * head.percent_per_level / 100
 }
