@@ -12,3 +12,12 @@
 4. The heaters are off whenever the paper is missing, the motor has faulted or the lid is open.
 5. A pause never loses, repeats or shifts a row, and an overheated head rests until it has cooled.
 6. The motor is never asked to speed up faster than it can, and slows down ahead of heavy rows.
+
+## Other rules
+- A row's heating times are fixed when it begins. If the battery weakens or printing pauses partway through, its bursts get smaller or later, but its times don't change.
+- An alarm stops the paper at once, without a ramp. It starts again from its lowest speed.
+- The board clears its own alarms, including a motor fault. A step that faulted is tried again, and its row isn't heated again.
+- A battery that can't supply one dot also pauses white rows, since the motor needs it too.
+- A head that reads below -40 °C pauses as `too_cold`, since a loose thermistor reads that way and would hide overheating.
+- With nothing queued, `print` returns `:finished` without reading the sensors.
+- The queue has no limit. To abandon a receipt during a pause, make a new Printer.
