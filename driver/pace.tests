@@ -35,3 +35,15 @@ test "after a late row, the paper speeds up from the speed that it really had" {
   expect gears_for(light(5) + [(100, 5000)] + light(6)) == [0, 0, 1, 2, 3, 3, 1, 2, 3, 2, 1, 0]
   expect gears_for(light(5) + [(100, 50_000)] + light(6)) == [0, 0, 1, 2, 3, 3, 0, 1, 2, 2, 1, 0]
 }
+
+test "when the work grows without warning, the plan still drops only one gear" {
+  var pace = Pace.new(Motor { start_speed: 100, top_speed: 400, ramp_rows: 3 })
+  for _ in 0..5 {
+    pace.plan(100, _ => 0)
+    pace.record_step(pace.step_due(), pace.step_due())
+  }
+
+  expect pace.gear == 3
+  pace.plan(100, _ => 20_000)
+  expect pace.gear == 2
+}
