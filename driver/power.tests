@@ -1,4 +1,7 @@
+import random
 import ../profile { Battery }
+import ../tests/plain
+import ../tests/samples
 
 fn default_limit(battery: Millivolts) -> Int { dot_limit(Profile {}, battery) }
 
@@ -34,18 +37,27 @@ test default_pulse {
   6400, 25, 11 => 640
 }
 
-test "a pulse delivers the dot's energy" (millivolts: u16, celsius: WorkingCelsius, dots: u8) {
-  battery = 6218 + millivolts % 2200
-  together = Int(dots) % dot_limit(Profile {}, battery) + 1
-  volts = F64(battery) / 1000.0 * 176.0 / (176.0 + 0.5 * F64(together))
-  wanted = 140.0 * (1.0 - F64(celsius - 25) / 100.0) * 176.0 / (volts * volts)
+test "a pulse delivers the dot's energy" (seed: u64, celsius: WorkingCelsius) {
+  var rng = random.new(seed)
+  profile = if each(true, false) { Profile {} } else { samples.profile(edit rng) }
+  battery = u16(samples.flat_millivolts(profile) + rng.below(2200))
+  together = rng.below(dot_limit(profile, battery)) + 1
+  (ohms, pack_ohms) = (F64(profile.head.ohms), F64(profile.battery.milliohms) / 1000.0)
+  volts = F64(battery) / 1000.0 * ohms / (ohms + pack_ohms * F64(together))
+  microjoules = F64(profile.head.microjoules) * (1.0 - F64(celsius - 25) / 100.0)
 
   // The voltage is rounded down to a millivolt, and the time up to a microsecond.
-  pulse = F64(cold_pulse(Profile {}, battery, celsius, together))
-  expect wanted - 0.001 <= pulse <= wanted * 1.0004 + 1.0
+  pulse = F64(cold_pulse(profile, battery, celsius, together))
+  expect microjoules * ohms / volts.powi(2) - 0.001 <= pulse
+  expect pulse <= microjoules * ohms / (volts - 0.001).powi(2) + 1.0
 }
 
 test "any profile gives a pulse" (profile: Profile, battery: Millivolts, celsius: WorkingCelsius) {
   limit = dot_limit(profile, battery)
-  expect limit == 0 or cold_pulse(profile, battery, celsius, limit) > 0
+  expect limit == plain.dot_limit(profile, battery)
+  if limit > 0 {
+    expect 0
+      < cold_pulse(profile, battery, celsius, limit)
+      == plain.cold_pulse(profile, battery, celsius, limit)
+  }
 }

@@ -39,6 +39,13 @@ test levels_of {
   383, [], [0], [0, 383], 2000       => [0]
 }
 
+test "a row loses each quarter of its heat at the very end of the head's own time" (head: Head) {
+  for quarters in 1..=4 {
+    expect heat_left(head, quarters * head.fade_micros - 1) == 5 - quarters
+    expect heat_left(head, quarters * head.fade_micros) == 4 - quarters
+  }
+}
+
 test "one change of gear moves a black area by one level at most" {
   black = [4, 5, 6]
   area = [6250, 4491, 3687, 3202, 2869, 2622, 2430, 1563].map(period => {
@@ -48,18 +55,25 @@ test "one change of gear moves a black area by one level at most" {
   expect area == [4, 5, 6, 6, 6, 6, 7, 7]
 }
 
-test "the masks agree with the plain rule" (earlier: Row, last: Row, row: Row, a: u16, b: u16) {
-  (last_age, gap) = (Int(a) % 11_000, Int(b) % 11_000)
+test "the masks agree with the plain rule" (
+  head: Head,
+  earlier: Row,
+  last: Row,
+  row: Row,
+  a: u32,
+  b: u32,
+) {
+  (last_age, gap) = (Int(a) % (5 * head.fade_micros), Int(b) % (5 * head.fade_micros))
   var history = History.new()
   history.record(earlier, 0)
   history.record(last, gap)
-  warmth = history.warmth(Head {}, row, gap + last_age)
+  warmth = history.warmth(head, row, gap + last_age)
 
   around = plain.Surroundings { row, last, last_age, earlier, earlier_age: gap + last_age }
   for level in 0..levels {
     dots = warmth.at_level(row, level)
     for dot in 0..dots_per_row {
-      expect dots.has(dot) == (row.has(dot) and plain.level(around, dot) == level)
+      expect dots.has(dot) == (row.has(dot) and plain.level(head, around, dot) == level)
     }
   }
 }

@@ -1,4 +1,5 @@
 // The README's rules for heating times, a dot at a time. This calls none of the driver's code.
+import ../profile { Head, Profile }
 import ../row { Row }
 
 fn black(row: Row, dot: Int) -> Int {
@@ -9,35 +10,47 @@ fn black(row: Row, dot: Int) -> Int {
 // An age is the time since a row's heating began, in microseconds.
 pub data Surroundings { row: Row, last: Row, last_age: Int, earlier: Row, earlier_age: Int }
 
-pub fn level(around: Surroundings, dot: Int) -> Int {
+pub fn level(head: Head, around: Surroundings, dot: Int) -> Int {
   var sum = black(around.row, dot - 1) + black(around.row, dot + 1)
-  sum += black(around.last, dot) * (4 - around.last_age / 2500).clamp(0, 3)
-  if around.last_age < 2500 {
+  sum += black(around.last, dot) * (4 - around.last_age / head.fade_micros).clamp(0, 3)
+  if around.last_age < head.fade_micros {
     sum += max(black(around.last, dot - 1), black(around.last, dot + 1))
   }
 
-  if around.earlier_age < 7500 { sum += black(around.earlier, dot) }
+  if around.earlier_age < 3 * head.fade_micros { sum += black(around.earlier, dot) }
   sum
 }
 
-// The most dots that the default battery may heat at once, found by trying each number.
-pub fn dot_limit(millivolts: Int) -> Int {
-  milliamps = min(3500, (millivolts - 6000) * 2) - 400
+// The most dots that the battery may heat at once, found by trying each number.
+pub fn dot_limit(profile: Profile, millivolts: Int) -> Int {
+  pack = profile.battery
+  before_floor = (millivolts - pack.floor_millivolts) * 1000 / pack.milliohms
+  spare = min(Int(pack.max_milliamps), before_floor) - Int(pack.reserved_milliamps)
   var dots = 0
-  while dots < 384 and milliamps > 0 and (dots + 1) * millivolts <= milliamps * 176 { dots += 1 }
+  while dots < 384 and spare > 0 and (dots + 1) * millivolts <= spare * profile.head.ohms {
+    dots += 1
+  }
+
   dots
 }
 
-// Each dot's heating time in the default profile.
-pub fn pulses(around: Surroundings, millivolts: Int, celsius: Int) -> List<Int> {
+pub fn cold_pulse(profile: Profile, millivolts: Int, celsius: Int, together: Int) -> Int {
+  ohms = profile.head.ohms
+  loaded = millivolts * ohms * 1000 / (ohms * 1000 + together * profile.battery.milliohms)
+  (profile.head.microjoules * (125 - celsius) * ohms * 10_000).ceil_div(loaded * loaded)
+}
+
+// Each dot's heating time.
+pub fn pulses(profile: Profile, around: Surroundings, millivolts: Int, celsius: Int) -> List<Int> {
   count = List.filled_by(384, dot => black(around.row, dot)).sum()
+  limit = dot_limit(profile, millivolts)
   var batches = 1, together = 0
-  while batches * dot_limit(millivolts) < count { batches += 1 }
+  while batches * limit < count { batches += 1 }
   while together * batches < count { together += 1 }
 
-  loaded = millivolts * 352 / (352 + together)
-  cold = (140 * (125 - celsius) * 176 * 10_000).ceil_div(loaded * loaded)
+  cold = cold_pulse(profile, millivolts, celsius, together)
   List.filled_by(384, dot => {
-    black(around.row, dot) * (cold * (100 - 6 * level(around, dot))).ceil_div(100)
+    percent = 100 - profile.head.percent_per_level * level(profile.head, around, dot)
+    black(around.row, dot) * (cold * percent).ceil_div(100)
   })
 }

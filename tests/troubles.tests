@@ -5,27 +5,20 @@ import ../mechanism { Alarm, Mechanism }
 import ../simulator { Event, Simulator }
 import ../thermal { Printer, Profile, Row }
 import ./plain
-
-// Each band of rows is white, black, or noise of some density.
-fn picture(edit rng: random.Rng, rows: Int) -> List<Row> {
-  var percent = 0
-  List.filled_by(rows, _ => {
-    if rng.below(12) == 0 { percent = [0, 2, 10, 20, 50, 90, 100][rng.below(7)] }
-    var row = Row.white()
-    for dot in 0..384 {
-      if rng.below(100) < percent { row.set(dot) }
-    }
-
-    row
-  })
-}
+import ./samples { between }
 
 // Schedules something to go wrong within the next 200 ms, and to be put right within 20 ms of that.
-fn add_trouble(edit rng: random.Rng, edit simulator: Simulator) {
+fn add_trouble(edit rng: random.Rng, profile: Profile, edit simulator: Simulator) {
   alarm = Alarm.all[rng.below(3)]
   (trouble, cure): (Event, Event) = match rng.below(5) {
-    0 => (:battery(u16(6100 + rng.below(500))), :battery(u16(6300 + rng.below(2100))))
-    1 => (:temperature(rng.below(150) - 60), :temperature(rng.below(55)))
+    0 => {
+      weak = u16(samples.flat_millivolts(profile) + between(edit rng, -120, 400))
+      (:battery(weak), :battery(samples.charged(edit rng, profile)))
+    }
+    1 => {
+      extreme = between(edit rng, -60, profile.head.pause_celsius + 20)
+      (:temperature(extreme), :temperature(rng.below(profile.head.resume_celsius)))
+    }
     2 => (:jam, :clear(:motor_fault))
     else => (:raise(alarm), :clear(alarm))
   }
@@ -36,14 +29,20 @@ fn add_trouble(edit rng: random.Rng, edit simulator: Simulator) {
 }
 
 // What each row of the paper should get, given what the sensors read as the row could first begin.
-type Model { began: List<Int> = [], pulses: List<List<Int>> = [], is_cooling: Bool = false }
+type Model {
+  profile: Profile,
+  began: List<Int> = [],
+  pulses: List<List<Int>> = [],
+  is_cooling: Bool = false,
+}
 
 fn Model.before_advance(edit self, rows: [Row], printed: Int) {
   if Mechanism.alarm() is not none { return }
   (now, millivolts, celsius) = (Mechanism.now(), Int(Mechanism.battery()), Mechanism.temperature())
   if celsius < -40 { return }
-  @is_cooling = celsius >= 70 or (@is_cooling and celsius > 55)
-  if @is_cooling or @pulses.size > printed or plain.dot_limit(millivolts) == 0 { return }
+  head = @profile.head
+  @is_cooling = celsius >= head.pause_celsius or (@is_cooling and celsius > head.resume_celsius)
+  if @is_cooling or @pulses.size > printed or plain.dot_limit(@profile, millivolts) == 0 { return }
 
   around = plain.Surroundings {
     row: rows[printed],
@@ -54,14 +53,17 @@ fn Model.before_advance(edit self, rows: [Row], printed: Int) {
   }
 
   @began.push(now)
-  @pulses.push(plain.pulses(around, millivolts, celsius))
+  @pulses.push(plain.pulses(@profile, around, millivolts, celsius))
 }
 
 test "every dot gets its time exactly, whatever goes wrong" (seed: u64) {
-  var rng = random.new(seed), simulator = Simulator.new(), printer = Printer.new(), model = Model {}
-  rows = picture(edit rng, 50)
+  var rng = random.new(seed)
+  profile = if each(true, false) { Profile {} } else { samples.profile(edit rng) }
+  var simulator = Simulator.new(profile), printer = Printer.new(profile), model = Model { profile }
+  simulator.apply(:battery(samples.charged(edit rng, profile)))
+  rows = samples.picture(edit rng, 50)
   for row in rows { printer.push(row) }
-  for _ in 0..rng.below(40) { add_trouble(edit rng, edit simulator) }
+  for _ in 0..rng.below(40) { add_trouble(edit rng, profile, edit simulator) }
 
   loop {
     printed = simulator.paper.size
@@ -88,26 +90,33 @@ test "with nothing wrong, the paper never brakes hard" (seed: u64) {
   var rng = random.new(seed), simulator = Simulator.new(), printer = Printer.new()
   simulator.apply(:battery(u16(6300 + rng.below(2100))))
   simulator.apply(:temperature(rng.below(100) - 35))
-  for row in picture(edit rng, 120) { printer.push(row) }
+  for row in samples.picture(edit rng, 120) { printer.push(row) }
   expect (with Mechanism = edit simulator { printer.print() }) == :finished
   expect simulator.hard_stops == 0
 }
 
-test "any printer that can heat a dot prints just the black ones" (
+test "any printer that can heat a dot gives just the black ones their times" (
   profile: Profile,
   millivolts: u16,
   rows: [Row; 3],
 ) {
-  var simulator = Simulator.new(profile), printer = Printer.new(profile)
+  var simulator = Simulator.new(profile), printer = Printer.new(profile), model = Model { profile }
   simulator.apply(:battery(millivolts))
   for row in rows { printer.push(row) }
   loop {
     simulator.apply(:temperature(profile.head.resume_celsius))
-    match (with Mechanism = edit simulator { printer.advance() }) {
+    printed = simulator.paper.size
+    status = with Mechanism = edit simulator {
+      model.before_advance(rows, printed)
+      printer.advance()
+    }
+
+    match status {
       :printing => {}
       :finished => break
       :paused(reason) => {
         expect reason == :battery_low and simulator.bursts == 0
+        expect plain.dot_limit(profile, millivolts) == 0
         return
       }
     }
@@ -115,5 +124,6 @@ test "any printer that can heat a dot prints just the black ones" (
 
   for at, line in simulator.paper {
     expect every dot in 0..384 { (line.heat[dot] > 0) == rows[at].has(dot) }
+    expect line.heat[..] == model.pulses[at]
   }
 }
