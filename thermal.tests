@@ -57,6 +57,31 @@ test "an alarm at any moment of a row pauses it, and changes no dot's heat" {
   }
 }
 
+test "a row that's pushed just after the queue ran empty is still warm from the last two" {
+  var printer = Printer.new()
+  Mechanism.idle(10_000)
+  for _ in 0..3 {
+    printer.push(first_dots(1))
+    expect printer.print() == :finished
+    expect printer.print() == :finished
+  }
+
+  // The rows begin 501 and 6,250 µs apart. So the second dot has three levels from the one above
+  // it, and the third has two from that one and one from the first.
+  expect Mechanism.paper.map(line => line.heat[0]) == [453, 372, 372]
+}
+
+test "a row that's pushed in the middle of another changes none of its times" {
+  var printer = printer_with([first_dots(1)])
+  Mechanism.schedule(200, :raise(:lid_open))
+  expect printer.print() == :paused(:lid_open) and Mechanism.under_head[0] == 152
+
+  printer.push(first_dots(1))
+  Mechanism.apply(:clear(:lid_open))
+  expect printer.print() == :finished
+  expect Mechanism.paper.map(line => line.heat[0]) == [453, 399]
+}
+
 test "a failed step is tried again, without heating the row again" {
   var printer = printer_with([first_dots(1)])
   Mechanism.apply(:jam)

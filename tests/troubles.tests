@@ -56,25 +56,37 @@ fn Model.before_advance(edit self, rows: [Row], printed: Int) {
   @pulses.push(plain.pulses(@profile, around, millivolts, celsius))
 }
 
-test "every dot gets its time exactly, whatever goes wrong" (seed: u64) {
+test "every dot gets its time exactly, whenever its row is pushed and whatever goes wrong" (
+  seed: u64,
+) {
   var rng = random.new(seed)
   profile = if each(true, false) { Profile {} } else { samples.profile(edit rng) }
   var simulator = Simulator.new(profile), printer = Printer.new(profile), model = Model { profile }
   simulator.apply(:battery(samples.charged(edit rng, profile)))
   rows = samples.picture(edit rng, 50)
-  for row in rows { printer.push(row) }
   for _ in 0..rng.below(40) { add_trouble(edit rng, profile, edit simulator) }
 
+  // The application pushes all the rows at once, or keeps ahead of the paper, or falls behind it.
+  most_at_once = each(50, 8, 2)
+  var pushed = 0
   loop {
+    arriving = if most_at_once == rows.size { rows.size } else { rng.below(most_at_once) }
+    for row in rows[pushed..].first_items(arriving) {
+      printer.push(row)
+      pushed += 1
+    }
+
     printed = simulator.paper.size
     status = with Mechanism = edit simulator {
-      model.before_advance(rows, printed)
+      if printed < pushed { model.before_advance(rows, printed) }
       printer.advance()
     }
 
     expect not simulator.is_heating and simulator.is_motor_powered == (status is :printing)
-    expect printer.rows_left() + simulator.paper.size == rows.size
-    if status is :finished { break }
+    expect printer.rows_left() + simulator.paper.size == pushed
+    expect (status is :finished) == (simulator.paper.size == pushed)
+    if simulator.paper.size == rows.size { break }
+    if status is :finished { simulator.idle(rng.below(2 * profile.head.fade_micros)) }
     if status is :paused(reason) {
       expect simulator.paper.size == printed and simulator.clock < 60_000_000
       simulator.idle(rng.below(5000))
