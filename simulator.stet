@@ -207,7 +207,7 @@ pub Simulator is Mechanism {
   }
 
   fn release_motor(edit self) {
-    if @interval is some(last) and last * @profile.motor.start_speed < 1_000_000 {
+    if @interval is some(last) and speed_of(last) > F64(@profile.motor.start_speed) {
       @hard_stops += 1
     }
 

@@ -90,6 +90,13 @@ test "slowing down by more than the ramp allows is counted" {
   expect feed([6250, 4491, 3687, 6250]).hard_stops == 1
 }
 
+test "releasing the motor above its starting speed is counted" {
+  (intervals, hard_stops) = each((List.filled(2, 6250), 0), ([6250, 6249], 1))
+  var simulator = feed(intervals)
+  with Mechanism = edit simulator { Mechanism.release_motor() }
+  expect simulator.hard_stops == hard_stops
+}
+
 test "speeding up by more than the ramp allows stalls the motor" {
   sim.allow_panics(2)
   expect tasks.isolated(() => feed([6249]).clock) fails _

@@ -128,6 +128,27 @@ test status_at {
   1000 => :paused(:overheated)
 }
 
+// A generated test found this one. Its speed times its row's time overflowed in the simulator.
+test "a printer whose pulses last for years still finishes" {
+  slow = Profile {
+    head: Head { ohms: 3672, microjoules: 36_159 },
+    battery: profile.Battery {
+      floor_millivolts: 1,
+      milliohms: 1,
+      max_milliamps: 1,
+      reserved_milliamps: 0,
+    },
+    motor: profile.Motor { start_speed: 55_573, top_speed: 55_573 },
+  }
+
+  var simulator = Simulator.new(slow), printer = Printer.new(slow)
+  simulator.apply(:battery(2))
+  simulator.apply(:temperature(0))
+  for row in [Row.white(), first_dots(1)] { printer.push(row) }
+  expect (with Mechanism = edit simulator { printer.print() }) == :finished
+  expect simulator.paper[1].heat[0] == 165_969_810_000_000 and simulator.hard_stops == 0
+}
+
 test "a wait that wakes for no reason costs no heat" {
   var printer = printer_with([first_dots(1)])
   Mechanism.wait.answer_next(:woken(0))
