@@ -114,6 +114,18 @@ test "an overheated head finishes its row, and rests until it has cooled" {
   expect printer.print() == :finished and Mechanism.paper.size == 2
 }
 
+test "opening and closing the lid doesn't end an overheated head's rest" {
+  var printer = printer_with([Row.black()])
+  Mechanism.apply(:temperature(70))
+  expect printer.print() == :paused(:overheated)
+
+  Mechanism.apply(:temperature(60))
+  Mechanism.apply(:raise(:lid_open))
+  expect printer.print() == :paused(:lid_open)
+  Mechanism.apply(:clear(:lid_open))
+  expect printer.print() == :paused(:overheated) and Mechanism.bursts == 0
+}
+
 fn status_at(celsius: Int) -> Status {
   var simulator = Simulator.new(), printer = printer_with([first_dots(1)])
   simulator.apply(:temperature(celsius))

@@ -3,7 +3,7 @@
 import random
 import ../mechanism { Alarm, Mechanism }
 import ../simulator { Event, Simulator }
-import ../thermal { Printer, Profile, Row }
+import ../thermal { Pause, Printer, Profile, Row, Status }
 import ./plain
 import ./samples { between }
 
@@ -36,13 +36,17 @@ type Model {
   is_cooling: Bool = false,
 }
 
-fn Model.before_advance(edit self, rows: [Row], printed: Int) {
-  if Mechanism.alarm() is not none { return }
+// Returns the reason that the next call has to pause for at once, if there is one.
+fn Model.before_advance(edit self, rows: [Row], printed: Int) -> Pause? {
+  if printed == rows.size { return none }
+  if Mechanism.alarm() is some(alarm) { return Pause.from_name(alarm.name) }
   (now, millivolts, celsius) = (Mechanism.now(), Int(Mechanism.battery()), Mechanism.temperature())
-  if celsius < -40 { return }
+  if celsius < -40 { return :too_cold }
   head = @profile.head
   @is_cooling = celsius >= head.pause_celsius or (@is_cooling and celsius > head.resume_celsius)
-  if @is_cooling or @pulses.size > printed or plain.dot_limit(@profile, millivolts) == 0 { return }
+  if @is_cooling { return :overheated }
+  if @pulses.size > printed { return none }
+  if plain.dot_limit(@profile, millivolts) == 0 { return :battery_low }
 
   around = plain.Surroundings {
     row: rows[printed],
@@ -54,6 +58,39 @@ fn Model.before_advance(edit self, rows: [Row], printed: Int) {
 
   @began.push(now)
   @pulses.push(plain.pulses(@profile, around, millivolts, celsius))
+  none
+}
+
+// Has the printer advance once, and checks that it pauses when it has to, and for a real reason.
+// `rows` are all that have been pushed so far.
+fn Model.advance(
+  edit self,
+  edit printer: Printer,
+  edit simulator: Simulator,
+  rows: [Row],
+) -> Status {
+  (printed, bursts) = (simulator.paper.size, simulator.bursts)
+  due = with Mechanism = edit simulator { @before_advance(rows, printed) }
+  status = with Mechanism = edit simulator { printer.advance() }
+  if due is some(reason) {
+    expect status == :paused(reason) and simulator.bursts == bursts
+  } else if status is :paused(reason) {
+    // Something went wrong partway through the row. The head's temperature can wait for the next.
+    with Mechanism = edit simulator {
+      expect if reason is :battery_low {
+        plain.dot_limit(@profile, Mechanism.battery()) == 0
+      } else {
+        Mechanism.alarm()?.name == reason.name
+      }
+    }
+  }
+
+  expect not simulator.is_heating and simulator.is_motor_powered == (status is :printing)
+  expect printer.rows_left() + simulator.paper.size == rows.size
+  expect (status is :finished) == (simulator.paper.size == rows.size)
+  expect simulator.paper.size
+    == if status is :paused(_) { printed } else { min(printed + 1, rows.size) }
+  status
 }
 
 test "every dot gets its time exactly, whenever its row is pushed and whatever goes wrong" (
@@ -76,19 +113,11 @@ test "every dot gets its time exactly, whenever its row is pushed and whatever g
       pushed += 1
     }
 
-    printed = simulator.paper.size
-    status = with Mechanism = edit simulator {
-      if printed < pushed { model.before_advance(rows, printed) }
-      printer.advance()
-    }
-
-    expect not simulator.is_heating and simulator.is_motor_powered == (status is :printing)
-    expect printer.rows_left() + simulator.paper.size == pushed
-    expect (status is :finished) == (simulator.paper.size == pushed)
+    status = model.advance(edit printer, edit simulator, rows[..pushed])
     if simulator.paper.size == rows.size { break }
     if status is :finished { simulator.idle(rng.below(2 * profile.head.fade_micros)) }
     if status is :paused(reason) {
-      expect simulator.paper.size == printed and simulator.clock < 60_000_000
+      expect simulator.clock < 60_000_000
       simulator.idle(rng.below(5000))
       if reason is :motor_fault { simulator.apply(:clear(:motor_fault)) }
     }
@@ -96,6 +125,65 @@ test "every dot gets its time exactly, whenever its row is pushed and whatever g
 
   expect simulator.paper.size == rows.size and simulator.under_head.sum() == 0
   for at, line in simulator.paper { expect line.heat[..] == model.pulses[at] }
+}
+
+// What may happen while an overheated head rests.
+type Meanwhile = lid | paper | motor | loose_thermistor | flat_battery | new_row | a_minute
+
+test "an overheated head rests until it has cooled, whatever else happens meanwhile" (
+  seed: u64,
+  happenings: List<Meanwhile>,
+) {
+  var rng = random.new(seed)
+  profile = if each(true, false) { Profile {} } else { samples.profile(edit rng) }
+  (hot, cool) = (profile.head.pause_celsius, profile.head.resume_celsius)
+  charged = samples.charged(edit rng, profile)
+  var simulator = Simulator.new(profile), printer = Printer.new(profile), model = Model { profile }
+  var rows = List.filled(2, Row.black())
+  for row in rows { printer.push(row) }
+  simulator.apply(:battery(charged))
+  simulator.apply(:temperature(hot - 1))
+  expect model.advance(edit printer, edit simulator, rows) == :printing
+
+  // The rest may begin in the middle of a row, if an alarm had already paused it.
+  if each(true, false) {
+    simulator.apply(:temperature(hot - 1))
+    simulator.schedule(50, :raise(:lid_open))
+    expect model.advance(edit printer, edit simulator, rows) == :paused(:lid_open)
+    simulator.apply(:clear(:lid_open))
+  }
+
+  bursts = simulator.bursts
+  simulator.apply(:temperature(hot))
+  expect model.advance(edit printer, edit simulator, rows) == :paused(:overheated)
+  for happening in happenings {
+    match happening {
+      :lid => simulator.apply(:raise(:lid_open))
+      :paper => simulator.apply(:raise(:paper_missing))
+      :motor => simulator.apply(:raise(:motor_fault))
+      :loose_thermistor => simulator.apply(:temperature(-41))
+      :flat_battery => simulator.apply(:battery(0))
+      :new_row => {
+        rows.push(Row.white())
+        printer.push(Row.white())
+      }
+      :a_minute => {
+        simulator.idle(60_000_000)
+        simulator.apply(:temperature(cool + 1))
+      }
+    }
+
+    expect model.advance(edit printer, edit simulator, rows) is :paused(_)
+    for alarm in Alarm.all { simulator.apply(:clear(alarm)) }
+    simulator.apply(:battery(charged))
+    simulator.apply(:temperature(between(edit rng, cool + 1, hot)))
+    expect (with Mechanism = edit simulator { printer.print() }) == :paused(:overheated)
+  }
+
+  expect simulator.bursts == bursts and simulator.paper.size == 1
+  simulator.apply(:temperature(cool))
+  expect model.advance(edit printer, edit simulator, rows) is not :paused(_)
+  expect simulator.paper[1].heat[..] == model.pulses[1]
 }
 
 test "with nothing wrong, the paper never brakes hard" (seed: u64) {
@@ -117,13 +205,7 @@ test "any printer that can heat a dot gives just the black ones their times" (
   for row in rows { printer.push(row) }
   loop {
     simulator.apply(:temperature(profile.head.resume_celsius))
-    printed = simulator.paper.size
-    status = with Mechanism = edit simulator {
-      model.before_advance(rows, printed)
-      printer.advance()
-    }
-
-    match status {
+    match model.advance(edit printer, edit simulator, rows) {
       :printing => {}
       :finished => break
       :paused(reason) => {
