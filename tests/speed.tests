@@ -1,0 +1,91 @@
+// Compares the paper's speed with a plain version of the README's rules, on a board that's as slow
+// between bursts as its profile allows.
+import random
+import ../mechanism { Mechanism }
+import ../profile { Motor, Profile }
+import ../simulator { Simulator }
+import ../thermal { Printer, Row }
+import ./plain
+import ./samples { between }
+
+// Wraps the simulator, whose own latch takes 48 µs.
+type SlowBoard { gap_micros: u16 }
+
+SlowBoard is Mechanism {
+  forward now, battery, temperature, alarm, heaters_on, heaters_off, wait, step, release_motor
+
+  fn latch(self, dots: Row) {
+    _ = Mechanism.wait(Int(@gap_micros) - 48)
+    Mechanism.latch(dots)
+  }
+}
+
+// The time between steps in each gear: the shortest that isn't faster than a steady acceleration.
+fn periods_of(motor: Motor) -> List<Int> {
+  List.filled_by(motor.ramp_rows + 1, gear => {
+    squares = motor.start_speed.pow(2) * (motor.ramp_rows - gear) + motor.top_speed.pow(2) * gear
+    var period = 1_000_000 / motor.top_speed
+    while period * period * squares < 1_000_000_000_000 * motor.ramp_rows { period += 1 }
+    period
+  })
+}
+
+// The time to allow for each row: a cold pulse and a gap for each full batch, and seven more gaps
+// for the changes of level.
+fn allowances(profile: Profile, rows: [Row], millivolts: Int, celsius: Int) -> List<Int> {
+  limit = plain.dot_limit(profile, millivolts)
+  pulse = plain.cold_pulse(profile, millivolts, celsius, limit)
+  gap = Int(profile.head.burst_gap_micros)
+  rows.map(row => {
+    batches = row.count().ceil_div(limit)
+    if batches == 0 { 0 } else { batches * pulse + (batches + 7) * gap }
+  })
+}
+
+// Whether the motor could slow down from this gear, by one in each row, with no row late and before
+// the rows run out.
+fn is_safe(gear: Int, periods: [Int], ahead: [Int]) -> Bool {
+  if gear == 0 { return true }
+  ahead.size > gear and ahead[0] <= periods[gear] and is_safe(gear - 1, periods, ahead[1..])
+}
+
+test "each row goes as fast as the motor and the work ahead allow, and no faster" (seed: u64) {
+  var rng = random.new(seed)
+  profile = if each(true, false) { Profile {} } else { samples.profile(edit rng) }
+  (millivolts, rows) = (samples.charged(edit rng, profile), samples.picture(edit rng, 80))
+  periods = periods_of(profile.motor)
+  var simulator = Simulator.new(profile), printer = Printer.new(profile)
+  simulator.apply(:battery(millivolts))
+  for row in rows { printer.push(row) }
+
+  // Partway through, the head may warm up to where it has to brake, or to just below that.
+  braking_celsius = profile.head.pause_celsius - 3
+  (cool, warms_at) = (between(edit rng, -40, braking_celsius - 1), rng.below(2 * rows.size))
+  warm = braking_celsius - rng.below(2)
+
+  var gear = 0, is_in_gear = false
+  for at in 0..rows.size {
+    celsius = if at < warms_at { cool } else { warm }
+    ahead = allowances(profile, rows[at..], millivolts, celsius)
+    if celsius >= braking_celsius {
+      gear = max(gear - 1, 0)
+    } else if is_in_gear {
+      gear = min(gear + 1, profile.motor.ramp_rows)
+      while not is_safe(gear, periods, ahead) { gear -= 1 }
+    }
+
+    began = simulator.clock
+    simulator.apply(:temperature(celsius))
+    with Mechanism = edit simulator {
+      board = SlowBoard { gap_micros: profile.head.burst_gap_micros }
+      expect (with Mechanism = board { printer.advance() }) is not :paused(_)
+    }
+
+    // Only in the lowest gear may a row be late, and the motor then starts again.
+    taken = simulator.clock - began
+    expect taken == periods[gear] or (gear == 0 and periods[0] < taken <= ahead[0])
+    is_in_gear = at > 0 and taken == periods[gear]
+  }
+
+  expect simulator.paper.size == rows.size and simulator.hard_stops == 0
+}
