@@ -41,11 +41,21 @@ pub spec fn Work.has_burst(self, burst: Burst) -> Bool {
   }
 }
 
+// The largest batch, if `dots` are shared evenly among the fewest batches that the limit allows.
+pub spec fn even_share(dots: Int, limit: Int) -> Int {
+  opaque
+
+  if dots <= 0 or limit <= 0 { return 0 }
+  batches = (dots - 1) / limit + 1
+  (dots - 1) / batches + 1
+}
+
 // The size of batch that heats `dots` in as few batches as the limit allows, and as evenly. Even
 // batches pull the voltage down alike, and so print equally dark.
 pub fn even_batch_size(dots: DotCount, limit: DotCount) -> DotCount {
   require dots > 0, limit > 0
   claim 0 < result <= limit
+  claim result == even_share(dots, limit)
 
   dots.ceil_div(dots.ceil_div(limit))
 }

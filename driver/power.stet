@@ -1,5 +1,5 @@
 // What the battery can supply, and how long a dot has to be heated with it.
-import ../profile { Micros, Millivolts, Profile, WorkingCelsius }
+import ../profile { Battery, Micros, Millivolts, Profile, WorkingCelsius }
 import ../row { DotCount, dots_per_row }
 
 // Whether the battery can heat this many dots without harm, by Ohm's law. Each heater draws
@@ -12,9 +12,34 @@ pub spec fn can_supply(profile: Profile, battery: Int, dots: Int) -> Bool {
     and sag <= (battery - profile.battery.floor_millivolts) * 1000 * ohms
 }
 
+// The whole milliamps that are left for the heaters.
+spec fn spare_milliamps(pack: Battery, battery: Int) -> Int {
+  at_floor = ((battery - pack.floor_millivolts) * 1000).floor_div(pack.milliohms)
+  min(at_floor, Int(pack.max_milliamps)) - Int(pack.reserved_milliamps)
+}
+
+// The microseconds that give a cold dot its energy, rounded up. The pack's resistance and that of
+// `together` heaters divide the battery's voltage between them.
+pub spec fn cold_time(profile: Profile, battery: Int, celsius: Int, together: Int) -> Int {
+  opaque
+
+  heater = 1000 * profile.head.ohms
+  divider = heater + together * profile.battery.milliohms
+  if divider <= 0 { return 0 }
+  millivolts = battery * heater / divider
+  if millivolts <= 0 { return 0 }
+  picojoules = profile.head.microjoules * (100 - (celsius - 25)) * 10_000
+  (picojoules * profile.head.ohms).ceil_div(millivolts * millivolts)
+}
+
 // The most dots that may be heated at once, given the voltage with the heaters off.
 pub fn dot_limit(profile: Profile, battery: Millivolts) -> DotCount {
   claim result == 0 or can_supply(profile, battery, result)
+
+  // It's exactly as many as the spare current is enough for.
+  spec supply = spare_milliamps(profile.battery, battery) * profile.head.ohms
+  claim result == 0 or result * Int(battery) <= supply
+  claim result == dots_per_row or (result + 1) * Int(battery) > supply
 
   headroom = Int(battery) - profile.battery.floor_millivolts
   if headroom <= 0 { return 0 }
@@ -34,6 +59,8 @@ pub fn cold_pulse(
   celsius: WorkingCelsius,
   together: DotCount,
 ) -> Micros {
+  claim result == cold_time(profile, battery, celsius, together)
+
   head_milliohms = profile.head.ohms * 1000
   loaded = Int(battery) * head_milliohms / (head_milliohms + together * profile.battery.milliohms)
 

@@ -1,5 +1,4 @@
 import random
-import ../profile { Battery }
 import ../tests/plain
 import ../tests/samples
 

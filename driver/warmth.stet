@@ -32,15 +32,38 @@ pub spec fn Warmth.level(self, dot: Dot) -> Int {
 
 spec fn black(row: Row, dot: Int) -> Int { Int(0 <= dot < dots_per_row and row.has(dot)) }
 
+spec fn quarters_left(head: Head, age: Int) -> Int { (4 - age / head.fade_micros).clamp(0, 4) }
+
+// The rule at the top of this file, for a row whose heating begins now.
+pub spec fn History.level(self, head: Head, dots: Row, now: Int, dot: Dot) -> Int {
+  opaque
+
+  last_heat = quarters_left(head, now - @last.began)
+  beside = black(dots, dot - 1) + black(dots, dot + 1)
+  above = if @last.dots.has(dot) { min(last_heat, 3) } else { 0 }
+  corner = max(black(@last.dots, dot - 1), black(@last.dots, dot + 1))
+  two_up = Int(@earlier.dots.has(dot) and quarters_left(head, now - @earlier.began) >= 2)
+  beside + above + (if last_heat == 4 { corner } else { 0 }) + two_up
+}
+
+// The history once another row has begun.
+pub spec fn History.followed_by(self, dots: Row, now: Micros) -> History {
+  History { last: Printed { dots, began: now }, earlier: @last }
+}
+
 pub fn History.new() -> History { History {} }
 
 pub fn History.record(edit self, dots: Row, now: Micros) {
+  claim self == (old self).followed_by(dots, now)
+
   @earlier = @last
   @last = Printed { dots, began: now }
 }
 
 // The warmth of a row whose heating begins now.
 pub fn History.warmth(self, head: Head, dots: Row, now: Micros) -> Warmth {
+  claim every dot in 0..dots_per_row { result.level(dot) == @level(head, dots, now, dot) }
+
   last_heat = heat_left(head, now - @last.began)
   earlier_heat = heat_left(head, now - @earlier.began)
   Warmth.of(dots, @last.dots, last_heat, @earlier.dots, earlier_heat)
@@ -48,6 +71,8 @@ pub fn History.warmth(self, head: Head, dots: Row, now: Micros) -> Warmth {
 
 // Heat fades with time and not with rows, so slow paper or a pause brings back the full pulse.
 fn heat_left(head: Head, age: Int) -> HeatLeft {
+  claim result == quarters_left(head, age)
+
   fade = head.fade_micros
   Int(age < fade) + Int(age < 2 * fade) + Int(age < 3 * fade) + Int(age < 4 * fade)
 }
