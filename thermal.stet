@@ -8,10 +8,11 @@ pub module
 import ./driver/bursts { Work }
 import ./driver/pace { Pace }
 import ./driver/power
+import ./driver/timing { Start }
 import ./driver/warmth { History, Warmth }
 import ./mechanism { Alarm, Mechanism }
 import ./profile { Head, Micros, WorkingCelsius }
-import ./row { DotCount, dots_per_row }
+import ./row { Dot, DotCount, dots_per_row }
 
 pub type Row = row.Row
 pub type Profile = profile.Profile
@@ -32,7 +33,8 @@ pub type Status = printing | finished | paused(Pause)
 const braking_degrees = 3
 
 // Looking ahead reads each row's count many times.
-data Queued { dots: Row, count: DotCount }
+type Queued { dots: Row, count: DotCount }
+  claim @count == @dots.count()
 
 // There's one for each head, since a copy would heat the same dots again.
 pub unique type Printer {
@@ -42,6 +44,8 @@ pub unique type Printer {
   // Whether the first row's pulses have been worked out. If so, `work` has what's left of them.
   is_row_begun: Bool = false,
   work: Work = Work.new(),
+  // What those pulses were worked out from.
+  start: ProofOnly<Start> = proof_only(Start {}),
   history: History = History.new(),
   is_cooling: Bool = false,
   pace: Pace,
@@ -118,6 +122,8 @@ fn Printer.stop(edit self) {
 }
 
 fn Printer.print_row(edit self) fails Pause {
+  proved require @rows.size > 0
+
   check_alarms()
   celsius = @check_temperature()
   if not @is_row_begun { @begin_row(celsius) }
@@ -145,6 +151,25 @@ fn Printer.check_temperature(edit self) -> WorkingCelsius fails Pause {
 // Works out the paper's speed and every dot's pulse. The pulses then stay as they are, whatever
 // happens before the row is done.
 fn Printer.begin_row(edit self, celsius: WorkingCelsius) fails Pause {
+  proved require not @is_row_begun and @rows.size > 0
+
+  // Each dot is owed its calculated time, for what the board says now.
+  claim if succeeds {
+    last Mechanism.battery returned battery
+      and last Mechanism.now returned now
+      and @start == Start { history: old @history, battery, celsius, now }
+      and @history == (old @history).followed_by(@rows[0].dots, now)
+  }
+
+  claim if succeeds {
+    every dot in 0..dots_per_row {
+      @work.owed(dot) == timing.heating_time(@profile, @start, @rows[0].dots, dot)
+    }
+  }
+
+  claim @is_row_begun == succeeds
+  claim if fails { @history == old @history }
+
   Queued { dots, count } = @rows[0]
   battery = Mechanism.battery()
   limit = power.dot_limit(@profile, battery)
@@ -168,6 +193,7 @@ fn Printer.begin_row(edit self, celsius: WorkingCelsius) fails Pause {
     add_pulses(edit @work, @profile.head, dots, graded, cold_pulse)
   }
 
+  @start = proof_only(Start { history: @history, battery, celsius, now })
   @history.record(dots, now)
   @is_row_begun = true
 }

@@ -46,6 +46,13 @@ pub spec fn History.level(self, head: Head, dots: Row, now: Int, dot: Dot) -> In
   beside + above + (if last_heat == 4 { corner } else { 0 }) + two_up
 }
 
+// Each level takes the same share off a cold dot's time, and what's left is rounded up.
+pub spec fn warm_time(head: Head, cold_time: Int, level: Int) -> Int {
+  opaque
+
+  (cold_time * (100 - level * head.percent_per_level)).ceil_div(100)
+}
+
 // The history once another row has begun.
 pub spec fn History.followed_by(self, dots: Row, now: Micros) -> History {
   History { last: Printed { dots, began: now }, earlier: @last }
@@ -130,6 +137,7 @@ pub fn Warmth.at_level(self, dots: Row, level: Level) -> Row {
 pub fn shortened(head: Head, cold_pulse: Micros, level: Level) -> Micros {
   claim result <= cold_pulse and (result > 0) == (cold_pulse > 0)
   claim (result - 1) * 100 < cold_pulse * (100 - level * head.percent_per_level) <= result * 100
+  claim result == warm_time(head, cold_pulse, level)
 
   cold_pulse - cold_pulse * level * head.percent_per_level / 100
 }
