@@ -36,6 +36,13 @@ const braking_degrees = 3
 type Queued { dots: Row, count: DotCount }
   claim @count == @dots.count()
 
+// What one burst did to the paper.
+data Heated { dots: Row, micros: Micros }
+
+spec fn Heated.time_of(self, dot: Dot) -> Int {
+  if @dots.has(dot) { @micros } else { 0 }
+}
+
 // There's one for each head, since a copy would heat the same dots again.
 pub unique type Printer {
   profile: Profile,
@@ -52,9 +59,37 @@ pub unique type Printer {
 }
   // The paper never moves on while heat is owed, and heat is only owed to the first row's dots.
   claim @is_row_begun or @work.is_done()
+  claim if @is_row_begun { @rows.size > 0 }
   claim every dot in 0..dots_per_row {
     if @work.has(dot) { @rows.size > 0 and @rows[0].dots.has(dot) }
   }
+
+// How long a dot has been heated so far in this call.
+spec fn heat_given(dot: Dot) -> Int {
+  heat_burst.calls.sum(call => if call.result is some(heated) { heated.time_of(dot) } else { 0 })
+}
+
+// How long a dot of the row under the head was heated in earlier calls. `advance` proves that this
+// is what it says, since it grows by just the heat that's given, until the paper moves.
+spec fn Printer.heat_had(self, dot: Dot) -> Int {
+  if not @is_row_begun or @rows.size == 0 { return 0 }
+  timing.heating_time(@profile, @start, @rows[0].dots, dot) - @work.owed(dot)
+}
+
+// What the first row's times are calculated from. Unless it has begun already, that's the board's
+// first answers in this call.
+spec fn Printer.row_start(self) -> Start {
+  if @is_row_begun {
+    @start
+  } else {
+    Start {
+      history: @history,
+      battery: Mechanism.battery.calls.first()?.result else 0,
+      celsius: Mechanism.temperature.calls.first()?.result else 0,
+      now: Mechanism.now.calls.first()?.result else 0,
+    }
+  }
+}
 
 pub fn Printer.new(profile: Profile = Profile {}) -> Printer {
   Printer { profile, pace: Pace.new(profile.motor) }
@@ -93,6 +128,29 @@ pub fn Printer.advance(edit self) -> Status uses Mechanism {
     }
   }
 
+  // The paper is only stepped once each dot of the row has had exactly its calculated time.
+  claim before Mechanism.step() {
+    old @rows.size > 0 and every dot in 0..dots_per_row {
+      (old self).heat_had(dot) + heat_given(dot)
+        == timing.heating_time(old @profile, (old self).row_start(), (old @rows)[0].dots, dot)
+    }
+  }
+
+  // Until then, a pause loses no heat and changes no time. No heat spills over to the next row.
+  claim before Mechanism.heaters_on() { Mechanism.step never called }
+  claim every dot in 0..dots_per_row {
+    @heat_had(dot)
+      == if Mechanism.step returned :moved { 0 } else { (old self).heat_had(dot) + heat_given(dot) }
+  }
+
+  claim if Mechanism.step returned :moved {
+    not @is_row_begun
+  } else {
+    @is_row_begun or not old @is_row_begun
+  }
+
+  claim if @is_row_begun { @start == (old self).row_start() }
+
   // The paper only moves if there was no alarm when the driver last looked.
   claim before Mechanism.step() { last Mechanism.alarm returned none }
 
@@ -127,7 +185,12 @@ fn Printer.print_row(edit self) fails Pause {
   check_alarms()
   celsius = @check_temperature()
   if not @is_row_begun { @begin_row(celsius) }
-  while not @work.is_done() { heat_burst(@profile, edit @work) }
+  spec owed = @work
+  while not @work.is_done() {
+    invariant every dot in 0..dots_per_row { @work.owed(dot) + heat_given(dot) == owed.owed(dot) }
+
+    _ = heat_burst(@profile, edit @work)
+  }
 
   ready_at = Mechanism.now()
   wait_until(@pace.step_due())
@@ -229,7 +292,7 @@ fn longest_row_time(printer: Profile, dots: DotCount, limit: DotCount, pulse: Mi
 }
 
 // Heats the next burst, or as much of it as there's time for before an alarm.
-fn heat_burst(printer: Profile, edit work: Work) fails Pause {
+fn heat_burst(printer: Profile, edit work: Work) -> Heated fails Pause {
   // The battery, as it was measured for this burst, can supply the dots that are latched.
   claim before Mechanism.heaters_on() {
     last Mechanism.battery returned battery
@@ -259,23 +322,21 @@ fn heat_burst(printer: Profile, edit work: Work) fails Pause {
     Mechanism.heaters_off,
   ]
 
-  // What a dot is owed falls by exactly the time that it was heated.
+  // The result is the dots that were latched, and the time that the heaters were on.
   claim if fails { Mechanism.heaters_on never called }
-  claim if fails {
-    every dot in 0..dots_per_row { work.owed(dot) == (old work).owed(dot) }
-  }
-
   claim if succeeds {
     last Mechanism.latch(dots) returned _
       and last Mechanism.wait(asked) returned waited
-      and every dot in 0..dots_per_row {
-        heated = match waited {
-          :elapsed => asked
-          :woken(micros) => micros
-        }
-
-        work.owed(dot) == (old work).owed(dot) - if dots.has(dot) { heated } else { 0 }
+      and result.dots == dots
+      and result.micros == match waited {
+        :elapsed => asked
+        :woken(micros) => micros
       }
+  }
+
+  // What a dot is owed falls by exactly that.
+  claim every dot in 0..dots_per_row {
+    work.owed(dot) == (old work).owed(dot) - if succeeds { result.time_of(dot) } else { 0 }
   }
 
   // Only dots that are owed heat are latched.
@@ -301,7 +362,9 @@ fn heat_burst(printer: Profile, edit work: Work) fails Pause {
   waited = Mechanism.wait(burst.micros)
   Mechanism.heaters_off()
 
-  work.credit(burst, if waited is :woken(micros) { micros } else { burst.micros })
+  micros = if waited is :woken(sooner) { sooner } else { burst.micros }
+  work.credit(burst, micros)
+  Heated { dots: burst.dots, micros }
 }
 
 // When this succeeds, the last thing that it did was to find no alarm.
