@@ -64,6 +64,13 @@ pub unique type Printer {
     if @work.has(dot) { @rows.size > 0 and @rows[0].dots.has(dot) }
   }
 
+  // Apart from printing, a caller can only add to the queue. So the claims of one call of `advance`
+  // carry over to the next.
+  claim every pub method except [advance, print] {
+    identical(self, Printer { ..old self, rows: @rows })
+      and (old @rows).items().is_prefix_of(@rows.items())
+  }
+
 // How long a dot has been heated so far in this call.
 spec fn heat_given(dot: Dot) -> Int {
   heat_burst.calls.sum(call => if call.result is some(heated) { heated.time_of(dot) } else { 0 })
@@ -92,12 +99,19 @@ spec fn Printer.row_start(self) -> Start {
 }
 
 pub fn Printer.new(profile: Profile = Profile {}) -> Printer {
+  claim result.profile == profile and result.rows.is_empty() and result.history == History.new()
+  claim every dot in 0..dots_per_row { result.heat_had(dot) == 0 }
+
   Printer { profile, pace: Pace.new(profile.motor) }
 }
 
 // Adds a row to the end of the queue. The paper only goes as fast as it can stop within the rows
 // that are queued, so keep more than the motor's `ramp_rows` of them there.
-pub fn Printer.push(edit self, dots: Row) { @rows.push_back(Queued { dots, count: dots.count() }) }
+pub fn Printer.push(edit self, dots: Row) {
+  claim @rows.items() == (old @rows).items() + [Queued { dots, count: dots.count() }]
+
+  @rows.push_back(Queued { dots, count: dots.count() })
+}
 
 // The rows that the paper hasn't moved past yet.
 pub fn Printer.rows_left(self) -> Size { @rows.size }
@@ -107,9 +121,23 @@ pub fn Printer.print(edit self) -> Status uses Mechanism {
   claim never uses Mechanism except [Printer.advance]
   claim result is not :printing
 
+  // It changes nothing before, between or after those calls.
+  claim before Printer.advance(printer) { is_as_advance_left_it(printer, old self) }
+  claim last Printer.advance(left) returned status and identical(self, left) and result == status
+
   loop {
+    invariant is_as_advance_left_it(self, old self)
+
     status = @advance()
     if status is not :printing { return status }
+  }
+}
+
+spec fn is_as_advance_left_it(printer: Printer, at_first: Printer) -> Bool {
+  if Printer.advance called {
+    last Printer.advance(left) returned :printing and identical(printer, left)
+  } else {
+    identical(printer, at_first)
   }
 }
 
@@ -150,6 +178,13 @@ pub fn Printer.advance(edit self) -> Status uses Mechanism {
   }
 
   claim if @is_row_begun { @start == (old self).row_start() }
+
+  // A row enters the history as it begins. Nothing else changes that, even if the queue runs empty.
+  claim if not old @is_row_begun and (@is_row_begun or Mechanism.step returned :moved) {
+    @history == (old @history).followed_by((old @rows)[0].dots, (old self).row_start().now)
+  } else {
+    @history == old @history
+  }
 
   // The paper only moves if there was no alarm when the driver last looked.
   claim before Mechanism.step() { last Mechanism.alarm returned none }
