@@ -98,6 +98,13 @@ spec fn Printer.row_start(self) -> Start {
   }
 }
 
+// Whether this call has found the head fit to print.
+spec fn Printer.is_head_ready(self) -> Bool {
+  last Mechanism.temperature returned celsius
+    and -40 <= celsius < @profile.head.pause_celsius
+    and (not @is_cooling or celsius <= @profile.head.resume_celsius)
+}
+
 pub fn Printer.new(profile: Profile = Profile {}) -> Printer {
   claim result.profile == profile and result.rows.is_empty() and result.history == History.new()
   claim every dot in 0..dots_per_row { result.heat_had(dot) == 0 }
@@ -185,6 +192,22 @@ pub fn Printer.advance(edit self) -> Status uses Mechanism {
   } else {
     @history == old @history
   }
+
+  // Only a reading of the head's temperature can begin or end a rest.
+  claim Mechanism.temperature.calls.size <= 1
+  claim if last Mechanism.temperature returned celsius and celsius >= -40 {
+    @is_cooling
+      == (celsius >= @profile.head.pause_celsius
+        or (old @is_cooling and celsius > @profile.head.resume_celsius))
+  } else {
+    @is_cooling == old @is_cooling
+  }
+
+  // Nothing is heated or moved while the head is too hot or resting, and only then is that the
+  // reason.
+  claim before Mechanism.heaters_on() { (old self).is_head_ready() }
+  claim before Mechanism.step() { (old self).is_head_ready() }
+  claim if result is :paused(:overheated) { @is_cooling }
 
   // The paper only moves if there was no alarm when the driver last looked.
   claim before Mechanism.step() { last Mechanism.alarm returned none }
