@@ -29,11 +29,20 @@ pub fn Row.black() -> Row { Row { words: [u64.max_value(); words_per_row] } }
 // A short row is white on the right.
 pub fn Row.from_bytes(bytes: [u8]) -> Row fails TooWide {
   claim fails == (bytes.size > bytes_per_row)
+  claim if succeeds {
+    every dot in 0..dots_per_row {
+      result.has(dot) == (dot / 8 < bytes.size and (bytes[dot / 8] >> (7 - dot % 8)) & 1 == 1)
+    }
+  }
 
   if bytes.size > bytes_per_row { fail TooWide { bytes: bytes.size } }
   var padded = [u8(0); bytes_per_row], row = Row.white()
   padded[..bytes.size].copy_from(bytes)
   for at in 0..words_per_row { row.words[at] = padded.load_be64(at * 8) }
+  prove every dot in 0..dots_per_row {
+    row.has(dot) == ((padded[dot / 8] >> (7 - dot % 8)) & 1 == 1)
+  }
+
   row
 }
 

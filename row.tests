@@ -12,6 +12,12 @@ test "the first byte's highest bit is the leftmost dot" {
   expect Row.from_bytes([0, 0, 0, 0, 0, 0, 0, 0x01, 0x80]).black_dots() == [63, 64]
 }
 
+test "each bit of each byte is its own dot" {
+  dot = each(0..dots_per_row)
+  bytes = List.filled(dot / 8, u8(0)) + [u8(0x80) >> (dot % 8)]
+  expect Row.from_bytes(bytes).black_dots() == [dot]
+}
+
 test "a row may be empty or fill the head, but can't be wider" {
   expect Row.from_bytes([]) == Row.white()
   expect Row.from_bytes(List.filled(48, u8(0xff))) == Row.black()

@@ -69,6 +69,8 @@ pub unique type Printer {
   claim every pub method except [advance, print] {
     identical(self, Printer { ..old self, rows: @rows })
       and (old @rows).items().is_prefix_of(@rows.items())
+      and not Mechanism.heaters_on called
+      and not Mechanism.step called
   }
 
 // How long a dot has been heated so far in this call.
@@ -219,6 +221,12 @@ pub fn Printer.advance(edit self) -> Status uses Mechanism {
   } else {
     @rows.items() == (old @rows).items()
   }
+
+  // The status says what happened, and the motor is released unless there's more to do at once.
+  claim (result is :finished) == @rows.is_empty()
+  claim (result is :paused(_)) == (old @rows.size > 0 and not Mechanism.step returned :moved)
+  claim (Mechanism.release_motor called) == (result is not :printing)
+  claim before Mechanism.step() { Mechanism.release_motor never called }
 
   if not @rows.is_empty() {
     @print_row() catch reason {
