@@ -35,6 +35,20 @@ test "a tired battery prints a black row in smaller bursts" {
   expect Mechanism.paper[0].heat.all(micros => micros > 0)
 }
 
+test "a row is heated in even batches, coldest first" {
+  // The 40 dots on the right have no black neighbors.
+  solid = first_dots(40)
+  var spaced = Row.white()
+  for at in 0..40 { spaced.set(300 + 2 * at) }
+  var printer = printer_with([solid.union(spaced)])
+  expect printer.print() == :finished
+
+  // The two ends of the solid run are the coldest of it, and go on after the rest is done.
+  var ends = Row.white()
+  for dot in [0, 39] { ends.set(dot) }
+  expect Mechanism.latch.calls.map(call => call.args.dots) == [spaced, solid, ends]
+}
+
 test "an alarm at any moment of a row pauses it, and changes no dot's heat" {
   var calm = Simulator.new(), printer = printer_with([first_dots(70)])
   expect (with Mechanism = edit calm { printer.print() }) == :finished

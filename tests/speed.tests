@@ -1,14 +1,15 @@
-// Compares the paper's speed with a plain version of the README's rules, on a board that's as slow
-// between bursts as its profile allows.
+// Compares the paper's speed with a plain version of the README's rules, on less perfect boards
+// than the simulator.
 import random
 import ../mechanism { Mechanism }
-import ../profile { Motor, Profile }
+import ../profile { Micros, Motor, Profile }
 import ../simulator { Simulator }
 import ../thermal { Printer, Row }
 import ./plain
 import ./samples { between }
 
-// Wraps the simulator, whose own latch takes 48 µs.
+// Wraps the simulator, whose own latch takes 48 µs, to be as slow between bursts as a profile
+// allows.
 type SlowBoard { gap_micros: u16 }
 
 SlowBoard is Mechanism {
@@ -88,4 +89,54 @@ test "each row goes as fast as the motor and the work ahead allow, and no faster
   }
 
   expect simulator.paper.size == rows.size and simulator.hard_stops == 0
+}
+
+// Wraps the simulator with a timer that wakes early for no reason, and a step that's slow to begin.
+type RestlessBoard { longest_wait: Micros, step_micros: Micros }
+
+RestlessBoard is Mechanism {
+  forward now, battery, temperature, alarm, latch, heaters_on, heaters_off, release_motor
+
+  fn wait(self, micros: Micros) -> Mechanism.wait {
+    waited = Mechanism.wait(min(micros, @longest_wait))
+    if waited is :elapsed and micros > @longest_wait { :woken(@longest_wait) } else { waited }
+  }
+
+  fn step(self) -> Mechanism.step {
+    _ = Mechanism.wait(@step_micros)
+    Mechanism.step()
+  }
+}
+
+test "a timer that wakes early, or a step that's a little late, doesn't upset the ramp" {
+  board = RestlessBoard { longest_wait: each(700, 10_000), step_micros: each(0, 5) }
+  var simulator = Simulator.new(), printer = Printer.new()
+  for _ in 0..40 { printer.push(Row.white()) }
+  with Mechanism = edit simulator {
+    expect (with Mechanism = board { printer.print() }) == :finished
+  }
+
+  periods = periods_of(Motor {})
+  for at in 1..40 {
+    gear = min(min(at - 1, 39 - at), 16)
+    interval = simulator.paper[at].fed_at - simulator.paper[at - 1].fed_at
+    expect interval == periods[gear] + board.step_micros
+  }
+}
+
+test "after a pause between rows at full speed, the paper starts from its lowest speed" {
+  var simulator = Simulator.new(), printer = Printer.new()
+  for _ in 0..80 { printer.push(Row.white()) }
+  for _ in 0..30 {
+    expect (with Mechanism = edit simulator { printer.advance() }) == :printing
+  }
+
+  simulator.apply(:raise(:paper_missing))
+  expect (with Mechanism = edit simulator { printer.print() }) == :paused(:paper_missing)
+
+  simulator.apply(:clear(:paper_missing))
+  expect (with Mechanism = edit simulator { printer.print() }) == :finished
+  intervals =
+    List.filled_by(4, at => simulator.paper[29 + at].fed_at - simulator.paper[28 + at].fed_at)
+  expect intervals == [1563, 6250, 6250, 4491]
 }
