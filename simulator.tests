@@ -75,6 +75,43 @@ test complaint {
   0, :battery(8400), 90        => "a burst drew too much current"
 }
 
+type Mistake = reuse_measurement | latch_while_heating | step_while_heating | step_during_alarm
+
+// The panic that a driver's mistake ends in, once it has switched the heaters on.
+fn complaint_about(mistake: Mistake) -> Text {
+  sim.allow_panics(1)
+  tasks.isolated(() => {
+    var simulator = Simulator.new()
+    with Mechanism = edit simulator { switch_on(1) }
+    if mistake is :step_during_alarm { simulator.apply(:raise(:lid_open)) }
+    with Mechanism = edit simulator {
+      match mistake {
+        :reuse_measurement => {
+          Mechanism.heaters_off()
+          Mechanism.heaters_on()
+        }
+        :latch_while_heating => Mechanism.latch(Row.white())
+        :step_while_heating => _ = Mechanism.step()
+        :step_during_alarm => {
+          Mechanism.heaters_off()
+          _ = Mechanism.step()
+        }
+      }
+    }
+  }) catch _ {
+    return (runtime.last_stop() else panic("it was stopped")).message
+  }
+
+  ""
+}
+
+test complaint_about {
+  :reuse_measurement   => "a burst began without measuring the battery"
+  :latch_while_heating => "a row was latched with the heaters on"
+  :step_while_heating  => "the paper moved with the heaters on"
+  :step_during_alarm   => "the motor was stepped during an alarm"
+}
+
 fn feed(intervals: [Int]) -> Simulator {
   var simulator = Simulator.new()
   for micros in [0] + intervals {
