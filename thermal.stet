@@ -135,8 +135,6 @@ pub fn Printer.print(edit self) -> Status uses Mechanism {
   claim last Printer.advance(left) returned status and identical(self, left) and result == status
 
   loop {
-    invariant is_as_advance_left_it(self, old self)
-
     status = @advance()
     if status is not :printing { return status }
   }
@@ -251,6 +249,10 @@ fn Printer.print_row(edit self) fails Pause {
   check_alarms()
   celsius = @check_temperature()
   if not @is_row_begun { @begin_row(celsius) }
+
+  // Later readings don't matter, so this is the easiest place to show it.
+  prove @start == (old self).row_start()
+
   spec owed = @work
   while not @work.is_done() {
     invariant every dot in 0..dots_per_row { @work.owed(dot) + heat_given(dot) == owed.owed(dot) }

@@ -48,7 +48,16 @@ pub fn dot_limit(profile: Profile, battery: Millivolts) -> DotCount {
   spare = milliamps - Int(profile.battery.reserved_milliamps)
   if spare <= 0 { return 0 }
 
-  min(spare * profile.head.ohms / Int(battery), dots_per_row)
+  dots = min(spare * profile.head.ohms / Int(battery), dots_per_row)
+
+  // The whole current is within `milliamps`, and that much doesn't sag past the headroom.
+  proof {
+    ohms = profile.head.ohms
+    prove dots * Int(battery) + Int(profile.battery.reserved_milliamps) * ohms <= milliamps * ohms
+    prove milliamps * ohms * profile.battery.milliohms <= headroom * 1000 * ohms
+  }
+
+  dots
 }
 
 // How long to heat a cold dot, when `together` dots share the battery and pull its voltage down.
