@@ -4,6 +4,7 @@
 - **Which mechanism is it?** SPEC.md names none. The driver assumes the usual handheld one: 58 mm paper, 384 dots, 8 rows to the millimeter and one motor step to a row. The default numbers for the head, the battery and the motor are typical ones, and need replacing from the real data sheets.
 - **How soon is "off whenever"?** Software can't act before it's told. The driver needs the board to wake it when the paper runs out, the lid opens or the motor faults, and switches the heaters off as its next act. On a real board they stay on for that wake-up time, unless the board also gates the strobe.
 - **Should a receipt start again on a new roll?** The driver carries on from the dot where it stopped. Only the application knows whether a second copy of a payment slip is allowed.
+- **Should a rest outlast its Printer?** The only way to abandon a receipt is to make a new Printer, and that doesn't know that the head was resting. It still pauses at 70 °C, but prints at 69 °C and doesn't wait for 55 °C. If receipts will be abandoned while the head is hot, Printer needs a call that empties its queue.
 
 ## Rules that always hold
 1. No burst heats more dots than the battery voltage that was just measured allows.
@@ -19,5 +20,6 @@
 - The board clears its own alarms, including a motor fault. A step that faulted is tried again, and its row isn't heated again.
 - A battery that can't supply one dot also pauses white rows, since the motor needs it too.
 - A head that reads below -40 °C pauses as `too_cold`, since a loose thermistor reads that way and would hide overheating.
+- An alarm is reported ahead of the temperature, which isn't read until the alarm clears. A rest that had begun carries on afterward. A head that only passed its limit while an alarm was raised doesn't begin one.
 - With nothing queued, `print` returns `:finished` without reading the sensors.
 - The queue has no limit. To abandon a receipt during a pause, make a new Printer.

@@ -48,24 +48,31 @@ The numbers here are the default profile's.
 - **Bursts.** The battery is measured before each one. The current that it can supply, without passing 3.5 A or sagging below 6 V, gives the most dots that may be heated: 57 at 7.4 V, and 11 at 6.4 V. A row's dots are split by population count into batches of about equal size, coldest first.
 - **Heating time.** A cold dot gets the time that delivers 140 µJ at the voltage that its batch leaves, with 1% less for each degree above 25 °C. Each level of warmth takes 6% off that.
 - **Warmth.** A row loses a quarter of its heat every 2.5 ms. A dot gains a level for each black dot beside it, and a level for each quarter that's left in a black dot above it, up to three. It gains one for a black dot diagonally above that has all its heat, and one for a black dot two rows up that has at least half. This is added up for 64 dots at a time.
-- **Speed.** The paper ramps between 20 and 80 mm/s over 16 rows. The driver looks that far ahead, to slow down for heavy rows and for the end of the queue. A row that needs longer gets it.
+- **Speed.** The paper ramps between 20 and 80 mm/s over 16 rows. The driver looks that far ahead, to slow down for heavy rows and for the end of the queue. It allows each batch a cold dot's time and the profile's gap between bursts, and each row seven more gaps for its changes of level. A row that needs longer gets it.
 - **Overheating.** The paper slows down at 67 °C, and pauses between rows from 70 °C until the head is back to 55 °C.
 
 bench/main.stet prints a 20 m roll. On a desktop processor the driver takes 0.3 to 0.6 µs a row, where the paper takes at least 1,563. With a full battery, the simulated paper averages 79 mm/s at 10% black, and 17 mm/s when it's all black.
 
 ## What's proved
-These hold for any profile, any rows and any answers from the board.
+These hold for any profile, any rows and any answers from the board. The claims on `Printer.advance` in thermal.stet are the place to start reading.
 
-- No burst draws more current than the profile allows, or pulls the battery below its floor, by Ohm's law at the voltage that was measured for that burst.
-- The heaters are only switched on if no alarm was found after the dots were latched. They then stay on for a single `wait`, and are switched off before the board is asked anything else. That `wait` ends at an alarm is up to the board.
-- Only the black dots of the row that's being printed are ever latched, so white dots get no heat.
-- The masks give each dot the level of warmth that's described above, given how much heat the earlier rows have left.
-- Given those levels and a cold dot's pulse, each black dot is owed the shortened pulse for its level. Each burst, whole or interrupted, takes exactly the time that it lasted off what its dots are owed, and changes no other dot's.
-- A row leaves the queue exactly when the motor has moved the paper past it, and the motor is only stepped if the latest look found no alarm.
+- **The battery.** No burst draws more current than the profile allows, or pulls the battery below its floor, by Ohm's law at the voltage that was measured for that burst.
+- **Heating times.** The paper is only stepped once each black dot of the row has had exactly its calculated time, added up over all its bursts and through any pauses. That time follows the rules above for batch size, energy, warmth and fading (driver/timing.stet), from the voltage, temperature and clock that were read as the row began. Pushing a row, or letting the queue run empty, changes no time and forgets no warmth.
+- **White dots.** Only the black dots of the row that's being printed are ever latched, so white dots get no heat.
+- **Alarms.** The heaters are only switched on if no alarm was found after the dots were latched. They then stay on for a single `wait`, and are switched off before the board is asked anything else. The motor is only stepped if the latest look found no alarm.
+- **Overheating.** Once the head has read its pause temperature, that Printer heats and feeds nothing until it reads the resume temperature or lower. No alarm, pushed row or reading below -40 °C ends the rest. The temperature is read once in each call of `advance`, so a row that's under way isn't stopped for it.
+- **Rows.** `Row.from_bytes` puts each bit at its own dot. Rows are printed in the order that they were pushed, and one leaves the queue exactly when the motor has moved the paper past it. `:finished` means that the queue is empty, and the motor is released at each pause and at the end.
+
+Where the proofs stop:
+- **They take the board at its word.** A burst counts for as long as `wait` says that it lasted. Ending that `wait` at an alarm, and switching the heaters without delay, are up to the board.
+- **They say what's true of a call that returns, and of whatever is done to the board.** They don't show that printing gets anywhere, or that it never panics.
+
+## What's checked at run time
+The driver panics, with the heaters off, if `wait` reports a longer burst than was asked for. So does any overflow or bad index that the compiler hasn't ruled out.
 
 ## What's only tested
-- **That each dot's total is its calculated time, from end to end.** The proofs cover the steps above, but not the cold pulse's formula, the fading of heat or the code that joins the steps. The tests print generated pictures through alarms, jams and swings of voltage and temperature, and compare every dot with a plain model (tests/). They also raise each alarm at each microsecond of a row's heating.
-- That printing finishes, uses as many dots as the battery allows, and pauses for the right reason.
-- The paper's speed, and the pause for overheating. The simulator panics if the motor would stall.
+- **That printing finishes, and pauses only when it has to and for the right reason.** The tests print generated pictures on the default printer and on generated ones, through alarms, jams, swings of voltage and temperature, and rows that arrive late. They compare each pause and each dot's time with a plain model (tests/). They also raise each alarm at each microsecond of a row's heating.
+- **That bursts are as large as their batch,** and that the coldest dots go first.
+- **The paper's speed.** With nothing wrong, each step's time is compared with a plain model, on a board that's as slow as its profile allows. In every test the simulator panics if the motor would stall. A step that's a few microseconds late is tested, but the driver doesn't notice a board that's much later than it was asked to be.
 
 It has never driven real hardware. The simulator records heating times, and doesn't model how dark the paper turns.
