@@ -1,3 +1,6 @@
+import runtime
+import sim
+import tasks
 import ./simulator { Simulator }
 
 with Mechanism = Simulator.new()
@@ -180,6 +183,27 @@ test "a wait that wakes for no reason costs no heat" {
   Mechanism.wait.answer_next(:woken(0))
   expect printer.print() == :finished
   expect Mechanism.paper[0].heat[0] == 453 and Mechanism.bursts == 2
+}
+
+type OverrunningBoard {}
+
+OverrunningBoard is Mechanism {
+  forward now, battery, temperature, alarm, latch, heaters_on, heaters_off, step, release_motor
+
+  fn wait(self, micros: Micros) -> Mechanism.wait { :woken(micros + 1) }
+}
+
+test "a wait that claims to have overrun is a panic" {
+  sim.allow_panics(1)
+  expect tasks.isolated(() => {
+    var simulator = Simulator.new(), printer = printer_with([first_dots(1)])
+    with Mechanism = edit simulator {
+      with Mechanism = OverrunningBoard {} { printer.print() }
+    }
+  }) fails _
+
+  stop = try runtime.last_stop()
+  expect stop.kind == "Requires" and stop.file == "thermal.stet"
 }
 
 // The time that the paper took to move past each row but the first.
