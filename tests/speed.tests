@@ -124,6 +124,20 @@ test "a timer that wakes early, or a step that's a little late, doesn't upset th
   }
 }
 
+test "one late step doesn't stall the motor at the next" {
+  (late_row, micros) = each((9, 3), (29, 200))
+  var simulator = Simulator.new(), printer = Printer.new()
+  for _ in 0..60 { printer.push(Row.white()) }
+  for at in 0..60 {
+    step_micros = if at == late_row { micros } else { 0 }
+    with Mechanism = edit simulator {
+      _ = with Mechanism = RestlessBoard { longest_wait: 10_000, step_micros } { printer.advance() }
+    }
+  }
+
+  expect simulator.paper.size == 60
+}
+
 test "after a pause between rows at full speed, the paper starts from its lowest speed" {
   var simulator = Simulator.new(), printer = Printer.new()
   for _ in 0..80 { printer.push(Row.white()) }
