@@ -1,7 +1,7 @@
 // Compares the paper's speed with a plain version of the README's rules, on less perfect boards
 // than the simulator.
 import random
-import ../mechanism { Mechanism }
+import ../mechanism { Alarm, Mechanism }
 import ../profile { Micros, Motor, Profile }
 import ../simulator { Simulator }
 import ../thermal { Printer, Row }
@@ -136,6 +136,66 @@ test "one late step doesn't stall the motor at the next" {
   }
 
   expect simulator.paper.size == 60
+}
+
+// Wraps the simulator with a processor that's now and then called away, though never in a burst.
+type DistractedBoard { rng: random.Rng, longest_delay: Micros, is_heating: Bool = false }
+
+fn DistractedBoard.dawdle(edit self) {
+  if not @is_heating and @rng.below(16) == 0 { _ = Mechanism.wait(@rng.below(@longest_delay + 1)) }
+}
+
+DistractedBoard is Mechanism {
+  forward now, battery, temperature, latch, release_motor
+
+  fn alarm(edit self) -> Alarm? {
+    @dawdle()
+    Mechanism.alarm()
+  }
+
+  fn heaters_on(edit self) {
+    Mechanism.heaters_on()
+    @is_heating = true
+  }
+
+  fn heaters_off(edit self) {
+    Mechanism.heaters_off()
+    @is_heating = false
+  }
+
+  fn wait(edit self, micros: Micros) -> Mechanism.wait {
+    @dawdle()
+    Mechanism.wait(micros)
+  }
+
+  fn step(edit self) -> Mechanism.step {
+    @dawdle()
+    stepped = Mechanism.step()
+    @dawdle()
+    stepped
+  }
+}
+
+test "however late the board is, the motor doesn't stall, and then regains its speed" (seed: u64) {
+  var rng = random.new(seed)
+  profile = if each(true, false) { Profile {} } else { samples.profile(edit rng) }
+  var simulator = Simulator.new(profile), printer = Printer.new(profile)
+  simulator.apply(:battery(samples.charged(edit rng, profile)))
+  (rows, ramp_rows) = (samples.picture(edit rng, 60), profile.motor.ramp_rows)
+  for row in rows + List.filled(2 * ramp_rows + 2, Row.white()) { printer.push(row) }
+
+  var board = DistractedBoard { rng, longest_delay: each(10, 500, 50_000) }
+  with Mechanism = edit simulator {
+    for _ in rows {
+      expect (with Mechanism = edit board { printer.advance() }) == :printing
+    }
+
+    expect printer.print() == :finished
+  }
+
+  fastest = rows.size + ramp_rows + 1
+  interval = simulator.paper[fastest].fed_at - simulator.paper[fastest - 1].fed_at
+  expect interval == periods_of(profile.motor)[ramp_rows]
 }
 
 test "after a pause between rows at full speed, the paper starts from its lowest speed" {
