@@ -26,7 +26,8 @@ pub port Mechanism {
   // with the time that it did wait, which is at most `micros`. It may also wake for no reason.
   wait(micros: Micros) -> elapsed | woken(Micros)
 
-  // Moves the paper on by one row, or else leaves it where it is and reports a fault.
+  // Moves the paper on by one row, or else leaves it where it is and reports a fault. It should
+  // return at once, since the driver counts its time as speed that the motor may have lost.
   step() -> moved | faulted
 
   // Cuts the motor's holding current, until the next step.

@@ -261,9 +261,9 @@ fn Printer.print_row(edit self) fails Pause {
   }
 
   ready_at = Mechanism.now()
-  wait_until(@pace.step_due())
+  asked_at = wait_until(@pace.step_due())
   if Mechanism.step() is :faulted { fail :motor_fault }
-  @pace.record_step(ready_at, Mechanism.now())
+  @pace.record_step(ready_at, asked_at, Mechanism.now())
   _ = @rows.pop_front()
   @is_row_begun = false
 }
@@ -435,12 +435,12 @@ fn heat_burst(printer: Profile, edit work: Work) -> Heated fails Pause {
   Heated { dots: burst.dots, micros }
 }
 
-// When this succeeds, the last thing that it did was to find no alarm.
-fn wait_until(due: Micros) fails Pause {
+// Returns the time. When this succeeds, the last thing that it did was to find no alarm.
+fn wait_until(due: Micros) -> Micros fails Pause {
   loop {
     now = Mechanism.now()
     check_alarms()
-    if now >= due { return }
+    if now >= due { return now }
     _ = Mechanism.wait(due - now)
   }
 }

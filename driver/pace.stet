@@ -3,9 +3,11 @@
 // The motor's speeds are numbered as gears. It can start in gear 0 and stop from it, and can change
 // by one gear in each row. Heating is never cut short to keep up: a row that takes longer than was
 // planned delays its step, and the motor then speeds up again from the speed that it really had.
+// So it does after a step that the board made late.
 import ../profile { Micros, Motor }
 
 pub type Pace {
+  motor: Motor,
   // The time between steps in each gear.
   periods: List<Micros>,
   // The gear of the last row, or none if that was slower than gear 0.
@@ -13,23 +15,31 @@ pub type Pace {
   // The gear of the row that's being printed.
   gear: Size = 0,
   is_running: Bool = false,
+  // The last step was made somewhere between these two times.
+  asked_at: Micros = 0,
   stepped_at: Micros = 0,
+  // The most time that can have passed between the last two steps, if the motor ran through both.
+  interval: Micros? = none,
 }
 
 pub fn Pace.new(motor: Motor) -> Pace {
   // At a steady acceleration, each row adds the same to the square of the speed.
   start = motor.start_speed * motor.start_speed
-  gain = motor.top_speed * motor.top_speed - start
   periods = List.filled_by(motor.ramp_rows + 1, gear => {
-    period_at(start * motor.ramp_rows + gain * gear, motor.ramp_rows)
+    period_at(start * motor.ramp_rows + ramp_gain(motor) * gear, motor.ramp_rows)
   })
 
-  Pace { periods }
+  Pace { motor, periods }
+}
+
+// What the whole ramp adds to the square of the speed.
+fn ramp_gain(motor: Motor) -> Int {
+  motor.top_speed * motor.top_speed - motor.start_speed * motor.start_speed
 }
 
 // The shortest whole period for a speed whose square is numerator / denominator.
-fn period_at(numerator: Int, denominator: Int) -> Micros {
-  square = (1_000_000_000_000 * denominator).ceil_div(numerator)
+fn period_at(numerator: i128, denominator: i128) -> Micros {
+  square = Int((1_000_000_000_000 * denominator + numerator - 1) / numerator)
   root = square.isqrt()
   root + Int(root * root < square)
 }
@@ -59,15 +69,31 @@ fn Pace.lowest_gear(self) -> Size {
   if @last_gear is some(last) and last > 0 { last - 1 } else { 0 }
 }
 
-pub fn Pace.step_due(self) -> Micros { @stepped_at + @periods[@gear] }
+pub fn Pace.step_due(self) -> Micros { @stepped_at + max(@periods[@gear], @shortest_period()) }
 
-// A step is late if its row wasn't ready when it was due. That's not judged by `now`, since a real
-// timer always wakes a little late, and the motor would never leave gear 0.
-pub fn Pace.record_step(edit self, ready_at: Micros, now: Micros) {
+// The shortest period that the motor can reach in one row, from the speed that it really had.
+fn Pace.shortest_period(self) -> Micros {
+  slowest = @periods[0]
+  interval = @interval else return slowest
+
+  // Below half its starting speed, it's as good as stopped.
+  if interval > 2 * slowest { return slowest }
+
+  // Periods are rounded up. Without that microsecond back, a punctual board would lag the ramp.
+  square = i128(interval - 1) * (interval - 1)
+  rows = i128(@motor.ramp_rows)
+  min(period_at(1_000_000_000_000 * rows + square * ramp_gain(@motor), square * rows), slowest)
+}
+
+// A row loses gears if it wasn't ready when its step was due. That's not judged by `now`, since a
+// real timer always wakes a little late, and the motor would never leave gear 0.
+pub fn Pace.record_step(edit self, ready_at: Micros, asked_at: Micros, now: Micros) {
   var gears_kept = if @is_running { @gear + 1 } else { 0 }
   while gears_kept > 0 and ready_at - @stepped_at > @periods[gears_kept - 1] { gears_kept -= 1 }
   @last_gear = if gears_kept > 0 { gears_kept - 1 } else { none }
+  @interval = if @is_running { now - @asked_at } else { none }
   @is_running = true
+  @asked_at = asked_at
   @stepped_at = now
 }
 
@@ -75,4 +101,5 @@ pub fn Pace.stop(edit self) {
   @last_gear = none
   @gear = 0
   @is_running = false
+  @interval = none
 }

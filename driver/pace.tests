@@ -7,7 +7,8 @@ fn gears_for(rows: [(Int, Int)], latency: Micros = 0) -> List<Int> {
     pace.plan(rows.size - at, ahead => rows[at + ahead].0)
     gears.push(pace.gear)
     ready_at = pace.stepped_at + taken
-    pace.record_step(ready_at, max(ready_at, pace.step_due()) + latency)
+    asked_at = max(ready_at, pace.step_due())
+    pace.record_step(ready_at, asked_at, asked_at + latency)
   }
 
   gears
@@ -40,7 +41,8 @@ test "when the work grows without warning, the plan still drops only one gear" {
   var pace = Pace.new(Motor { start_speed: 100, top_speed: 400, ramp_rows: 3 })
   for _ in 0..5 {
     pace.plan(100, _ => 0)
-    pace.record_step(pace.step_due(), pace.step_due())
+    due = pace.step_due()
+    pace.record_step(due, due, due)
   }
 
   expect pace.gear == 3

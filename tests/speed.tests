@@ -108,6 +108,14 @@ RestlessBoard is Mechanism {
   }
 }
 
+// The shortest period that the default motor can go on to from this one, found by trying each.
+fn period_after(last: Int) -> Int {
+  speed_squared = (1e6 / F64(last)).powi(2) + (640.0 * 640.0 - 160.0 * 160.0) / 16.0
+  var period = 1
+  while (1e6 / F64(period)).powi(2) > speed_squared { period += 1 }
+  period
+}
+
 test "a timer that wakes early, or a step that's a little late, doesn't upset the ramp" {
   board = RestlessBoard { longest_wait: each(700, 10_000), step_micros: each(0, 5) }
   var simulator = Simulator.new(), printer = Printer.new()
@@ -117,10 +125,14 @@ test "a timer that wakes early, or a step that's a little late, doesn't upset th
   }
 
   periods = periods_of(Motor {})
+  var reachable = periods[0]
   for at in 1..40 {
     gear = min(min(at - 1, 39 - at), 16)
     interval = simulator.paper[at].fed_at - simulator.paper[at - 1].fed_at
-    expect interval == periods[gear] + board.step_micros
+    expect interval == max(periods[gear], reachable) + board.step_micros
+
+    // The driver can't tell when in a call of `step` the motor moved, so it allows for all of it.
+    reachable = period_after(interval + board.step_micros - 1)
   }
 }
 
