@@ -253,3 +253,12 @@ test "the paper starts slowly again after the lid was opened at full speed" {
   expect printer.print() == :finished and Mechanism.paper.size == 80
   expect Mechanism.intervals()[printed - 2..printed + 2] == [1563, 6250, 6250, 4491]
 }
+
+test "a new printer's first step doesn't come on the heels of the last one's" {
+  for _ in 0..2 {
+    var printer = printer_with([Row.white(), Row.white()])
+    expect printer.print() == :finished
+  }
+
+  expect Mechanism.intervals() == [6250, 6250, 6250]
+}
