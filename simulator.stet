@@ -47,6 +47,8 @@ pub type Simulator {
   pub readonly bursts: Size = 0,
   pub readonly most_dots_at_once: Size = 0,
   stepped_at: Micros = 0,
+  // The time of the last step that moved the paper.
+  fed_at: Micros? = none,
   // The time between the last two steps, if the motor has been powered since the first of them.
   interval: Micros? = none,
   // How often the paper slowed down or stopped faster than the motor's ramp, which can smear a row.
@@ -193,6 +195,8 @@ pub Simulator is Mechanism {
     if @is_motor_powered {
       @check_speed(@clock - @stepped_at)
       @interval = @clock - @stepped_at
+    } else if @fed_at is some(fed_at) {
+      @check_speed(@clock - fed_at)
     }
 
     @is_motor_powered = true
@@ -202,6 +206,7 @@ pub Simulator is Mechanism {
       return :faulted
     }
 
+    @fed_at = @clock
     @paper.push(Line { heat: replace(edit @under_head, [0; dots_per_row]), fed_at: @clock })
     :moved
   }

@@ -139,3 +139,18 @@ test "speeding up by more than the ramp allows stalls the motor" {
   expect tasks.isolated(() => feed([6249]).clock) fails _
   expect tasks.isolated(() => feed([6250, 4480]).clock) fails _
 }
+
+test "releasing the motor doesn't let the paper pass its starting speed" {
+  (micros, stalls) = each((0, true), (6249, true), (6250, false))
+  sim.allow_panics(1)
+  has_moved = tasks.isolated(() => {
+    var simulator = feed([6250, 4491])
+    with Mechanism = edit simulator { Mechanism.release_motor() }
+    simulator.idle(micros)
+    (with Mechanism = edit simulator { Mechanism.step() }) == :moved
+  }) catch _ {
+    false
+  }
+
+  expect has_moved == not stalls
+}

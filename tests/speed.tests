@@ -56,6 +56,7 @@ test "each row goes as fast as the motor and the work ahead allow, and no faster
   (millivolts, rows) = (samples.charged(edit rng, profile), samples.picture(edit rng, 80))
   periods = periods_of(profile.motor)
   var simulator = Simulator.new(profile), printer = Printer.new(profile)
+  simulator.idle(each(0, 1_000_000))
   simulator.apply(:battery(millivolts))
   for row in rows { printer.push(row) }
 
