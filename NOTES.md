@@ -18,6 +18,7 @@
 - A row's heating times are fixed when it begins. If the battery weakens or printing pauses partway through, its bursts get smaller or later, but its times don't change.
 - An alarm stops the paper at once, without a ramp. It starts again from its lowest speed.
 - A board that's late at every step prints more slowly, since its next step might be on time. With the default motor, a `step` that takes 20 µs allows 79 mm/s, and one that takes 100 µs allows 49.
+- A new Printer's first row goes at the lowest speed, since the motor may just have been stepped.
 - The board clears its own alarms, including a motor fault. A step that faulted is tried again, and its row isn't heated again.
 - A battery that can't supply one dot also pauses white rows, since the motor needs it too.
 - A head that reads below -40 °C pauses as `too_cold`, since a loose thermistor reads that way and would hide overheating.

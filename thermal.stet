@@ -316,6 +316,7 @@ fn Printer.begin_row(edit self, celsius: WorkingCelsius) fails Pause {
   }
 
   now = Mechanism.now()
+  @pace.begin_row(now)
   if count > 0 {
     batch_size = bursts.even_batch_size(count, limit)
     cold_pulse = power.cold_pulse(@profile, battery, celsius, batch_size)

@@ -75,7 +75,8 @@ test "an alarm at any moment of a row pauses it, and changes no dot's heat" {
 }
 
 test "a row that's pushed just after the queue ran empty is still warm from the last two" {
-  var printer = Printer.new()
+  var printer = printer_with([Row.white()])
+  expect printer.print() == :finished
   Mechanism.idle(10_000)
   for _ in 0..3 {
     printer.push(first_dots(1))
@@ -85,7 +86,7 @@ test "a row that's pushed just after the queue ran empty is still warm from the 
 
   // The rows begin 501 and 6,250 µs apart. So the second dot has three levels from the one above
   // it, and the third has two from that one and one from the first.
-  expect Mechanism.paper.map(line => line.heat[0]) == [453, 372, 372]
+  expect Mechanism.paper.map(line => line.heat[0]) == [0, 453, 372, 372]
 }
 
 test "a row that's pushed in the middle of another changes none of its times" {

@@ -14,6 +14,7 @@ pub type Pace {
   last_gear: Size? = none,
   // The gear of the row that's being printed.
   gear: Size = 0,
+  has_begun: Bool = false,
   is_running: Bool = false,
   // The last step was made somewhere between these two times.
   asked_at: Micros = 0,
@@ -67,6 +68,12 @@ pub fn Pace.brake(edit self) { @gear = @lowest_gear() }
 
 fn Pace.lowest_gear(self) -> Size {
   if @last_gear is some(last) and last > 0 { last - 1 } else { 0 }
+}
+
+// Something else may have stepped the motor just before the very first row.
+pub fn Pace.begin_row(edit self, now: Micros) {
+  if not @has_begun { @stepped_at = now }
+  @has_begun = true
 }
 
 pub fn Pace.step_due(self) -> Micros { @stepped_at + max(@periods[@gear], @shortest_period()) }
