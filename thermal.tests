@@ -144,6 +144,21 @@ test "opening and closing the lid doesn't end an overheated head's rest" {
   expect printer.print() == :paused(:overheated) and Mechanism.bursts == 0
 }
 
+test "a head that overheats just before an alarm, or in a receipt's last row, still rests" {
+  is_lid_opened = each(true, false)
+  var printer = printer_with([Row.black()])
+  Mechanism.schedule(100, :temperature(75))
+  if is_lid_opened { Mechanism.schedule(200, :raise(:lid_open)) }
+  expect printer.print() == if is_lid_opened { :paused(:lid_open) } else { :finished }
+
+  Mechanism.apply(:clear(:lid_open))
+  Mechanism.apply(:temperature(68))
+  printer.push(Row.black())
+  expect printer.print() == :paused(:overheated)
+  Mechanism.apply(:temperature(55))
+  expect printer.print() == :finished
+}
+
 fn status_at(celsius: Int) -> Status {
   var simulator = Simulator.new(), printer = printer_with([first_dots(1)])
   simulator.apply(:temperature(celsius))
