@@ -107,6 +107,10 @@ spec fn Printer.is_head_ready(self) -> Bool {
     and (not @is_cooling or celsius <= @profile.head.resume_celsius)
 }
 
+spec fn Printer.has_read_too_hot(self) -> Bool {
+  any Mechanism.temperature() returned celsius { celsius >= @profile.head.pause_celsius }
+}
+
 pub fn Printer.new(profile: Profile = Profile {}) -> Printer {
   claim result.profile == profile and result.rows.is_empty() and result.history == History.new()
   claim every dot in 0..dots_per_row { result.heat_had(dot) == 0 }
@@ -192,6 +196,15 @@ pub fn Printer.advance(edit self) -> Status uses Mechanism {
   } else {
     @history == old @history
   }
+
+  // Printing never stops without a look at the head after its last burst, and a head that's ever
+  // found too hot has to rest.
+  claim if old @rows.size > 0 and result is not :printing {
+    Mechanism.temperature called
+      and after Mechanism.heaters_off() returned _ { Mechanism.temperature called }
+  }
+
+  claim if @has_read_too_hot() { @is_cooling }
 
   // Only a reading of the head's temperature can begin or end a rest.
   claim Mechanism.temperature.calls.size <= 1
