@@ -22,6 +22,6 @@
 - The board clears its own alarms, including a motor fault. A step that faulted is tried again, and its row isn't heated again.
 - A battery that can't supply one dot also pauses white rows, since the motor needs it too.
 - A head that reads below -40 °C pauses as `too_cold`, since a loose thermistor reads that way and would hide overheating.
-- An alarm is reported ahead of the temperature, which isn't read until the alarm clears. A rest that had begun carries on afterward. A head that only passed its limit while an alarm was raised doesn't begin one.
+- A head that's too hot when printing stops, for any reason, begins a rest. The alarm or `:finished` is reported first, and `overheated` when there's next a row to print.
 - With nothing queued, `print` returns `:finished` without reading the sensors.
 - The queue has no limit. To abandon a receipt during a pause, make a new Printer.

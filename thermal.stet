@@ -100,15 +100,22 @@ spec fn Printer.row_start(self) -> Start {
   }
 }
 
-// Whether this call has found the head fit to print.
+// Whether this call has found the head fit to print, in its only reading so far.
 spec fn Printer.is_head_ready(self) -> Bool {
-  last Mechanism.temperature returned celsius
+  Mechanism.temperature.calls.size == 1
+    and last Mechanism.temperature returned celsius
     and -40 <= celsius < @profile.head.pause_celsius
     and (not @is_cooling or celsius <= @profile.head.resume_celsius)
 }
 
 spec fn Printer.has_read_too_hot(self) -> Bool {
   any Mechanism.temperature() returned celsius { celsius >= @profile.head.pause_celsius }
+}
+
+spec fn Printer.has_cooled(self) -> Bool {
+  Printer.check_temperature called
+    and Mechanism.temperature.calls.first()?.result is some(celsius)
+    and -40 <= celsius <= @profile.head.resume_celsius
 }
 
 pub fn Printer.new(profile: Profile = Profile {}) -> Printer {
@@ -206,15 +213,8 @@ pub fn Printer.advance(edit self) -> Status uses Mechanism {
 
   claim if @has_read_too_hot() { @is_cooling }
 
-  // Only a reading of the head's temperature can begin or end a rest.
-  claim Mechanism.temperature.calls.size <= 1
-  claim if last Mechanism.temperature returned celsius and celsius >= -40 {
-    @is_cooling
-      == (celsius >= @profile.head.pause_celsius
-        or (old @is_cooling and celsius > @profile.head.resume_celsius))
-  } else {
-    @is_cooling == old @is_cooling
-  }
+  // Nothing else begins a rest, and just a cool reading before a row ends one.
+  claim if not @has_read_too_hot() { @is_cooling == (old @is_cooling and not @has_cooled()) }
 
   // Nothing is heated or moved while the head is too hot or resting, and only then is that the
   // reason.
@@ -239,11 +239,14 @@ pub fn Printer.advance(edit self) -> Status uses Mechanism {
   claim (Mechanism.release_motor called) == (result is not :printing)
   claim before Mechanism.step() { Mechanism.release_motor never called }
 
-  if not @rows.is_empty() {
-    @print_row() catch reason {
-      @stop()
-      return :paused(reason)
-    }
+  if @rows.is_empty() {
+    @release_motor()
+    return :finished
+  }
+
+  @print_row() catch reason {
+    @stop()
+    return :paused(reason)
   }
 
   if not @rows.is_empty() { return :printing }
@@ -251,7 +254,13 @@ pub fn Printer.advance(edit self) -> Status uses Mechanism {
   :finished
 }
 
+// The head is at its hottest now. By the next call it may be back under its limit, without a rest.
 fn Printer.stop(edit self) {
+  @release_motor()
+  if Mechanism.temperature() >= @profile.head.pause_celsius { @is_cooling = true }
+}
+
+fn Printer.release_motor(edit self) {
   Mechanism.release_motor()
   @pace.stop()
 }

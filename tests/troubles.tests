@@ -85,6 +85,11 @@ fn Model.advance(
     }
   }
 
+  if printed < rows.size and status is not :printing {
+    celsius = with Mechanism = edit simulator { Mechanism.temperature() }
+    if celsius >= @profile.head.pause_celsius { @is_cooling = true }
+  }
+
   expect not simulator.is_heating and simulator.is_motor_powered == (status is :printing)
   expect printer.rows_left() + simulator.paper.size == rows.size
   expect (status is :finished) == (simulator.paper.size == rows.size)
