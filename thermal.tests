@@ -159,6 +159,31 @@ test "a head that overheats just before an alarm, or in a receipt's last row, st
   expect printer.print() == :finished
 }
 
+test "the receipt after an abandoned one isn't printed over its last row" {
+  var printer = printer_with([first_dots(2), Row.black()])
+  Mechanism.schedule(200, each(:jam, :raise(:motor_fault)))
+  expect printer.print() == :paused(:motor_fault)
+
+  printer = Printer.new()
+  Mechanism.idle(1_000_000)
+  Mechanism.apply(:clear(:motor_fault))
+  printer.push(first_dots(1))
+  expect printer.print() == :finished
+  expect Mechanism.paper.map(line => (line.heat[0], line.heat[1])) == [(429, 429), (453, 0)]
+}
+
+test "abandoning a receipt doesn't end an overheated head's rest" {
+  var printer = printer_with([Row.black()])
+  Mechanism.apply(:temperature(70))
+  expect printer.print() == :paused(:overheated)
+
+  printer = Printer.new()
+  expect printer.rows_left() == 0
+  Mechanism.apply(:temperature(69))
+  printer.push(Row.black())
+  expect printer.print() == :paused(:overheated)
+}
+
 fn status_at(celsius: Int) -> Status {
   var simulator = Simulator.new(), printer = printer_with([first_dots(1)])
   simulator.apply(:temperature(celsius))
