@@ -28,6 +28,13 @@ fn add_trouble(edit rng: random.Rng, profile: Profile, edit simulator: Simulator
   simulator.schedule(delay + rng.below([100, 20_000][rng.below(2)]), cure)
 }
 
+// What the application does about a pause.
+fn wait_out(reason: Pause, edit rng: random.Rng, edit simulator: Simulator) {
+  expect simulator.clock < 60_000_000
+  simulator.idle(rng.below(5000))
+  if reason is :motor_fault { simulator.apply(:clear(:motor_fault)) }
+}
+
 // What each row of the paper should get, given what the sensors read as the row could first begin.
 type Model {
   profile: Profile,
@@ -121,14 +128,40 @@ test "every dot gets its time exactly, whenever its row is pushed and whatever g
     status = model.advance(edit printer, edit simulator, rows[..pushed])
     if simulator.paper.size == rows.size { break }
     if status is :finished { simulator.idle(rng.below(2 * profile.head.fade_micros)) }
-    if status is :paused(reason) {
-      expect simulator.clock < 60_000_000
-      simulator.idle(rng.below(5000))
-      if reason is :motor_fault { simulator.apply(:clear(:motor_fault)) }
-    }
+    if status is :paused(reason) { wait_out(reason, edit rng, edit simulator) }
   }
 
   expect simulator.paper.size == rows.size and simulator.under_head.sum() == 0
+  for at, line in simulator.paper { expect line.heat[..] == model.pulses[at] }
+}
+
+test "whenever a receipt is abandoned, each line of the paper is one row with its exact times" (
+  seed: u64,
+) {
+  var rng = random.new(seed)
+  profile = if each(true, false) { Profile {} } else { samples.profile(edit rng) }
+  var simulator = Simulator.new(profile), printer = Printer.new(profile), model = Model { profile }
+  simulator.apply(:battery(samples.charged(edit rng, profile)))
+  for _ in 0..rng.below(40) { add_trouble(edit rng, profile, edit simulator) }
+
+  var rows = List<Row>()
+  while simulator.paper.size < 40 {
+    for row in samples.picture(edit rng, 20) {
+      printer.push(row)
+      rows.push(row)
+    }
+
+    for _ in 0..rng.below(25) {
+      if model.advance(edit printer, edit simulator, rows) is :paused(reason) {
+        wait_out(reason, edit rng, edit simulator)
+      }
+    }
+
+    // Just the rows that have begun are still printed.
+    printer = Printer.new(profile)
+    rows.truncate(model.began.size)
+  }
+
   for at, line in simulator.paper { expect line.heat[..] == model.pulses[at] }
 }
 
