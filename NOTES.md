@@ -4,7 +4,7 @@
 - **Which mechanism is it?** SPEC.md names none. The driver assumes the usual handheld one: 58 mm paper, 384 dots, 8 rows to the millimeter and one motor step to a row. The default numbers for the head, the battery and the motor are typical ones, and need replacing from the real data sheets.
 - **How soon is "off whenever"?** Software can't act before it's told. The driver needs the board to wake it when the paper runs out, the lid opens or the motor faults, and switches the heaters off as its next act. On a real board they stay on for that wake-up time, unless the board also gates the strobe.
 - **Should a receipt start again on a new roll?** The driver carries on from the dot where it stopped. Only the application knows whether a second copy of a payment slip is allowed.
-- **Should a rest outlast its Printer?** The only way to abandon a receipt is to make a new Printer, and that doesn't know that the head was resting. It still pauses at 70 °C, but prints at 69 °C and doesn't wait for 55 °C. If receipts will be abandoned while the head is hot, Printer needs a call that empties its queue.
+- **Should a rest outlast its Printer?** A new Printer, as after a restart, doesn't know that the head was resting or that a row was half printed. It still pauses at 70 °C, but prints at 69 °C. It could instead always wait for 55 °C and feed a row first, which would also delay a head that had never overheated.
 
 ## Rules that always hold
 1. No burst heats more dots than the battery voltage that was just measured allows.
@@ -16,7 +16,7 @@
 
 ## Other rules
 - A row's heating times are fixed when it begins. If the battery weakens or printing pauses partway through, its bursts get smaller or later, but its times don't change.
-- An alarm stops the paper at once, without a ramp. It starts again from its lowest speed.
+- An alarm, `battery_low`, `too_cold` or an abandoned receipt stops the paper without a ramp. It starts again from its lowest speed.
 - A board that's late at every step prints more slowly, since its next step might be on time. With the default motor, a `step` that takes 20 µs allows 79 mm/s, and one that takes 100 µs allows 49.
 - A new Printer's first row goes at the lowest speed, since the motor may just have been stepped.
 - The board clears its own alarms, including a motor fault. A step that faulted is tried again, and its row isn't heated again.
@@ -24,4 +24,4 @@
 - A head that reads below -40 °C pauses as `too_cold`, since a loose thermistor reads that way and would hide overheating.
 - A head that's too hot when printing stops, for any reason, begins a rest. The alarm or `:finished` is reported first, and `overheated` when there's next a row to print.
 - With nothing queued, `print` returns `:finished` without reading the sensors.
-- The queue has no limit. To abandon a receipt during a pause, make a new Printer.
+- The queue has no limit.

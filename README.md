@@ -29,10 +29,11 @@ fn main() {
 | Call | What it does |
 |-|-|
 | `Row.from_bytes(bytes)` | Reads up to 48 bytes, with the leftmost dot in the first byte's highest bit. A white row feeds the paper. |
-| `Printer.new(profile)` | Makes a driver. profile.stet has the head's, battery's and motor's numbers, with their defaults. |
+| `Printer.new(profile)` | Makes a driver. Keep the same one for every receipt. profile.stet has the head's, battery's and motor's numbers, with their defaults. |
 | `push(row)`, `rows_left()` | Queue a row, and count those that aren't finished. Keep more than 16 queued for full speed. |
 | `print()` | Prints until it's `:finished` or `:paused(reason)`. Call it again to carry on. |
 | `advance()` | The same for one row, and returns `:printing` if there are more. Call it again promptly, since the paper is moving. |
+| `abandon()` | Drops the rest of a receipt. A row that has begun stays queued, so that the next receipt isn't printed over it. |
 
 It pauses for `lid_open`, `paper_missing`, `motor_fault`, `overheated`, `battery_low` and `too_cold`, with the heaters off and the motor released.
 
@@ -57,11 +58,11 @@ bench/main.stet prints a 20 m roll. On a desktop processor the driver takes 0.3 
 These hold for any profile, any rows and any answers from the board. The claims on `Printer.advance` in thermal.stet are the place to start reading.
 
 - **The battery.** No burst draws more current than the profile allows, or pulls the battery below its floor, by Ohm's law at the voltage that was measured for that burst.
-- **Heating times.** The paper is only stepped once each black dot of the row has had exactly its calculated time, added up over all its bursts and through any pauses. That time follows the rules above for batch size, energy, warmth and fading (driver/timing.stet), from the voltage, temperature and clock that were read as the row began. Pushing a row, or letting the queue run empty, changes no time and forgets no warmth.
+- **Heating times.** The paper is only stepped once each black dot of the row has had exactly its calculated time, added up over all its bursts and through any pauses. That time follows the rules above for batch size, energy, warmth and fading (driver/timing.stet), from the voltage, temperature and clock that were read as the row began. Pushing a row, abandoning a receipt, or letting the queue run empty, changes no time and forgets no warmth.
 - **White dots.** Only the black dots of the row that's being printed are ever latched, so white dots get no heat.
 - **Alarms.** The heaters are only switched on if no alarm was found after the dots were latched. They then stay on for a single `wait`, and are switched off before the board is asked anything else. The motor is only stepped if the latest look found no alarm.
-- **Overheating.** Once the head has read its pause temperature, that Printer heats and feeds nothing until it reads the resume temperature or lower. No alarm, pushed row or reading below -40 °C ends the rest. The temperature is read before each row is begun or resumed, and again whenever printing pauses or finishes. A row that's under way isn't stopped for it.
-- **Rows.** `Row.from_bytes` puts each bit at its own dot. Rows are printed in the order that they were pushed, and one leaves the queue exactly when the motor has moved the paper past it. `:finished` means that the queue is empty, and the motor is released at each pause and at the end.
+- **Overheating.** Once the head has read its pause temperature, that Printer heats and feeds nothing until it reads the resume temperature or lower. No alarm, pushed row, abandoned receipt or reading below -40 °C ends the rest. The temperature is read before each row is begun or resumed, and again whenever printing pauses or finishes. A row that's under way isn't stopped for it.
+- **Rows.** `Row.from_bytes` puts each bit at its own dot. Rows are printed in the order that they were pushed, and one leaves the queue exactly when the motor has moved the paper past it, unless `abandon` drops it before it has begun. `:finished` means that the queue is empty, and the motor is released at each pause and at the end.
 
 Where the proofs stop:
 - **They take the board at its word.** A burst counts for as long as `wait` says that it lasted. Ending that `wait` at an alarm, and switching the heaters without delay, are up to the board.

@@ -43,7 +43,8 @@ spec fn Heated.time_of(self, dot: Dot) -> Int {
   if @dots.has(dot) { @micros } else { 0 }
 }
 
-// There's one for each head, since a copy would heat the same dots again.
+// Keep one for each head. A copy would heat the same dots again, and a new one wouldn't know of a
+// half-printed row or a rest.
 pub unique type Printer {
   profile: Profile,
   // The first row stays here until the paper has moved past it.
@@ -64,13 +65,17 @@ pub unique type Printer {
     if @work.has(dot) { @rows.size > 0 and @rows[0].dots.has(dot) }
   }
 
-  // Apart from printing, a caller can only add to the queue. So the claims of one call of `advance`
-  // carry over to the next.
+  // Apart from printing, a caller can only change the queue, and not a row that has begun. So the
+  // claims of one call of `advance` carry over to the next.
   claim every pub method except [advance, print] {
     identical(self, Printer { ..old self, rows: @rows })
-      and (old @rows).items().is_prefix_of(@rows.items())
+      and (not @is_row_begun or @rows[0] == (old @rows)[0])
       and not Mechanism.heaters_on called
       and not Mechanism.step called
+  }
+
+  claim every pub method except [advance, print, abandon] {
+    (old @rows).items().is_prefix_of(@rows.items())
   }
 
 // How long a dot has been heated so far in this call.
@@ -131,6 +136,14 @@ pub fn Printer.push(edit self, dots: Row) {
   claim @rows.items() == (old @rows).items() + [Queued { dots, count: dots.count() }]
 
   @rows.push_back(Queued { dots, count: dots.count() })
+}
+
+// Drops the rows that haven't begun. One that has is finished by the next `print`, so that nothing
+// is printed over it. If the paper is moving, call that promptly, to release the motor.
+pub fn Printer.abandon(edit self) {
+  claim @rows.items() == (old @rows).items()[..Int(@is_row_begun)]
+
+  @rows = if @is_row_begun { Deque.of([@rows[0]]) } else { Deque() }
 }
 
 // The rows that the paper hasn't moved past yet.

@@ -164,7 +164,7 @@ test "the receipt after an abandoned one isn't printed over its last row" {
   Mechanism.schedule(200, each(:jam, :raise(:motor_fault)))
   expect printer.print() == :paused(:motor_fault)
 
-  printer = Printer.new()
+  printer.abandon()
   Mechanism.idle(1_000_000)
   Mechanism.apply(:clear(:motor_fault))
   printer.push(first_dots(1))
@@ -177,7 +177,7 @@ test "abandoning a receipt doesn't end an overheated head's rest" {
   Mechanism.apply(:temperature(70))
   expect printer.print() == :paused(:overheated)
 
-  printer = Printer.new()
+  printer.abandon()
   expect printer.rows_left() == 0
   Mechanism.apply(:temperature(69))
   printer.push(Row.black())

@@ -158,7 +158,7 @@ test "whenever a receipt is abandoned, each line of the paper is one row with it
     }
 
     // Just the rows that have begun are still printed.
-    printer = Printer.new(profile)
+    printer.abandon()
     rows.truncate(model.began.size)
   }
 
