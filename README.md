@@ -58,9 +58,9 @@ bench/main.stet prints a 20 m roll. On a desktop processor the driver takes 0.3 
 These hold for any profile, any rows and any answers from the board. The claims on `Printer.advance` in thermal.stet are the place to start reading.
 
 - **The battery.** No burst draws more current than the profile allows, or pulls the battery below its floor, by Ohm's law at the voltage that was measured for that burst.
-- **Heating times.** The paper is only stepped once each black dot of the row has had exactly its calculated time, added up over all its bursts and through any pauses. That time follows the rules above for batch size, energy, warmth and fading (driver/timing.stet), from the voltage, temperature and clock that were read as the row began. Pushing a row, abandoning a receipt, or letting the queue run empty, changes no time and forgets no warmth.
+- **Heating times.** The paper is only stepped once each black dot of the row has had exactly its calculated time, added up over all its bursts and through any pauses. No burst is asked to last longer than any of its dots is still owed. That time follows the rules above for batch size, energy, warmth and fading (driver/timing.stet), from the voltage, temperature and clock that were read as the row began. Pushing a row, abandoning a receipt, or letting the queue run empty, changes no time and forgets no warmth.
 - **White dots.** Only the black dots of the row that's being printed are ever latched, so white dots get no heat.
-- **Alarms.** The heaters are only switched on if no alarm was found after the dots were latched. They then stay on for a single `wait`, and are switched off before the board is asked anything else. The motor is only stepped if the latest look found no alarm.
+- **Alarms.** The heaters are only switched on if no alarm was found after the dots were latched. They then stay on for a single `wait`, and are switched off before the board is asked anything else. The motor is only stepped if the latest look found no alarm, with no `wait` since.
 - **Overheating.** Once the head has read its pause temperature, that Printer heats and feeds nothing until it reads the resume temperature or lower. No alarm, pushed row, abandoned receipt or reading below -40 °C ends the rest. The temperature is read before each row is begun or resumed, and again whenever printing pauses or finishes. A row that's under way isn't stopped for it.
 - **Rows.** `Row.from_bytes` puts each bit at its own dot. Rows are printed in the order that they were pushed, and one leaves the queue exactly when the motor has moved the paper past it, unless `abandon` drops it before it has begun. `:finished` means that the queue is empty, and the motor is released at each pause and at the end.
 

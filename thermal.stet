@@ -235,8 +235,11 @@ pub fn Printer.advance(edit self) -> Status uses Mechanism {
   claim before Mechanism.step() { (old self).is_head_ready() }
   claim if result is :paused(:overheated) { @is_cooling }
 
-  // The paper only moves if there was no alarm when the driver last looked.
+  // The paper only moves if there was no alarm when the driver last looked, after all its waiting.
   claim before Mechanism.step() { last Mechanism.alarm returned none }
+  claim before Mechanism.step() {
+    after Mechanism.wait(_) returned _ { Mechanism.alarm called }
+  }
 
   // A row leaves the queue exactly when the paper has moved past it.
   claim Mechanism.step.calls.size <= 1
@@ -425,6 +428,16 @@ fn heat_burst(printer: Profile, edit work: Work) -> Heated fails Pause {
     Mechanism.wait,
     Mechanism.heaters_off,
   ]
+
+  // `credit` panics if the board reports too long a wait, and that mustn't leave the heaters on.
+  claim before Work.credit(_, _, _) { Mechanism.heaters_off called }
+
+  // No dot is asked to take more heat than it's owed.
+  claim before Mechanism.wait(micros) {
+    last Mechanism.latch(dots) returned _ and every dot in 0..dots_per_row {
+      if dots.has(dot) { micros <= (old work).owed(dot) }
+    }
+  }
 
   // The result is the dots that were latched, and the time that the heaters were on.
   claim if fails { Mechanism.heaters_on never called }

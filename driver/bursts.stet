@@ -95,7 +95,7 @@ pub fn Work.next_burst(edit self, limit: DotCount) -> Burst {
   claim every dot in 0..dots_per_row { @has(dot) == (old self).has(dot) }
   claim every dot in 0..dots_per_row { @owed(dot) == (old self).owed(dot) }
   claim every dot in 0..dots_per_row {
-    if result.dots.has(dot) { @has(dot) }
+    if result.dots.has(dot) { @has(dot) and result.micros <= @owed(dot) }
   }
 
   var room = min(limit, if @batch_left > 0 { @batch_left } else { @batch_size })
