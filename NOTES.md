@@ -23,7 +23,7 @@
 ## Other rules
 - A row's heating times are fixed when it begins. If the battery weakens or printing pauses partway through, its bursts get smaller or later, but its times don't change.
 - An alarm, `battery_low`, `too_cold` or an abandoned receipt stops the paper without a ramp. It starts again from its lowest speed.
-- A board that's late at every step prints more slowly, since its next step might be on time. With the default motor, a `step` that takes 20 µs allows 79 mm/s, and one that takes 100 µs allows 49.
+- A board that's late at every step prints more slowly, since its next step might be on time. With the default motor, a `step` that takes 20 µs allows 79 mm/s, and one that takes 100 µs allows 49. A motor with a longer ramp loses more.
 - A new Printer's first row goes at the lowest speed, since the motor may just have been stepped.
 - Braking begins 3 °C below the pause temperature for any motor. A ramp of some hundreds of rows may not be over in time, and the paper then stops without the rest of it.
 - The board clears its own alarms, including a motor fault. A step that faulted is tried again, and its row isn't heated again.

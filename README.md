@@ -52,7 +52,7 @@ The numbers here are the default profile's.
 - **Speed.** The paper ramps between 20 and 80 mm/s over 16 rows. The driver looks that far ahead, to slow down for heavy rows and for the end of the queue. It allows each batch a cold dot's time and the profile's gap between bursts, and each row seven more gaps for its changes of level. A row that needs longer gets it. After a late row or a late step, the paper speeds up from the speed that it really had.
 - **Overheating.** The paper slows down at 67 °C, and pauses between rows from 70 °C until the head is back to 55 °C.
 
-bench/main.stet prints a 20 m roll. On a desktop processor the driver takes 0.3 to 0.6 µs a row, where the paper takes at least 1,563. With a full battery, the simulated paper averages 79 mm/s at 10% black, and 17 mm/s when it's all black.
+bench/main.stet prints a 20 m roll. On a desktop processor the driver takes about 0.4 to 0.8 µs a row, where the paper takes at least 1,563. With a full battery, the simulated paper averages 79 mm/s at 10% black, and 17 mm/s when it's all black.
 
 ## What's proved
 These hold for any profile, any rows and any answers from the board. The claims on `Printer.advance` in thermal.stet are the place to start reading.
