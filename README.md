@@ -37,7 +37,11 @@ fn main() {
 
 It pauses for `lid_open`, `paper_missing`, `motor_fault`, `overheated`, `battery_low` and `too_cold`, with the heaters off and the motor released.
 
-For real hardware, provide the `Mechanism` port in mechanism.stet. **Its `wait` has to return as soon as an alarm is raised,** since that's how the driver learns to cut a burst short.
+It's for the usual handheld mechanism: 58 mm paper, 384 dots, 8 rows to the millimeter and one motor step to a row. The default profile has typical numbers for one.
+
+For real hardware, provide the `Mechanism` port in mechanism.stet. The board has two duties that the driver can't do for it:
+- **Wake the driver at an alarm.** `wait` has to return as soon as one is raised, since that's how the driver learns to cut a burst short. The heaters stay on for that wake-up time, unless the board also gates the strobe.
+- **Time each burst exactly.** The driver takes `wait` at its word, so a timer that's 20 µs late adds that to each burst unnoticed. End the strobe in hardware if the timer can be late.
 
 The demo prints a payment slip while the lid is opened and the battery tires, and saves the paper as receipt.pgm:
 
