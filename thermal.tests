@@ -19,6 +19,15 @@ test "an empty queue finishes at once" {
   expect Mechanism.clock == 0 and Mechanism.paper.is_empty()
 }
 
+test "a lone cold dot's time allows for the terminal's own load" {
+  (milliohms, micros) = each((500, 479), (1200, 522))
+  handheld = Profile { battery: profile.Battery { milliohms } }
+  var simulator = Simulator.new(handheld), printer = Printer.new(handheld)
+  printer.push(first_dots(1))
+  expect (with Mechanism = edit simulator { printer.print() }) == :finished
+  expect simulator.paper[0].heat[0] == micros
+}
+
 test "dots with warm neighbors get shorter pulses, and white dots get none" {
   var printer = printer_with([first_dots(3), Row.white()])
   expect printer.advance() == :printing and printer.rows_left() == 1
