@@ -1,6 +1,10 @@
+import random
 import runtime
 import sim
 import tasks
+import ./tests/plain
+import ./tests/samples
+import ./thermal { Printer }
 
 with Mechanism = Simulator.new()
 
@@ -51,6 +55,27 @@ test "the largest load that the battery can bear is allowed" {
   Mechanism.apply(:battery(6400))
   switch_on(11)
   expect Mechanism.most_dots_at_once == 11
+}
+
+test "the driver's times give cold dots their energy, at the simulated head's voltage" (seed: u64) {
+  var rng = random.new(seed)
+  profile = if each(true, false) { Profile {} } else { samples.profile(edit rng) }
+  millivolts = samples.charged(edit rng, profile)
+  celsius = samples.between(edit rng, -40, profile.head.pause_celsius - 1)
+  var simulator = Simulator.new(profile), printer = Printer.new(profile), spaced = Row.white()
+  simulator.apply(:battery(millivolts))
+  simulator.apply(:temperature(celsius))
+  for at in 0..=rng.below(min(plain.dot_limit(profile, millivolts), 192)) { spaced.set(2 * at) }
+  printer.push(spaced)
+  expect (with Mechanism = edit simulator { printer.print() }) == :finished
+  expect simulator.bursts == 1
+
+  // The driver rounds the voltage down to a millivolt, and the time up to a microsecond.
+  (volts, ohms) = (simulator.loaded_volts(millivolts), F64(profile.head.ohms))
+  microjoules = F64(profile.head.microjoules) * (1.0 - F64(celsius - 25) / 100.0)
+  micros = F64(simulator.paper[0].heat[0])
+  expect volts.powi(2) / ohms * micros >= microjoules - 1e-9
+  expect (volts - 0.001).powi(2) / ohms * (micros - 1.0) < microjoules
 }
 
 // The panic that heating some dots for 100 µs ends in, if an event comes after `delay`.
