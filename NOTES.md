@@ -4,7 +4,6 @@
 - **Should heating times be worked out for each batch?** They're fixed when a row begins, and its warmth fades from then. Working them out as each batch begins would mend the two cases below, but a dot's time would then depend on its place in the row's order and on any pause.
   - A row that begins at 6.25 V, pauses for the battery and resumes at 8.4 V gives its remaining dots 1.8 times their energy. Check that against the head's limit.
   - A row that resumes after the head has cooled keeps its shortened times, such as 274 µs in place of 415, and may be pale. The next row isn't shortened for it.
-- **Does the measured voltage already include the terminal's own load?** Heating times assume that it does. The dot limit and the simulator assume that it doesn't, and take off the sag from `reserved_milliamps`. If they're right, a cold dot at 7.4 V gets 133 µJ in place of 140, and its time should allow for that sag too.
 
 ## Rules that always hold
 1. No burst heats more dots than the battery voltage that was just measured allows.

@@ -51,7 +51,7 @@ The demo prints a payment slip while the lid is opened and the battery tires, an
 The numbers here are the default profile's.
 
 - **Bursts.** The battery is measured before each one. The current that it can supply, without passing 3.5 A or sagging below 6 V, gives the most dots that may be heated: 57 at 7.4 V, and 11 at 6.4 V. A row's dots are split by population count into batches of about equal size, coldest first.
-- **Heating time.** A cold dot gets the time that delivers 140 µJ at the voltage that its batch leaves, with 1% less for each degree above 25 °C. Each level of warmth takes 6% off that.
+- **Heating time.** A cold dot gets the time that delivers 140 µJ at the voltage that its batch and the terminal's own 400 mA leave, with 1% less for each degree above 25 °C. Each level of warmth takes 6% off that.
 - **Warmth.** A row loses a quarter of its heat every 2.5 ms, counted from when it began. A dot gains a level for each black dot beside it, and a level for each quarter that's left in a black dot above it, up to three. It gains one for a black dot diagonally above that has all its heat, and one for a black dot two rows up that has at least half. This is added up for 64 dots at a time.
 - **Speed.** The paper ramps between 20 and 80 mm/s over 16 rows. The driver looks that far ahead, to slow down for heavy rows and for the end of the queue. It allows each batch a cold dot's time and the profile's gap between bursts, and each row seven more gaps for its changes of level. A row that needs longer gets it. After a late row or a late step, the paper speeds up from the speed that it really had.
 - **Overheating.** The paper slows down at 67 °C, and pauses between rows from 70 °C until the head is back to 55 °C.

@@ -12,7 +12,8 @@ pub port Mechanism {
   // A clock that never goes backward or wraps.
   now() readonly -> Micros
 
-  // The driver only reads these while the heaters are off.
+  // The driver only reads these while the heaters are off. The voltage doesn't include the sag from
+  // the terminal's own load, which the driver works out from the profile's `reserved_milliamps`.
   battery() -> Millivolts
   temperature() -> Celsius
   alarm() -> Alarm?

@@ -33,8 +33,8 @@ test "dots with warm neighbors get shorter pulses, and white dots get none" {
   expect printer.advance() == :printing and printer.rows_left() == 1
   expect printer.advance() == :finished and not Mechanism.is_motor_powered
 
-  // A cold dot would get 458 µs.
-  expect Mechanism.paper[0].heat[..3] == [431, 404, 431]
+  // A cold dot would get 484 µs.
+  expect Mechanism.paper[0].heat[..3] == [455, 426, 455]
   expect Mechanism.paper[0].heat[3..].sum() == 0 and Mechanism.paper[1].heat.sum() == 0
 }
 
@@ -93,9 +93,9 @@ test "a row that's pushed just after the queue ran empty is still warm from the 
     expect printer.print() == :finished
   }
 
-  // The rows begin 501 and 6,250 µs apart. So the second dot has three levels from the one above
+  // The rows begin 527 and 6,250 µs apart. So the second dot has three levels from the one above
   // it, and the third has two from that one and one from the first.
-  expect Mechanism.paper.map(line => line.heat[0]) == [0, 453, 372, 372]
+  expect Mechanism.paper.map(line => line.heat[0]) == [0, 479, 393, 393]
 }
 
 test "a row that's pushed in the middle of another changes none of its times" {
@@ -106,7 +106,7 @@ test "a row that's pushed in the middle of another changes none of its times" {
   printer.push(first_dots(1))
   Mechanism.apply(:clear(:lid_open))
   expect printer.print() == :finished
-  expect Mechanism.paper.map(line => line.heat[0]) == [453, 399]
+  expect Mechanism.paper.map(line => line.heat[0]) == [479, 422]
 }
 
 test "a failed step is tried again, without heating the row again" {
@@ -126,7 +126,7 @@ test "a battery that dies in the middle of a row pauses it" {
   expect printer.print() == :finished
 
   // The pulses are still those that were worked out at 7.4 V.
-  expect Mechanism.paper[0].heat[1..383].all(micros => micros == 530)
+  expect Mechanism.paper[0].heat[1..383].all(micros => micros == 560)
 }
 
 test "an overheated head finishes its row, and rests until it has cooled" {
@@ -178,7 +178,7 @@ test "the receipt after an abandoned one isn't printed over its last row" {
   Mechanism.apply(:clear(:motor_fault))
   printer.push(first_dots(1))
   expect printer.print() == :finished
-  expect Mechanism.paper.map(line => (line.heat[0], line.heat[1])) == [(429, 429), (453, 0)]
+  expect Mechanism.paper.map(line => (line.heat[0], line.heat[1])) == [(453, 453), (479, 0)]
 }
 
 test "abandoning a receipt doesn't end an overheated head's rest" {
@@ -232,7 +232,7 @@ test "a wait that wakes for no reason costs no heat" {
   var printer = printer_with([first_dots(1)])
   Mechanism.wait.answer_next(:woken(0))
   expect printer.print() == :finished
-  expect Mechanism.paper[0].heat[0] == 453 and Mechanism.bursts == 2
+  expect Mechanism.paper[0].heat[0] == 479 and Mechanism.bursts == 2
 }
 
 type OverrunningBoard {}

@@ -18,15 +18,15 @@ spec fn spare_milliamps(pack: Battery, battery: Int) -> Int {
   min(at_floor, Int(pack.max_milliamps)) - Int(pack.reserved_milliamps)
 }
 
-// The microseconds that give a cold dot its energy, rounded up. The pack's resistance and that of
-// `together` heaters divide the battery's voltage between them.
+// The microseconds that give a cold dot its energy, rounded up. The reserved current sags the
+// battery. The pack's resistance and that of `together` heaters divide what's left between them.
 pub spec fn cold_time(profile: Profile, battery: Int, celsius: Int, together: Int) -> Int {
   opaque
 
-  heater = 1000 * profile.head.ohms
-  divider = heater + together * profile.battery.milliohms
+  sag = Int(profile.battery.reserved_milliamps) * profile.battery.milliohms
+  divider = 1000 * profile.head.ohms + together * profile.battery.milliohms
   if divider <= 0 { return 0 }
-  millivolts = battery * heater / divider
+  millivolts = (1000 * battery - sag) * profile.head.ohms / divider
   if millivolts <= 0 { return 0 }
   picojoules = profile.head.microjoules * (100 - (celsius - 25)) * 10_000
   (picojoules * profile.head.ohms).ceil_div(millivolts * millivolts)
@@ -70,12 +70,14 @@ pub fn cold_pulse(
 ) -> Micros {
   claim result == cold_time(profile, battery, celsius, together)
 
-  head_milliohms = profile.head.ohms * 1000
-  loaded = Int(battery) * head_milliohms / (head_milliohms + together * profile.battery.milliohms)
+  // The measured voltage doesn't include the terminal's own load.
+  (pack, ohms) = (profile.battery, profile.head.ohms)
+  microvolts: Size = Int(battery) * 1000 - Int(pack.reserved_milliamps) * pack.milliohms
+  loaded = microvolts * ohms / (ohms * 1000 + together * pack.milliohms)
 
   // The head needs 1% less energy for each degree above 25 °C, and 1% more for each below.
   percent = 125 - celsius
 
   // Time is energy * resistance / voltage². The 10,000 converts from percent and millivolts.
-  (profile.head.microjoules * percent * profile.head.ohms * 10_000).ceil_div(loaded * loaded)
+  (profile.head.microjoules * percent * ohms * 10_000).ceil_div(loaded * loaded)
 }

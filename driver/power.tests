@@ -27,13 +27,13 @@ fn default_pulse(battery: Millivolts, celsius: WorkingCelsius, together: DotCoun
   cold_pulse(Profile {}, battery, celsius, together)
 }
 
-// 140 µJ into 176 Ω takes 385 µs at 8 V.
+// 140 µJ into 176 Ω takes 385 µs at 8 V, which is what the terminal's own load leaves of 8.2 V.
 test default_pulse {
-  8000, 25, 0  => 385
-  8000, 45, 0  => 308
-  8000, -15, 0 => 539
-  8000, 25, 64 => 538
-  6400, 25, 11 => 640
+  8200, 25, 0  => 385
+  8200, 45, 0  => 308
+  8200, -15, 0 => 539
+  8200, 25, 64 => 538
+  6600, 25, 11 => 640
 }
 
 test "a pulse delivers the dot's energy" (seed: u64, celsius: WorkingCelsius) {
@@ -42,7 +42,8 @@ test "a pulse delivers the dot's energy" (seed: u64, celsius: WorkingCelsius) {
   battery = u16(samples.flat_millivolts(profile) + rng.below(2200))
   together = rng.below(dot_limit(profile, battery)) + 1
   (ohms, pack_ohms) = (F64(profile.head.ohms), F64(profile.battery.milliohms) / 1000.0)
-  volts = F64(battery) / 1000.0 * ohms / (ohms + pack_ohms * F64(together))
+  sag = F64(profile.battery.reserved_milliamps) * pack_ohms
+  volts = (F64(battery) - sag) / 1000.0 * ohms / (ohms + pack_ohms * F64(together))
   microjoules = F64(profile.head.microjoules) * (1.0 - F64(celsius - 25) / 100.0)
 
   // The voltage is rounded down to a millivolt, and the time up to a microsecond.

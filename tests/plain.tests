@@ -36,7 +36,8 @@ pub fn dot_limit(profile: Profile, millivolts: Int) -> Int {
 
 pub fn cold_pulse(profile: Profile, millivolts: Int, celsius: Int, together: Int) -> Int {
   ohms = profile.head.ohms
-  loaded = millivolts * ohms * 1000 / (ohms * 1000 + together * profile.battery.milliohms)
+  sag = Int(profile.battery.reserved_milliamps) * profile.battery.milliohms
+  loaded = (millivolts * 1000 - sag) * ohms / (ohms * 1000 + together * profile.battery.milliohms)
   (profile.head.microjoules * (125 - celsius) * ohms * 10_000).ceil_div(loaded * loaded)
 }
 
