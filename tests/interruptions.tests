@@ -1,0 +1,139 @@
+// Rows whose voltage, temperature or warmth changes before they're done.
+import ../mechanism { Mechanism }
+import ../profile { Micros, Millivolts }
+import ../simulator { Simulator }
+import ../thermal { Printer, Profile, Row, Status }
+import ./plain
+
+const latch_micros = 48
+
+// No dot has a black neighbor.
+fn even_dots(count: Int) -> Row {
+  var row = Row.white()
+  for at in 0..count { row.set(2 * at) }
+  row
+}
+
+fn print(edit printer: Printer, edit simulator: Simulator) -> Status {
+  with Mechanism = edit simulator { printer.print() }
+}
+
+// Opens the lid after 100 µs of the next row's heat, and closes it a minute later.
+fn interrupt(edit printer: Printer, edit simulator: Simulator) {
+  simulator.schedule(latch_micros + 100, :raise(:lid_open))
+  expect print(edit printer, edit simulator) == :paused(:lid_open)
+  expect simulator.under_head[0] == 100
+  simulator.idle(60_000_000)
+  simulator.apply(:clear(:lid_open))
+}
+
+test "a dot whose full time doesn't change gets exactly the rest of it" {
+  var simulator = Simulator.new(), printer = Printer.new()
+  printer.push(even_dots(1))
+  interrupt(edit printer, edit simulator)
+  expect print(edit printer, edit simulator) == :finished
+  expect simulator.paper[0].heat[0] == 100 + 379
+}
+
+test "a row's later dots aren't burned when the battery recovers, with or without a pause" {
+  is_paused = each(true, false)
+  var simulator = Simulator.new(), printer = Printer.new()
+  printer.push(even_dots(4))
+  simulator.apply(:battery(6250))
+  simulator.schedule(latch_micros + 100, :battery(if is_paused { 6100 } else { 8400 }))
+  if is_paused {
+    expect print(edit printer, edit simulator) == :paused(:battery_low)
+    simulator.apply(:battery(8400))
+  }
+
+  expect print(edit printer, edit simulator) == :finished
+  expect simulator.paper[0].heat[..7] == [682, 0, 682, 0, 371, 0, 371]
+}
+
+test "a dot that's resumed on a colder head gets the rest of a cold head's time" {
+  var simulator = Simulator.new(), printer = Printer.new()
+  printer.push(even_dots(1))
+  simulator.apply(:temperature(65))
+  interrupt(edit printer, edit simulator)
+  simulator.apply(:temperature(10))
+  expect print(edit printer, edit simulator) == :finished
+  expect simulator.paper[0].heat[0] == 100 + 359
+}
+
+test "a batch that's resumed on a weaker battery gets the rest of a smaller batch's time" {
+  var simulator = Simulator.new(), printer = Printer.new()
+  printer.push(even_dots(10))
+  simulator.apply(:battery(8400))
+  interrupt(edit printer, edit simulator)
+  simulator.apply(:battery(6300))
+  expect print(edit printer, edit simulator) == :finished
+  expect simulator.bursts == 3
+  for at in 0..10 { expect simulator.paper[0].heat[2 * at] == 100 + 507 }
+}
+
+test "a resumed dot isn't shortened for a row above that has gone cold" {
+  var simulator = Simulator.new(), printer = Printer.new()
+  for _ in 0..2 { printer.push(even_dots(1)) }
+  expect (with Mechanism = edit simulator { printer.advance() }) == :printing
+  expect simulator.clock == 6250
+  interrupt(edit printer, edit simulator)
+  expect print(edit printer, edit simulator) == :finished
+  expect simulator.paper[1].heat[0] == 100 + 366
+}
+
+test "a resumed row's heat still fades from when it first began" {
+  var simulator = Simulator.new(), printer = Printer.new()
+  for _ in 0..2 { printer.push(even_dots(1)) }
+  interrupt(edit printer, edit simulator)
+  expect print(edit printer, edit simulator) == :finished and simulator.paper[1].heat[0] == 479
+}
+
+// Wraps the simulator with a battery that reads 6.40 V and 6.41 V by turns, and a timer that wakes
+// early. It adds up the shares of a first row that's all black, and so goes 11 dots at a time.
+type FlickeringBoard {
+  longest_wait: Micros,
+  millivolts: Millivolts = 6410,
+  latched: Row = Row.white(),
+  shares: [F64; 384] = [0.0; 384],
+}
+
+FlickeringBoard is Mechanism {
+  forward now, temperature, alarm, heaters_on, heaters_off, step, release_motor
+
+  fn battery(edit self) -> Millivolts {
+    _ = Mechanism.battery()
+    @millivolts = if @millivolts == 6400 { 6410 } else { 6400 }
+    @millivolts
+  }
+
+  fn latch(edit self, dots: Row) {
+    @latched = dots
+    Mechanism.latch(dots)
+  }
+
+  fn wait(edit self, asked: Micros) -> Mechanism.wait {
+    micros = min(asked, @longest_wait)
+    _ = Mechanism.wait(micros)
+    cold = plain.cold_pulse(Profile {}, @millivolts, 25, 11)
+    for dot in 0..384 {
+      percent = if dot == 0 or dot == 383 { 94 } else { 88 }
+      if @latched.has(dot) {
+        @shares[dot] += F64(micros) / F64((cold * percent).ceil_div(100))
+      }
+    }
+
+    if micros < asked { :woken(micros) } else { :elapsed }
+  }
+}
+
+test "rounding doesn't build up when the voltage flickers and the board keeps waking" {
+  var simulator = Simulator.new(), printer = Printer.new()
+  var board = FlickeringBoard { longest_wait: each(137, 3) }
+  simulator.apply(:battery(6400))
+  printer.push(Row.black())
+  with Mechanism = edit simulator {
+    expect (with Mechanism = edit board { printer.print() }) == :finished
+  }
+
+  for share in board.shares { expect 1.0 - 1e-9 <= share <= 1.003 }
+}
