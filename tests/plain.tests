@@ -41,17 +41,29 @@ pub fn cold_pulse(profile: Profile, millivolts: Int, celsius: Int, together: Int
   (profile.head.microjoules * (125 - celsius) * ohms * 10_000).ceil_div(loaded * loaded)
 }
 
-// Each dot's heating time.
-pub fn pulses(profile: Profile, around: Surroundings, millivolts: Int, celsius: Int) -> List<Int> {
-  count = List.filled_by(384, dot => black(around.row, dot)).sum()
+pub fn batch_size(profile: Profile, row: Row, millivolts: Int) -> Int {
+  count = List.filled_by(384, dot => black(row, dot)).sum()
   limit = dot_limit(profile, millivolts)
   var batches = 1, together = 0
   while batches * limit < count { batches += 1 }
   while together * batches < count { together += 1 }
+  together
+}
 
-  cold = cold_pulse(profile, millivolts, celsius, together)
-  List.filled_by(384, dot => {
-    percent = 100 - profile.head.percent_per_level * level(profile.head, around, dot)
-    black(around.row, dot) * (cold * percent).ceil_div(100)
-  })
+pub fn full_time(head: Head, cold: Int, around: Surroundings, dot: Int) -> Int {
+  (cold * (100 - head.percent_per_level * level(head, around, dot))).ceil_div(100)
+}
+
+// How long one burst heated a dot, and the dot's full time for that burst.
+pub data Pulse { micros: Int, full: Int }
+
+// The microseconds that a black dot still needs at this full time, by the rule for rounding.
+pub fn time_left(pulses: [Pulse], full: Int) -> Int {
+  var nanos = i128(1000) * (pulses.first()?.full else full)
+  for at, pulse in pulses {
+    next = pulses.get(at + 1)?.full else full
+    nanos = ((nanos - 1000 * pulse.micros) * next + pulse.full - 1) / pulse.full
+  }
+
+  Int(nanos).ceil_div(1000)
 }

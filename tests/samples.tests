@@ -52,11 +52,15 @@ pub fn picture(edit rng: random.Rng, rows: Int) -> List<Row> {
   var percent = 0
   List.filled_by(rows, _ => {
     if rng.below(12) == 0 { percent = [0, 2, 10, 20, 50, 90, 100][rng.below(7)] }
-    var row = Row.white()
-    for dot in 0..384 {
-      if rng.below(100) < percent { row.set(dot) }
-    }
-
-    row
+    noise(edit rng, percent)
   })
+}
+
+pub fn noise(edit rng: random.Rng, percent_black: Int) -> Row {
+  var row = Row.white()
+  for dot in 0..384 {
+    if rng.below(100) < percent_black { row.set(dot) }
+  }
+
+  row
 }

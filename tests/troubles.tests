@@ -2,6 +2,7 @@
 // The simulator itself panics on a brownout, a stall, or heat during an alarm.
 import random
 import ../mechanism { Alarm, Mechanism }
+import ../profile { Micros, Millivolts }
 import ../simulator { Event, Simulator }
 import ../thermal { Pause, Printer, Profile, Row, Status }
 import ./plain
@@ -35,12 +36,63 @@ fn wait_out(reason: Pause, edit rng: random.Rng, edit simulator: Simulator) {
   if reason is :motor_fault { simulator.apply(:clear(:motor_fault)) }
 }
 
-// What each row of the paper should get, given what the sensors read as the row could first begin.
+data Burst { millivolts: Int, dots: Row, asked: Int, lasted: Int }
+
+// Wraps the simulator, to list the bursts that it's given.
+type Recorder {
+  millivolts: Millivolts = 0,
+  latched: Row = Row.white(),
+  is_heating: Bool = false,
+  bursts: List<Burst> = [],
+}
+
+Recorder is Mechanism {
+  forward now, temperature, alarm, step, release_motor
+
+  fn battery(edit self) -> Millivolts {
+    @millivolts = Mechanism.battery()
+    @millivolts
+  }
+
+  fn latch(edit self, dots: Row) {
+    @latched = dots
+    Mechanism.latch(dots)
+  }
+
+  fn heaters_on(edit self) {
+    @is_heating = true
+    Mechanism.heaters_on()
+  }
+
+  fn heaters_off(edit self) {
+    @is_heating = false
+    Mechanism.heaters_off()
+  }
+
+  fn wait(edit self, asked: Micros) -> Mechanism.wait {
+    waited = Mechanism.wait(asked)
+    lasted = if waited is :woken(sooner) { sooner } else { asked }
+    if @is_heating {
+      @bursts.push(Burst { millivolts: @millivolts, dots: @latched, asked, lasted })
+    }
+
+    waited
+  }
+}
+
+// Follows each dot of the row under the head through its bursts.
 type Model {
   profile: Profile,
   began: List<Int> = [],
-  pulses: List<List<Int>> = [],
+  // The time that each dot of each row has had.
+  heat: List<List<Int>> = [],
   is_cooling: Bool = false,
+  // The rest are for the row under the head. These two are from when it was begun or last resumed.
+  now: Int = 0,
+  celsius: Int = 0,
+  batch_size: Int = 0,
+  pulses: List<List<plain.Pulse>> = [],
+  finished: Row = Row.white(),
 }
 
 // Returns the reason that the next call has to pause for at once, if there is one.
@@ -52,20 +104,54 @@ fn Model.before_advance(edit self, rows: [Row], printed: Int) -> Pause? {
   head = @profile.head
   @is_cooling = celsius >= head.pause_celsius or (@is_cooling and celsius > head.resume_celsius)
   if @is_cooling { return :overheated }
-  if @pulses.size > printed { return none }
+  (@now, @celsius) = (now, celsius)
+  if @began.size > printed { return none }
   if plain.dot_limit(@profile, millivolts) == 0 { return :battery_low }
 
+  @began.push(now)
+  @heat.push(List.filled(384, 0))
+  @batch_size = plain.batch_size(@profile, rows[printed], millivolts)
+  @pulses = List.filled(384, List<plain.Pulse>())
+  @finished = Row.white()
+  none
+}
+
+// Checks that a burst heats only unfinished black dots, and is asked to end as the first is done.
+fn Model.check_burst(edit self, rows: [Row], printed: Int, burst: Burst) {
   around = plain.Surroundings {
     row: rows[printed],
     last: rows.get(printed - 1) else Row.white(),
-    last_age: now - (@began.get(printed - 1) else 0),
+    last_age: @now - (@began.get(printed - 1) else 0),
     earlier: rows.get(printed - 2) else Row.white(),
-    earlier_age: now - (@began.get(printed - 2) else 0),
+    earlier_age: @now - (@began.get(printed - 2) else 0),
   }
 
-  @began.push(now)
-  @pulses.push(plain.pulses(@profile, around, millivolts, celsius))
-  none
+  together = min(@batch_size, plain.dot_limit(@profile, burst.millivolts))
+  expect burst.dots.count() <= together
+  cold = plain.cold_pulse(@profile, burst.millivolts, @celsius, together)
+  var shortest = Int.max_value()
+  for dot in 0..384 {
+    if not burst.dots.has(dot) { continue }
+    expect around.row.has(dot) and not @finished.has(dot)
+    full = plain.full_time(@profile.head, cold, around, dot)
+    left = plain.time_left(@pulses[dot], full)
+    shortest = min(shortest, left)
+    @heat[printed][dot] += burst.lasted
+    if burst.lasted > 0 {
+      @pulses[dot].push(plain.Pulse { micros: burst.lasted, full })
+    }
+
+    if burst.lasted == left {
+      @finished.set(dot)
+
+      // Whatever the rule for rounding says, the dot is neither pale nor burned.
+      var shares = 0.0
+      for pulse in @pulses[dot] { shares += F64(pulse.micros) / F64(pulse.full) }
+      expect 1.0 - 1e-9 <= shares <= 1.001 + 1.0 / F64(full)
+    }
+  }
+
+  expect burst.asked == shortest
 }
 
 // Has the printer advance once, and checks that it pauses when it has to, and for a real reason.
@@ -78,7 +164,13 @@ fn Model.advance(
 ) -> Status {
   (printed, bursts) = (simulator.paper.size, simulator.bursts)
   due = with Mechanism = edit simulator { @before_advance(rows, printed) }
-  status = with Mechanism = edit simulator { printer.advance() }
+  var recorder = Recorder {}
+  status = with Mechanism = edit simulator {
+    with Mechanism = edit recorder { printer.advance() }
+  }
+
+  for burst in recorder.bursts { @check_burst(rows, printed, burst) }
+  if simulator.paper.size > printed { expect @finished == rows[printed] }
   if due is some(reason) {
     expect status == :paused(reason) and simulator.bursts == bursts
   } else if status is :paused(reason) {
@@ -132,7 +224,32 @@ test "every dot gets its time exactly, whenever its row is pushed and whatever g
   }
 
   expect simulator.paper.size == rows.size and simulator.under_head.sum() == 0
-  for at, line in simulator.paper { expect line.heat[..] == model.pulses[at] }
+  for at, line in simulator.paper { expect line.heat[..] == model.heat[at] }
+}
+
+test "every dot gets one whole heating, however often its row is interrupted and changes" (
+  seed: u64,
+) {
+  var rng = random.new(seed)
+  profile = if each(true, false) { Profile {} } else { samples.profile(edit rng) }
+  var simulator = Simulator.new(profile), printer = Printer.new(profile), model = Model { profile }
+  flat = samples.flat_millivolts(profile)
+  rows = List.filled_by(6, _ => samples.noise(edit rng, rng.below(100)))
+  for row in rows { printer.push(row) }
+  while simulator.paper.size < rows.size {
+    simulator.apply(:clear(:lid_open))
+    simulator.apply(:temperature(between(edit rng, -40, profile.head.resume_celsius)))
+    for _ in 0..4 {
+      simulator.schedule(rng.below(2000), :battery(u16(flat + rng.below(2200))))
+    }
+
+    simulator.schedule(rng.below([200, 2000][rng.below(2)]), :raise(:lid_open))
+    _ = model.advance(edit printer, edit simulator, rows)
+    simulator.idle(rng.below(profile.head.fade_micros / 2))
+    expect simulator.clock < 60_000_000
+  }
+
+  for at, line in simulator.paper { expect line.heat[..] == model.heat[at] }
 }
 
 test "whenever a receipt is abandoned, each line of the paper is one row with its exact times" (
@@ -162,7 +279,7 @@ test "whenever a receipt is abandoned, each line of the paper is one row with it
     rows.truncate(model.began.size)
   }
 
-  for at, line in simulator.paper { expect line.heat[..] == model.pulses[at] }
+  for at, line in simulator.paper { expect line.heat[..] == model.heat[at] }
 }
 
 // What may happen while an overheated head rests.
@@ -221,7 +338,7 @@ test "an overheated head rests until it has cooled, whatever else happens meanwh
   expect simulator.bursts == bursts and simulator.paper.size == 1
   simulator.apply(:temperature(cool))
   expect model.advance(edit printer, edit simulator, rows) is not :paused(_)
-  expect simulator.paper[1].heat[..] == model.pulses[1]
+  expect simulator.paper[1].heat[..] == model.heat[1]
 }
 
 test "with nothing wrong, the paper never brakes hard" (seed: u64) {
@@ -256,6 +373,6 @@ test "any printer that can heat a dot gives just the black ones their times" (
 
   for at, line in simulator.paper {
     expect every dot in 0..384 { (line.heat[dot] > 0) == rows[at].has(dot) }
-    expect line.heat[..] == model.pulses[at]
+    expect line.heat[..] == model.heat[at]
   }
 }
