@@ -1,20 +1,15 @@
 # Notes
 
-## Open questions for the owner
-- **Should heating times be worked out for each batch?** They're fixed when a row begins, and its warmth fades from then. Working them out as each batch begins would mend the two cases below, but a dot's time would then depend on its place in the row's order and on any pause.
-  - A row that begins at 6.25 V, pauses for the battery and resumes at 8.4 V gives its remaining dots 1.8 times their energy. Check that against the head's limit.
-  - A row that resumes after the head has cooled keeps its shortened times, such as 274 µs in place of 415, and may be pale. The next row isn't shortened for it.
-
 ## Rules that always hold
 1. No burst heats more dots than the battery voltage that was just measured allows.
-2. Every black dot gets its calculated heating time exactly, however often printing is interrupted.
+2. Every black dot gets one whole heating, apart from the rounding that README.md gives, whatever pauses and changes of voltage or temperature come between. A finished dot is never heated again.
 3. A white dot gets no heat.
 4. The heaters are off whenever the paper is missing, the motor has faulted or the lid is open.
 5. A pause never loses, repeats or shifts a row, and an overheated head rests until it has cooled.
 6. The motor is never asked to speed up faster than it can, and slows down ahead of heavy rows.
 
 ## Other rules
-- A row's heating times are fixed when it begins. If the battery weakens or printing pauses partway through, its bursts get smaller or later, but its times don't change.
+- A resumed row carries on with the batch that was interrupted. Its other dots aren't sorted again, even if they've cooled.
 - Warmth is judged for a whole row at once, and not for each batch. At 6.4 V a black row takes over 20 ms and counts as cold when it ends, so a dot right below its last batch isn't shortened for it.
 - On a new roll, printing carries on from the dot where it stopped. An application that wants a fresh copy calls `abandon`, and pushes the receipt again.
 - A new Printer, as after a restart, knows nothing of an old one's rest or half-printed row. It prints at 69 °C, and doesn't feed first.

@@ -51,18 +51,20 @@ The demo prints a payment slip while the lid is opened and the battery tires, an
 The numbers here are the default profile's.
 
 - **Bursts.** The battery is measured before each one. The current that it can supply, without passing 3.5 A or sagging below 6 V, gives the most dots that may be heated: 57 at 7.4 V, and 11 at 6.4 V. A row's dots are split by population count into batches of about equal size, coldest first.
-- **Heating time.** A cold dot gets the time that delivers 140 µJ at the voltage that its batch and the terminal's own 400 mA leave, with 1% less for each degree above 25 °C. Each level of warmth takes 6% off that.
-- **Warmth.** A row loses a quarter of its heat every 2.5 ms, counted from when it began. A dot gains a level for each black dot beside it, and a level for each quarter that's left in a black dot above it, up to three. It gains one for a black dot diagonally above that has all its heat, and one for a black dot two rows up that has at least half. This is added up for 64 dots at a time.
+- **Full time.** Each burst has its own, from the voltage that was measured for it. A cold dot's is the time that delivers 140 µJ at the voltage that a batch and the terminal's own 400 mA leave, with 1% less for each degree above 25 °C. The batch is the size that the row began with, or the burst's dot limit if that's smaller. Each level of warmth takes 6% off. The temperature and warmth are those of the moment when the row was begun or last resumed.
+- **Shares.** A burst gives each of its dots a share: the time that it really lasted, over the dot's full time. A dot is done when its shares make one whole.
+- **Rounding.** A full time is rounded up to a microsecond. What a dot has left of it is kept in nanoseconds. When the dot is next heated at another full time, that's scaled in proportion and rounded up to a nanosecond. The burst that finishes it lasts for what's left, rounded up to a microsecond. So a dot is never short, and gets exactly its full time if that never changes.
+- **Warmth.** A row loses a quarter of its heat every 2.5 ms, counted from when it first began, and is never warmed by its own earlier bursts. A dot gains a level for each black dot beside it, and a level for each quarter that's left in a black dot above it, up to three. It gains one for a black dot diagonally above that has all its heat, and one for a black dot two rows up that has at least half. This is added up for 64 dots at a time.
 - **Speed.** The paper ramps between 20 and 80 mm/s over 16 rows. The driver looks that far ahead, to slow down for heavy rows and for the end of the queue. It allows each batch a cold dot's time and the profile's gap between bursts, and each row seven more gaps for its changes of level. A row that needs longer gets it. After a late row or a late step, the paper speeds up from the speed that it really had.
 - **Overheating.** The paper slows down at 67 °C, and pauses between rows from 70 °C until the head is back to 55 °C.
 
-bench/main.stet prints a 20 m roll. On a desktop processor the driver takes about 0.4 to 0.8 µs a row, where the paper takes at least 1,563. With a full battery, the simulated paper averages 79 mm/s at 10% black, and 17 mm/s when it's all black.
+bench/main.stet prints a 20 m roll. On a desktop processor the driver takes about 0.4 to 0.8 µs a row, where the paper takes at least 1,563. With a full battery, the simulated paper averages 79 mm/s at 10% black, and 16 mm/s when it's all black.
 
 ## What's proved
 These hold for any profile, any rows and any answers from the board. The claims on `Printer.advance` in thermal.stet are the place to start reading.
 
 - **The battery.** No burst draws more current than the profile allows, or pulls the battery below its floor, by Ohm's law at the voltage that was measured for that burst.
-- **Heating times.** The paper is only stepped once each black dot of the row has had exactly its calculated time, added up over all its bursts and through any pauses. No burst is asked to last longer than any of its dots is still owed. That time follows the rules above for batch size, energy, warmth and fading (driver/timing.stet), from the voltage, temperature and clock that were read as the row began. Pushing a row, abandoning a receipt, or letting the queue run empty, changes no time and forgets no warmth.
+- **Heating times.** The paper is only stepped once each black dot of the row has had exactly one whole heating, by the rules above for shares and rounding (driver/shares.stet), over all its bursts and through any pauses. No burst is asked to last longer than any of its dots still needs, so a finished dot is never heated again. Each full time follows the rules above for batch size, energy, warmth and fading (driver/timing.stet), from the voltage that was read for that burst, and the temperature and clock that were read as the row was begun or last resumed. Pushing a row, abandoning a receipt, or letting the queue run empty, changes no time and forgets no warmth.
 - **White dots.** Only the black dots of the row that's being printed are ever latched, so white dots get no heat.
 - **Alarms.** The heaters are only switched on if no alarm was found after the dots were latched. They then stay on for a single `wait`, and are switched off before the board is asked anything else. The motor is only stepped if the latest look found no alarm, with no `wait` since.
 - **Overheating.** Once the head has read its pause temperature, that Printer heats and feeds nothing until it reads the resume temperature or lower. No alarm, pushed row, abandoned receipt or reading below -40 °C ends the rest. The temperature is read before each row is begun or resumed, and again whenever printing pauses or finishes. A row that's under way isn't stopped for it.
@@ -76,7 +78,7 @@ Where the proofs stop:
 The driver panics, with the heaters off, if `wait` reports a longer burst than was asked for. So does any overflow or bad index that the compiler hasn't ruled out.
 
 ## What's only tested
-- **That printing finishes, and pauses only when it has to and for the right reason.** The tests print generated pictures on the default printer and on generated ones, through alarms, jams, swings of voltage and temperature, and rows that arrive late. They compare each pause and each dot's time with a plain model (tests/). They also raise each alarm at each microsecond of a row's heating.
+- **That printing finishes, and pauses only when it has to and for the right reason.** The tests print generated pictures on the default printer and on generated ones, through alarms, jams, swings of voltage and temperature, and rows that arrive late. They compare each pause, each burst's length and each dot's shares with a plain model (tests/). They also raise each alarm at each microsecond of a row's heating.
 - **That bursts are as large as their batch,** and that the coldest dots go first.
 - **The paper's speed.** With nothing wrong, each step's time is compared with a plain model, on a board that's as slow as its profile allows. In every test the simulator panics if the motor would stall. That includes boards that lose up to 50 ms at random, outside their bursts.
 

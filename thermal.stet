@@ -8,10 +8,11 @@ pub module
 import ./driver/bursts { Work }
 import ./driver/pace { Pace }
 import ./driver/power
+import ./driver/shares { Owed, Pulse }
 import ./driver/timing { Start }
-import ./driver/warmth { History, Warmth }
+import ./driver/warmth { History }
 import ./mechanism { Alarm, Mechanism }
-import ./profile { Head, Micros, WorkingCelsius }
+import ./profile { Micros, Millivolts, WorkingCelsius }
 import ./row { Dot, DotCount, dots_per_row }
 
 pub type Row = row.Row
@@ -36,12 +37,8 @@ const braking_degrees = 3
 type Queued { dots: Row, count: DotCount }
   claim @count == @dots.count()
 
-// What one burst did to the paper.
-data Heated { dots: Row, micros: Micros }
-
-spec fn Heated.time_of(self, dot: Dot) -> Int {
-  if @dots.has(dot) { @micros } else { 0 }
-}
+// What one burst did to the paper, and what its dots' full times were worked out from.
+data Heated { dots: Row, micros: Micros, battery: Millivolts, start: ProofOnly<Start> }
 
 // Keep one for each head. A copy would heat the same dots again, and a new one wouldn't know of a
 // half-printed row or a rest.
@@ -49,11 +46,11 @@ pub unique type Printer {
   profile: Profile,
   // The first row stays here until the paper has moved past it.
   rows: Deque<Queued> = Deque(),
-  // Whether the first row's pulses have been worked out. If so, `work` has what's left of them.
+  // Whether the first row has begun. If so, `began` says when, and `work` has what it's still owed.
   is_row_begun: Bool = false,
+  began: Micros = 0,
   work: Work = Work.new(),
-  // What those pulses were worked out from.
-  start: ProofOnly<Start> = proof_only(Start {}),
+  // The rows that the paper has moved past.
   history: History = History.new(),
   is_cooling: Bool = false,
   pace: Pace,
@@ -78,31 +75,50 @@ pub unique type Printer {
     (old @rows).items().is_prefix_of(@rows.items())
   }
 
-// How long a dot has been heated so far in this call.
-spec fn heat_given(dot: Dot) -> Int {
-  heat_burst.calls.sum(call => if call.result is some(heated) { heated.time_of(dot) } else { 0 })
+// What a dot of the first row is owed between calls. `advance` proves that this is what it says,
+// since it falls by just the shares that are given, until the paper moves.
+spec fn Printer.owed(self, dot: Dot) -> Owed {
+  if @is_row_begun { return @work.owed(dot) }
+  if @first_row().has(dot) { shares.whole() } else { shares.nothing() }
 }
 
-// How long a dot of the row under the head was heated in earlier calls. `advance` proves that this
-// is what it says, since it grows by just the heat that's given, until the paper moves.
-spec fn Printer.heat_had(self, dot: Dot) -> Int {
-  if not @is_row_begun or @rows.size == 0 { return 0 }
-  timing.heating_time(@profile, @start, @rows[0].dots, dot) - @work.owed(dot)
+spec fn Printer.first_row(self) -> Row { @rows.first()?.dots else Row.white() }
+
+// What each burst so far in this call has given a dot.
+spec fn pulses_given(dot: Dot) -> [Pulse] {
+  heat_burst.calls.map(call => pulse_of(call.result, dot))
 }
 
-// What the first row's times are calculated from. Unless it has begun already, that's the board's
-// first answers in this call.
-spec fn Printer.row_start(self) -> Start {
-  if @is_row_begun {
-    @start
+spec fn pulse_of(burst: Heated?, dot: Dot) -> Pulse {
+  opaque
+
+  if burst is some(heated) and heated.dots.has(dot) {
+    Pulse { micros: heated.micros, full: timing.full_time(heated.start, heated.battery, dot) }
   } else {
-    Start {
-      history: @history,
-      battery: Mechanism.battery.calls.first()?.result else 0,
-      celsius: Mechanism.temperature.calls.first()?.result else 0,
-      now: Mechanism.now.calls.first()?.result else 0,
-    }
+    Pulse { micros: 0, full: 0 }
   }
+}
+
+// What the first row's full times are calculated from, apart from each burst's voltage. Each call
+// begins or resumes a row, so that's the board's first answers in it. A row keeps its batch size.
+spec fn Printer.row_start(self) -> Start {
+  limit = power.dot_limit(@profile, Mechanism.battery.calls.first()?.result else 0)
+  Start {
+    profile: @profile,
+    dots: @first_row(),
+    batch_size: if @is_row_begun {
+      @work.batch_size
+    } else {
+      bursts.even_share(@first_row().count(), limit)
+    },
+    history: @history,
+    celsius: Mechanism.temperature.calls.first()?.result else 0,
+    now: Mechanism.now.calls.first()?.result else 0,
+  }
+}
+
+spec fn Printer.first_began(self) -> Micros {
+  if @is_row_begun { @began } else { Mechanism.now.calls.first()?.result else 0 }
 }
 
 // Whether this call has found the head fit to print, in its only reading so far.
@@ -125,7 +141,7 @@ spec fn Printer.has_cooled(self) -> Bool {
 
 pub fn Printer.new(profile: Profile = Profile {}) -> Printer {
   claim result.profile == profile and result.rows.is_empty() and result.history == History.new()
-  claim every dot in 0..dots_per_row { result.heat_had(dot) == 0 }
+  claim not result.is_row_begun
 
   Printer { profile, pace: Pace.new(profile.motor) }
 }
@@ -178,7 +194,9 @@ pub fn Printer.advance(edit self) -> Status uses Mechanism {
   // All heating keeps `heat_burst`'s rules, for this printer's battery.
   claim never uses Mechanism.heaters_on except [heat_burst]
   claim @profile == old @profile
-  claim before heat_burst(printer, _) { printer == old @profile }
+  claim before heat_burst(printer, start, _, _) {
+    printer == old @profile and start == (old self).row_start()
+  }
 
   // Only the first row's black dots are heated.
   claim before Mechanism.latch(dots) {
@@ -187,19 +205,19 @@ pub fn Printer.advance(edit self) -> Status uses Mechanism {
     }
   }
 
-  // The paper is only stepped once each dot of the row has had exactly its calculated time.
+  // The paper is only stepped once each black dot's shares make one whole, and no more.
   claim before Mechanism.step() {
     old @rows.size > 0 and every dot in 0..dots_per_row {
-      (old self).heat_had(dot) + heat_given(dot)
-        == timing.heating_time(old @profile, (old self).row_start(), (old @rows)[0].dots, dot)
+      (old self).owed(dot).less_all(pulses_given(dot)) == shares.nothing()
     }
   }
 
-  // Until then, a pause loses no heat and changes no time. No heat spills over to the next row.
+  // Until then, a pause loses no share. No heat spills over to the next row.
   claim before Mechanism.heaters_on() { Mechanism.step never called }
-  claim every dot in 0..dots_per_row {
-    @heat_had(dot)
-      == if Mechanism.step returned :moved { 0 } else { (old self).heat_had(dot) + heat_given(dot) }
+  claim if not Mechanism.step returned :moved {
+    every dot in 0..dots_per_row {
+      @owed(dot) == (old self).owed(dot).less_all(pulses_given(dot))
+    }
   }
 
   claim if Mechanism.step returned :moved {
@@ -208,11 +226,14 @@ pub fn Printer.advance(edit self) -> Status uses Mechanism {
     @is_row_begun or not old @is_row_begun
   }
 
-  claim if @is_row_begun { @start == (old self).row_start() }
+  claim if @is_row_begun {
+    @work.batch_size == (old self).row_start().batch_size and @began == (old self).first_began()
+  }
 
-  // A row enters the history as it begins. Nothing else changes that, even if the queue runs empty.
-  claim if not old @is_row_begun and (@is_row_begun or Mechanism.step returned :moved) {
-    @history == (old @history).followed_by((old @rows)[0].dots, (old self).row_start().now)
+  // A row enters the history as the paper moves past it, so it never warms itself. Nothing else
+  // changes that, even if the queue runs empty.
+  claim if Mechanism.step returned :moved {
+    @history == (old @history).followed_by((old self).first_row(), (old self).first_began())
   } else {
     @history == old @history
   }
@@ -283,25 +304,51 @@ fn Printer.release_motor(edit self) {
 
 fn Printer.print_row(edit self) fails Pause {
   proved require @rows.size > 0
+  claim if fails {
+    every dot in 0..dots_per_row {
+      @owed(dot) == (old self).owed(dot).less_all(pulses_given(dot))
+    }
+  }
 
   check_alarms()
   celsius = @check_temperature()
-  if not @is_row_begun { @begin_row(celsius) }
+  dots = @rows[0].dots
 
-  // Later readings don't matter, so this is the easiest place to show it.
-  prove @start == (old self).row_start()
-
-  spec owed = @work
-  while not @work.is_done() {
-    invariant every dot in 0..dots_per_row { @work.owed(dot) + heat_given(dot) == owed.owed(dot) }
-
-    _ = heat_burst(@profile, edit @work)
+  // A row that has begun is being resumed, and the rows above it have cooled meanwhile.
+  now = if @is_row_begun { Mechanism.now() } else { @begin_row(celsius) }
+  if not @work.is_done() { @work.grade(@history.warmth(@profile.head, dots, now)) }
+  spec start = Start {
+    profile: @profile,
+    dots,
+    batch_size: @work.batch_size,
+    history: @history,
+    celsius,
+    now,
   }
 
+  // Later readings don't matter, so this is the easiest place to show it.
+  prove start == (old self).row_start() and @began == (old self).first_began()
+
+  spec owed = @work
+  prove every dot in 0..dots_per_row { owed.owed(dot) == (old self).owed(dot) }
+  while not @work.is_done() {
+    invariant start == (old self).row_start()
+    invariant every dot in 0..dots_per_row {
+      @work.owed(dot) == owed.owed(dot).less_all(pulses_given(dot))
+    }
+
+    invariant start.describes(@profile, celsius, @work)
+
+    _ = heat_burst(@profile, proof_only(start), celsius, edit @work)
+  }
+
+  prove start == (old self).row_start() and @began == (old self).first_began()
   ready_at = Mechanism.now()
   asked_at = wait_until(@pace.step_due())
+  prove @began == (old self).first_began()
   if Mechanism.step() is :faulted { fail :motor_fault }
   @pace.record_step(ready_at, asked_at, Mechanism.now())
+  @history.record(dots, @began)
   _ = @rows.pop_front()
   @is_row_begun = false
 }
@@ -317,29 +364,23 @@ fn Printer.check_temperature(edit self) -> WorkingCelsius fails Pause {
   celsius
 }
 
-// Works out the paper's speed and every dot's pulse. The pulses then stay as they are, whatever
-// happens before the row is done.
-fn Printer.begin_row(edit self, celsius: WorkingCelsius) fails Pause {
+// Chooses the paper's speed and the row's batch size, and returns the time.
+fn Printer.begin_row(edit self, celsius: WorkingCelsius) -> Micros fails Pause {
   proved require not @is_row_begun and @rows.size > 0
 
-  // Each dot is owed its calculated time, for what the board says now.
   claim if succeeds {
-    last Mechanism.battery returned battery
-      and last Mechanism.now returned now
-      and @start == Start { history: old @history, battery, celsius, now }
-      and @history == (old @history).followed_by(@rows[0].dots, now)
+    @work.batch_size == (old self).row_start().batch_size
+      and @began == (old self).first_began()
+      and result == @began
+      and Mechanism.battery called
+      and Mechanism.now called
   }
 
-  claim if succeeds {
-    every dot in 0..dots_per_row {
-      @work.owed(dot) == timing.heating_time(@profile, @start, @rows[0].dots, dot)
-    }
-  }
-
+  // Each black dot is owed one whole heating, and each white dot nothing.
+  claim every dot in 0..dots_per_row { @owed(dot) == (old self).owed(dot) }
   claim @is_row_begun == succeeds
-  claim if fails { @history == old @history }
+  claim if fails { fails :battery_low }
 
-  Queued { dots, count } = @rows[0]
   battery = Mechanism.battery()
   limit = power.dot_limit(@profile, battery)
   if limit == 0 { fail :battery_low }
@@ -353,41 +394,11 @@ fn Printer.begin_row(edit self, celsius: WorkingCelsius) fails Pause {
     })
   }
 
-  now = Mechanism.now()
-  @pace.begin_row(now)
-  if count > 0 {
-    batch_size = bursts.even_batch_size(count, limit)
-    cold_pulse = power.cold_pulse(@profile, battery, celsius, batch_size)
-    graded = @history.warmth(@profile.head, dots, now)
-    @work.begin_row(batch_size)
-    add_pulses(edit @work, @profile.head, dots, graded, cold_pulse)
-  }
-
-  @start = proof_only(Start { history: @history, battery, celsius, now })
-  @history.record(dots, now)
+  @began = Mechanism.now()
+  @pace.begin_row(@began)
+  @work.begin_row(@rows[0].dots, limit)
   @is_row_begun = true
-}
-
-fn add_pulses(edit work: Work, head: Head, dots: Row, graded: Warmth, cold_pulse: Micros) {
-  require work.is_done()
-
-  // Each black dot is owed the pulse for its level, and each white dot nothing.
-  claim every dot in 0..dots_per_row {
-    work.has(dot) == dots.has(dot)
-      and work.owed(dot)
-        == if dots.has(dot) { warmth.shortened(head, cold_pulse, graded.level(dot)) } else { 0 }
-  }
-
-  for level in reverse 0..warmth.levels {
-    invariant every dot in 0..dots_per_row {
-      is_added = dots.has(dot) and graded.level(dot) >= level
-      work.has(dot) == is_added
-        and work.owed(dot)
-          == if is_added { warmth.shortened(head, cold_pulse, graded.level(dot)) } else { 0 }
-    }
-
-    work.add(graded.at_level(dots, level), warmth.shortened(head, cold_pulse, level))
-  }
+  @began
 }
 
 // The time that a row takes if all of its dots are cold. Each batch is one burst, and each change
@@ -398,8 +409,17 @@ fn longest_row_time(printer: Profile, dots: DotCount, limit: DotCount, pulse: Mi
   dots.ceil_div(limit) * (pulse + gap) + (warmth.levels - 1) * gap
 }
 
-// Heats the next burst, or as much of it as there's time for before an alarm.
-fn heat_burst(printer: Profile, edit work: Work) -> Heated fails Pause {
+// Heats the next burst, or as much of it as there's time for before an alarm. `start` is only
+// for the claims.
+fn heat_burst(
+  printer: Profile,
+  start: ProofOnly<Start>,
+  celsius: WorkingCelsius,
+  edit work: Work,
+) -> Heated fails Pause {
+  proved require start.describes(printer, celsius, work)
+  claim start.describes(printer, celsius, work)
+
   // The battery, as it was measured for this burst, can supply the dots that are latched.
   claim before Mechanism.heaters_on() {
     last Mechanism.battery returned battery
@@ -430,20 +450,26 @@ fn heat_burst(printer: Profile, edit work: Work) -> Heated fails Pause {
   ]
 
   // `credit` panics if the board reports too long a wait, and that mustn't leave the heaters on.
-  claim before Work.credit(_, _, _) { Mechanism.heaters_off called }
+  claim before Work.credit(_, _, _, _, _) { Mechanism.heaters_off called }
 
   // No dot is asked to take more heat than it's owed.
   claim before Mechanism.wait(micros) {
-    last Mechanism.latch(dots) returned _ and every dot in 0..dots_per_row {
-      if dots.has(dot) { micros <= (old work).owed(dot) }
-    }
+    last Mechanism.battery returned battery
+      and last Mechanism.latch(dots) returned _
+      and every dot in 0..dots_per_row {
+        full = timing.full_time(start, battery, dot)
+        if dots.has(dot) { micros <= (old work).owed(dot).micros_at(full) }
+      }
   }
 
-  // The result is the dots that were latched, and the time that the heaters were on.
+  // The result is the voltage, the dots that were latched, and the time that the heaters were on.
   claim if fails { Mechanism.heaters_on never called }
   claim if succeeds {
     last Mechanism.latch(dots) returned _
       and last Mechanism.wait(asked) returned waited
+      and last Mechanism.battery returned battery
+      and result.battery == battery
+      and result.start == start
       and result.dots == dots
       and result.micros == match waited {
         :elapsed => asked
@@ -451,9 +477,10 @@ fn heat_burst(printer: Profile, edit work: Work) -> Heated fails Pause {
       }
   }
 
-  // What a dot is owed falls by exactly that.
+  // What a dot is owed falls by exactly that share of its full time.
   claim every dot in 0..dots_per_row {
-    work.owed(dot) == (old work).owed(dot) - if succeeds { result.time_of(dot) } else { 0 }
+    pulse = pulse_of(if succeeds { result } else { none }, dot)
+    work.owed(dot) == (old work).owed(dot).less(pulse)
   }
 
   // Only dots that are owed heat are latched.
@@ -470,7 +497,8 @@ fn heat_burst(printer: Profile, edit work: Work) -> Heated fails Pause {
   battery = Mechanism.battery()
   limit = power.dot_limit(printer, battery)
   if limit == 0 { fail :battery_low }
-  burst = work.next_burst(limit)
+  cold = power.cold_pulse(printer, battery, celsius, min(work.batch_size, limit))
+  burst = work.next_burst(limit, printer.head, cold)
   Mechanism.latch(burst.dots)
 
   // Latching takes time, so the alarms are read after it.
@@ -480,8 +508,8 @@ fn heat_burst(printer: Profile, edit work: Work) -> Heated fails Pause {
   Mechanism.heaters_off()
 
   micros = if waited is :woken(sooner) { sooner } else { burst.micros }
-  work.credit(burst, micros)
-  Heated { dots: burst.dots, micros }
+  work.credit(burst, micros, printer.head, cold)
+  Heated { dots: burst.dots, micros, battery, start }
 }
 
 // Returns the time. When this succeeds, the last thing that it did was to find no alarm.

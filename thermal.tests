@@ -125,8 +125,9 @@ test "a battery that dies in the middle of a row pauses it" {
   Mechanism.apply(:battery(6400))
   expect printer.print() == :finished
 
-  // The pulses are still those that were worked out at 7.4 V.
-  expect Mechanism.paper[0].heat[1..383].all(micros => micros == 560)
+  // Two batches of 55, with both ends of the row, were done at 7.4 V.
+  expect Mechanism.paper[0].heat[1..109].all(micros => micros == 560)
+  expect Mechanism.paper[0].heat[109..383].all(micros => micros == 601)
 }
 
 test "an overheated head finishes its row, and rests until it has cooled" {
@@ -210,7 +211,7 @@ test status_at {
 // A generated test found this one. Its speed times its row's time overflowed in the simulator.
 test "a printer whose pulses last for years still finishes" {
   slow = Profile {
-    head: Head { ohms: 3672, microjoules: 36_159 },
+    head: profile.Head { ohms: 3672, microjoules: 36_159 },
     battery: profile.Battery {
       floor_millivolts: 1,
       milliohms: 1,

@@ -34,7 +34,7 @@ spec fn black(row: Row, dot: Int) -> Int { Int(0 <= dot < dots_per_row and row.h
 
 spec fn quarters_left(head: Head, age: Int) -> Int { (4 - age / head.fade_micros).clamp(0, 4) }
 
-// The rule at the top of this file, for a row whose heating begins now.
+// The rule at the top of this file, for a row whose heating begins or resumes now.
 pub spec fn History.level(self, head: Head, dots: Row, now: Int, dot: Dot) -> Int {
   opaque
 
@@ -53,21 +53,21 @@ pub spec fn warm_time(head: Head, cold_time: Int, level: Int) -> Int {
   (cold_time * (100 - level * head.percent_per_level)).ceil_div(100)
 }
 
-// The history once another row has begun.
-pub spec fn History.followed_by(self, dots: Row, now: Micros) -> History {
-  History { last: Printed { dots, began: now }, earlier: @last }
+// The history once another row has been printed.
+pub spec fn History.followed_by(self, dots: Row, began: Micros) -> History {
+  History { last: Printed { dots, began }, earlier: @last }
 }
 
 pub fn History.new() -> History { History {} }
 
-pub fn History.record(edit self, dots: Row, now: Micros) {
-  claim self == (old self).followed_by(dots, now)
+pub fn History.record(edit self, dots: Row, began: Micros) {
+  claim self == (old self).followed_by(dots, began)
 
   @earlier = @last
-  @last = Printed { dots, began: now }
+  @last = Printed { dots, began }
 }
 
-// The warmth of a row whose heating begins now.
+// The warmth of a row whose heating begins or resumes now.
 pub fn History.warmth(self, head: Head, dots: Row, now: Micros) -> Warmth {
   claim every dot in 0..dots_per_row { result.level(dot) == @level(head, dots, now, dot) }
 
