@@ -65,6 +65,7 @@ These hold for any profile, any rows and any answers from the board. The claims 
 
 - **The battery.** No burst draws more current than the profile allows, or pulls the battery below its floor, by Ohm's law at the voltage that was measured for that burst.
 - **Heating times.** The paper is only stepped once each black dot of the row has had exactly one whole heating, by the rules above for shares and rounding (driver/shares.stet), over all its bursts and through any pauses. No burst is asked to last longer than any of its dots still needs, so a finished dot is never heated again. Each full time follows the rules above for batch size, energy, warmth and fading (driver/timing.stet), from the voltage that was read for that burst, and the temperature and clock that were read as the row was begun or last resumed. Pushing a row, abandoning a receipt, or letting the queue run empty, changes no time and forgets no warmth.
+- **Rounding.** However many bursts a dot has, its true shares add up to at least one whole. They're over by no more than one part in 999, plus a microsecond of its shortest full time. If its full time never changes, it gets exactly that (driver/rounding.stet).
 - **White dots.** Only the black dots of the row that's being printed are ever latched, so white dots get no heat.
 - **Alarms.** The heaters are only switched on if no alarm was found after the dots were latched. They then stay on for a single `wait`, and are switched off before the board is asked anything else. The motor is only stepped if the latest look found no alarm, with no `wait` since.
 - **Overheating.** Once the head has read its pause temperature, that Printer heats and feeds nothing until it reads the resume temperature or lower. No alarm, pushed row, abandoned receipt or reading below -40 °C ends the rest. The temperature is read before each row is begun or resumed, and again whenever printing pauses or finishes. A row that's under way isn't stopped for it.
