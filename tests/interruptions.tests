@@ -1,6 +1,6 @@
 // Rows whose voltage, temperature or warmth changes before they're done.
 import ../mechanism { Mechanism }
-import ../profile { Micros, Millivolts }
+import ../profile { Battery, Head, Micros, Millivolts }
 import ../simulator { Simulator }
 import ../thermal { Printer, Profile, Row, Status }
 import ./plain
@@ -86,6 +86,34 @@ test "a resumed row's heat still fades from when it first began" {
   for _ in 0..2 { printer.push(even_dots(1)) }
   interrupt(edit printer, edit simulator)
   expect print(edit printer, edit simulator) == :finished and simulator.paper[1].heat[0] == 479
+}
+
+test "a burst that gives no heat adds no rounding" {
+  var simulator = Simulator.new(), printer = Printer.new()
+  printer.push(even_dots(1))
+  interrupt(edit printer, edit simulator)
+  simulator.apply(:battery(8400))
+  simulator.schedule(1, :battery(7400))
+  Mechanism.wait.answer_next(:woken(0))
+  expect print(edit printer, edit simulator) == :finished
+  expect simulator.bursts == 3 and simulator.paper[0].heat[0] == 100 + 379
+}
+
+test "the longest pulse that any profile gives can be resumed at another temperature" {
+  slowest = Profile {
+    head: Head { ohms: 65_535, microjoules: 65_535 },
+    battery: Battery { floor_millivolts: 1, milliohms: 1, max_milliamps: 1, reserved_milliamps: 0 },
+  }
+
+  var simulator = Simulator.new(slowest), printer = Printer.new(slowest)
+  printer.push(even_dots(1))
+  simulator.apply(:battery(2))
+  interrupt(edit printer, edit simulator)
+  simulator.apply(:temperature(-40))
+  expect print(edit printer, edit simulator) == :finished
+
+  // The 100 µs at 25 °C are worth 165 at -40 °C.
+  expect simulator.paper[0].heat[0] == 100 + 65_535 * 65_535 * 1_650_000 - 165
 }
 
 // Wraps the simulator with a battery that reads 6.40 V and 6.41 V by turns, and a timer that wakes
