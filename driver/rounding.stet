@@ -101,16 +101,12 @@ proof fn pulse_keeps_balance(owed: Owed, pulse: Pulse, given: Int, parts: Int, s
   nanos = owed.nanos_at(pulse.full)
   if owed.nanos > 0 {
     old_rate = parts_per_micro(parts, owed.full)
-    prove rate * pulse.full == parts and old_rate * owed.full == parts
     prove 0 < rate <= parts_per_micro(parts, shortest)
     prove (nanos - 1) * owed.full < owed.nanos * pulse.full <= nanos * owed.full
-    prove (nanos - 1) * owed.full * rate < owed.nanos * parts <= nanos * owed.full * rate
     prove (nanos - 1) * rate < owed.nanos * old_rate <= nanos * rate
     prove rate <= pulse.micros * rate
     prove if pulse.micros == owed.micros_at(pulse.full) {
       nanos * rate <= 1000 * pulse.micros * rate <= (nanos + 999) * rate
     }
-  } else {
-    prove nanos <= 0
   }
 }
