@@ -1,8 +1,5 @@
 # Notes
 
-## Open question for the owner
-- **Should a burst that's much smaller than its batch get a shorter time?** Its full time assumes a whole batch's sag, as the ticket asks, so its dots get more energy than they're due. A row of 58 cold dots that begins at 7.5 V and resumes at 7.4 V goes as 57 and then 1. The last dot gets the others' 642 µs, which is 188 µJ in place of 140. Check that against the head's limit.
-
 ## Rules that always hold
 1. No burst heats more dots than the battery voltage that was just measured allows.
 2. Every black dot gets one whole heating, apart from the rounding that README.md gives, whatever pauses and changes of voltage or temperature come between. A finished dot is never heated again.

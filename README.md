@@ -52,6 +52,7 @@ The numbers here are the default profile's.
 
 - **Bursts.** The battery is measured before each one. The current that it can supply, without passing 3.5 A or sagging below 6 V, gives the most dots that may be heated: 57 at 7.4 V, and 11 at 6.4 V. A row's dots are split by population count into batches of about equal size, coldest first.
 - **Full time.** Each burst has its own, from the voltage that was measured for it. A cold dot's is the time that delivers 140 µJ at the voltage that a batch and the terminal's own 400 mA leave, with 1% less for each degree above 25 °C. The batch is the size that the row began with, or the burst's dot limit if that's smaller. Each level of warmth takes 6% off. The temperature and warmth are those of the moment when the row was begun or last resumed.
+- **A limit on even energy.** A burst that's smaller than its batch keeps the batch's time. It sags the battery less, so its dots get more energy than they're due. On a slip with a noisy battery reading, only 3 dots in 55,020 got over a fifth too much. That's a measurement and not a bound: a row of 58 cold dots that begins at 7.5 V and resumes at 7.4 V goes as 57 and then 1, and the last gets 188 µJ in place of 140.
 - **Shares.** A burst gives each of its dots a share: the time that it really lasted, over the dot's full time. A dot is done when its shares make one whole.
 - **Rounding.** A full time is rounded up to a microsecond. What a dot has left of it is kept in nanoseconds. When the dot is next heated at another full time, that's scaled in proportion and rounded up to a nanosecond. The burst that finishes it lasts for what's left, rounded up to a microsecond. So a dot is never short, and gets exactly its full time if that never changes.
 - **Warmth.** A row loses a quarter of its heat every 2.5 ms, counted from when it first began, and is never warmed by its own earlier bursts. A dot gains a level for each black dot beside it, and a level for each quarter that's left in a black dot above it, up to three. It gains one for a black dot diagonally above that has all its heat, and one for a black dot two rows up that has at least half. This is added up for 64 dots at a time.
