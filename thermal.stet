@@ -8,6 +8,7 @@ pub module
 import ./driver/bursts { Work }
 import ./driver/pace { Pace }
 import ./driver/power
+import ./driver/queue { Queue }
 import ./driver/shares { Owed, Pulse }
 import ./driver/timing { Start }
 import ./driver/warmth { History }
@@ -33,10 +34,6 @@ pub type Status = printing | finished | paused(Pause)
 // The paper slows down this many degrees before the head overheats, so that it can stop cleanly.
 const braking_degrees = 3
 
-// Looking ahead reads each row's count many times.
-type Queued { dots: Row, count: DotCount }
-  claim @count == @dots.count()
-
 // What one burst did to the paper, and what its dots' full times were worked out from.
 data Heated { dots: Row, micros: Micros, battery: Millivolts, start: ProofOnly<Start> }
 
@@ -45,7 +42,7 @@ data Heated { dots: Row, micros: Micros, battery: Millivolts, start: ProofOnly<S
 pub unique type Printer {
   profile: Profile,
   // The first row stays here until the paper has moved past it.
-  rows: Deque<Queued> = Deque(),
+  queue: Queue = Queue.new(),
   // Whether the first row has begun. If so, `began` says when, and `work` has what it's still owed.
   is_row_begun: Bool = false,
   began: Micros = 0,
@@ -57,22 +54,22 @@ pub unique type Printer {
 }
   // The paper never moves on while heat is owed, and heat is only owed to the first row's dots.
   claim @is_row_begun or @work.is_done()
-  claim if @is_row_begun { @rows.size > 0 }
+  claim if @is_row_begun { @queue.size > 0 }
   claim every dot in 0..dots_per_row {
-    if @work.has(dot) { @rows.size > 0 and @rows[0].dots.has(dot) }
+    if @work.has(dot) { @first_row().has(dot) }
   }
 
   // Apart from printing, a caller can only change the queue, and not a row that has begun. So the
   // claims of one call of `advance` carry over to the next.
   claim every pub method except [advance, print] {
-    identical(self, Printer { ..old self, rows: @rows })
-      and (not @is_row_begun or @rows[0] == (old @rows)[0])
+    identical(self, Printer { ..old self, queue: @queue })
+      and (not @is_row_begun or @first_row() == (old self).first_row())
       and not Mechanism.heaters_on called
       and not Mechanism.step called
   }
 
   claim every pub method except [advance, print, abandon] {
-    (old @rows).items().is_prefix_of(@rows.items())
+    (old @queue).rows().is_prefix_of(@queue.rows())
   }
 
 // What a dot of the first row is owed between calls. `advance` proves that this is what it says,
@@ -82,7 +79,7 @@ spec fn Printer.owed(self, dot: Dot) -> Owed {
   if @first_row().has(dot) { shares.whole() } else { shares.nothing() }
 }
 
-spec fn Printer.first_row(self) -> Row { @rows.first()?.dots else Row.white() }
+spec fn Printer.first_row(self) -> Row { @queue.rows().first() else Row.white() }
 
 // What each burst so far in this call has given a dot.
 spec fn pulses_given(dot: Dot) -> [Pulse] {
@@ -140,7 +137,7 @@ spec fn Printer.has_cooled(self) -> Bool {
 }
 
 pub fn Printer.new(profile: Profile = Profile {}) -> Printer {
-  claim result.profile == profile and result.rows.is_empty() and result.history == History.new()
+  claim result.profile == profile and result.queue.size == 0 and result.history == History.new()
   claim not result.is_row_begun
 
   Printer { profile, pace: Pace.new(profile.motor) }
@@ -149,21 +146,21 @@ pub fn Printer.new(profile: Profile = Profile {}) -> Printer {
 // Adds a row to the end of the queue. The paper only goes as fast as it can stop within the rows
 // that are queued, so keep more than the motor's `ramp_rows` of them there.
 pub fn Printer.push(edit self, dots: Row) {
-  claim @rows.items() == (old @rows).items() + [Queued { dots, count: dots.count() }]
+  claim @queue.rows() == (old @queue).rows() + [dots]
 
-  @rows.push_back(Queued { dots, count: dots.count() })
+  @queue.push(dots)
 }
 
 // Drops the rows that haven't begun. One that has is finished by the next `print`, so that nothing
 // is printed over it. If the paper is moving, call that promptly, to release the motor.
 pub fn Printer.abandon(edit self) {
-  claim @rows.items() == (old @rows).items()[..Int(@is_row_begun)]
+  claim @queue.rows() == (old @queue).rows()[..Int(@is_row_begun)]
 
-  @rows = if @is_row_begun { Deque.of([@rows[0]]) } else { Deque() }
+  @queue.abandon(@is_row_begun)
 }
 
 // The rows that the paper hasn't moved past yet.
-pub fn Printer.rows_left(self) -> Size { @rows.size }
+pub fn Printer.rows_left(self) -> Size { @queue.size }
 
 // Prints until the queue is empty or something makes it pause. It never returns `:printing`.
 pub fn Printer.print(edit self) -> Status uses Mechanism {
@@ -201,13 +198,13 @@ pub fn Printer.advance(edit self) -> Status uses Mechanism {
   // Only the first row's black dots are heated.
   claim before Mechanism.latch(dots) {
     every dot in 0..dots_per_row {
-      if dots.has(dot) { old @rows.size > 0 and (old @rows)[0].dots.has(dot) }
+      if dots.has(dot) { old @queue.size > 0 and (old self).first_row().has(dot) }
     }
   }
 
   // The paper is only stepped once each black dot's shares make one whole, and no more.
   claim before Mechanism.step() {
-    old @rows.size > 0 and every dot in 0..dots_per_row {
+    old @queue.size > 0 and every dot in 0..dots_per_row {
       (old self).owed(dot).less_all(pulses_given(dot)) == shares.nothing()
     }
   }
@@ -240,7 +237,7 @@ pub fn Printer.advance(edit self) -> Status uses Mechanism {
 
   // Printing never stops without a look at the head after its last burst, and a head that's ever
   // found too hot has to rest.
-  claim if old @rows.size > 0 and result is not :printing {
+  claim if old @queue.size > 0 and result is not :printing {
     Mechanism.temperature called
       and after Mechanism.heaters_off() returned _ { Mechanism.temperature called }
   }
@@ -265,18 +262,18 @@ pub fn Printer.advance(edit self) -> Status uses Mechanism {
   // A row leaves the queue exactly when the paper has moved past it.
   claim Mechanism.step.calls.size <= 1
   claim if Mechanism.step returned :moved {
-    @rows.items() == (old @rows).items()[1..]
+    @queue.rows() == (old @queue).rows()[1..]
   } else {
-    @rows.items() == (old @rows).items()
+    @queue.rows() == (old @queue).rows()
   }
 
   // The status says what happened, and the motor is released unless there's more to do at once.
-  claim (result is :finished) == @rows.is_empty()
-  claim (result is :paused(_)) == (old @rows.size > 0 and not Mechanism.step returned :moved)
+  claim (result is :finished) == @queue.rows().is_empty()
+  claim (result is :paused(_)) == (old @queue.size > 0 and not Mechanism.step returned :moved)
   claim (Mechanism.release_motor called) == (result is not :printing)
   claim before Mechanism.step() { Mechanism.release_motor never called }
 
-  if @rows.is_empty() {
+  if @queue.size == 0 {
     @release_motor()
     return :finished
   }
@@ -286,7 +283,7 @@ pub fn Printer.advance(edit self) -> Status uses Mechanism {
     return :paused(reason)
   }
 
-  if not @rows.is_empty() { return :printing }
+  if @queue.size > 0 { return :printing }
   @stop()
   :finished
 }
@@ -303,7 +300,7 @@ fn Printer.release_motor(edit self) {
 }
 
 fn Printer.print_row(edit self) fails Pause {
-  proved require @rows.size > 0
+  proved require @queue.size > 0
   claim if fails {
     every dot in 0..dots_per_row {
       @owed(dot) == (old self).owed(dot).less_all(pulses_given(dot))
@@ -312,7 +309,7 @@ fn Printer.print_row(edit self) fails Pause {
 
   check_alarms()
   celsius = @check_temperature()
-  dots = @rows[0].dots
+  dots = @queue.first()
 
   // A row that has begun is being resumed, and the rows above it have cooled meanwhile.
   now = if @is_row_begun { Mechanism.now() } else { @begin_row(celsius) }
@@ -349,7 +346,7 @@ fn Printer.print_row(edit self) fails Pause {
   if Mechanism.step() is :faulted { fail :motor_fault }
   @pace.record_step(ready_at, asked_at, Mechanism.now())
   @history.record(dots, @began)
-  _ = @rows.pop_front()
+  @queue.feed()
   @is_row_begun = false
 }
 
@@ -366,7 +363,7 @@ fn Printer.check_temperature(edit self) -> WorkingCelsius fails Pause {
 
 // Chooses the paper's speed and the row's batch size, and returns the time.
 fn Printer.begin_row(edit self, celsius: WorkingCelsius) -> Micros fails Pause {
-  proved require not @is_row_begun and @rows.size > 0
+  proved require not @is_row_begun and @queue.size > 0
 
   claim if succeeds {
     @work.batch_size == (old self).row_start().batch_size
@@ -389,14 +386,14 @@ fn Printer.begin_row(edit self, celsius: WorkingCelsius) -> Micros fails Pause {
     @pace.brake()
   } else {
     longest_pulse = power.cold_pulse(@profile, battery, celsius, limit)
-    @pace.plan(@rows.size, ahead => {
-      longest_row_time(@profile, @rows[ahead].count, limit, longest_pulse)
+    @pace.plan(@queue.size, ahead => {
+      longest_row_time(@profile, @queue.count_at(ahead), limit, longest_pulse)
     })
   }
 
   @began = Mechanism.now()
   @pace.begin_row(@began)
-  @work.begin_row(@rows[0].dots, limit)
+  @work.begin_row(@queue.first(), limit)
   @is_row_begun = true
   @began
 }
