@@ -1,14 +1,15 @@
 // A driver for a handheld receipt printer's thermal head and paper motor.
 //
-// Push rows to a Printer, and call `print` with a provider of `Mechanism`. Between calls the
-// heaters are always off, and after a pause the next call carries on from where it stopped.
+// Submit receipts or push loose rows to a Printer, and call `print` with a provider of `Mechanism`.
+// Between calls the heaters are always off, and after a pause the next call carries on from where
+// it stopped.
 
 pub module
 
 import ./driver/bursts { Work }
 import ./driver/pace { Pace }
 import ./driver/power
-import ./driver/queue { Queue }
+import ./driver/queue { Cursor, Queue }
 import ./driver/shares { Owed, Pulse }
 import ./driver/timing { Start }
 import ./driver/warmth { History }
@@ -18,6 +19,9 @@ import ./row { Dot, DotCount, dots_per_row }
 
 pub type Row = row.Row
 pub type Profile = profile.Profile
+pub type Outcome = queue.Outcome
+pub type Ending = queue.Ending
+pub type EmptyReceipt = queue.EmptyReceipt
 
 pub type Pause =
   | lid_open
@@ -151,8 +155,25 @@ pub fn Printer.push(edit self, dots: Row) {
   @queue.push(dots)
 }
 
-// Drops the rows that haven't begun. One that has is finished by the next `print`, so that nothing
-// is printed over it. If the paper is moving, call that promptly, to release the motor.
+// Adds a receipt to the end of the queue, and returns its number.
+pub fn Printer.submit(edit self, rows: [Row]) -> Int fails EmptyReceipt {
+  claim never uses Mechanism
+  claim fails == rows.is_empty()
+  claim @queue.rows() == (old @queue).rows() + rows
+
+  @queue.submit(rows)
+}
+
+// Returns the outcomes that haven't been collected yet, in the order that their receipts ended.
+pub fn Printer.collect_outcomes(edit self) -> List<Outcome> {
+  claim never uses Mechanism
+
+  @queue.collect_outcomes()
+}
+
+// Cancels every receipt, and drops the rows that haven't begun. One that has is finished by the
+// next `print`, so that nothing is printed over it. If the paper is moving, call that promptly, to
+// release the motor.
 pub fn Printer.abandon(edit self) {
   claim @queue.rows() == (old @queue).rows()[..Int(@is_row_begun)]
 
@@ -386,8 +407,9 @@ fn Printer.begin_row(edit self, celsius: WorkingCelsius) -> Micros fails Pause {
     @pace.brake()
   } else {
     longest_pulse = power.cold_pulse(@profile, battery, celsius, limit)
+    var cursor = Cursor.new()
     @pace.plan(@queue.size, ahead => {
-      longest_row_time(@profile, @queue.count_at(ahead), limit, longest_pulse)
+      longest_row_time(@profile, @queue.count_at(ahead, edit cursor), limit, longest_pulse)
     })
   }
 

@@ -1,16 +1,78 @@
-// The rows that the paper hasn't moved past yet, in the order that they'll be printed.
+// What's still to be printed, in order, and what became of the receipts that have ended.
+//
+// A receipt is one entry, so nothing can come between its rows, and they go when it ends.
 import ../row { DotCount, Row }
+
+pub type Ending = printed | cancelled
+
+pub data Outcome { number: Int, ending: Ending }
+
+pub data EmptyReceipt {}
+
+EmptyReceipt is Shown {
+  fn text(self) -> Text { "a receipt needs at least one row" }
+}
 
 // Looking ahead reads each row's count many times.
 type Queued { dots: Row, count: DotCount }
   claim @count == @dots.count()
 
-pub type Queue { entries: Deque<Queued> = Deque(), pub readonly size: Size = 0 }
+type Receipt { number: Int, rows: List<Queued> }
+  claim @rows.size > 0
+
+type Entry = loose(Queued) | receipt(Receipt)
+
+pub type Queue {
+  entries: Deque<Entry> = Deque(),
+  // How many of the first entry's rows the paper has moved past.
+  fed: Size = 0,
+  // How many rows it hasn't.
+  pub readonly size: Size = 0,
+  last_number: Size = 0,
+  outcomes: List<Outcome> = [],
+}
+  claim @fed < (@entries.first()?.size() else 1)
   claim @size == @rows().size
 
-pub spec fn Queue.rows(self) -> [Row] { @entries.items().map(queued => queued.dots) }
+// Where a look ahead has got to, so that it needn't pass the same entries again for each row.
+pub type Cursor { entry: Size = 0, rows_before: Size = 0 }
+
+spec fn dots_of(rows: [Queued]) -> [Row] { rows.map(queued => queued.dots) }
+
+spec fn Entry.rows(self) -> [Row] {
+  match self {
+    :loose(queued) => [queued.dots]
+    :receipt(receipt) => dots_of(receipt.rows)
+  }
+}
+
+spec fn rows_of(entries: [Entry]) -> [Row] { entries.flat_map(entry => entry.rows()) }
+
+// The rows that will be printed, unless something is spoiled or cancelled.
+pub spec fn Queue.rows(self) -> [Row] {
+  all = rows_of(@entries.items())
+  all[min(@fed, all.size)..]
+}
 
 fn Queued.new(dots: Row) -> Queued { Queued { dots, count: dots.count() } }
+
+fn Receipt.outcome(self, ending: Ending) -> Outcome { Outcome { number: @number, ending } }
+
+fn Entry.size(self) -> Size {
+  match self {
+    :loose(_) => 1
+    :receipt(receipt) => receipt.rows.size
+  }
+}
+
+fn Entry.row(self, at: Size) -> Queued {
+  match self {
+    :loose(queued) => queued
+    :receipt(receipt) => receipt.rows[at]
+  }
+}
+
+pub fn Cursor.new() -> Cursor { Cursor {} }
 
 pub fn Queue.new() -> Queue {
   claim result.rows().is_empty()
@@ -23,17 +85,35 @@ pub fn Queue.first(self) -> Row {
   require @size > 0
   claim result == @rows()[0]
 
-  @entries[0].dots
+  @entries[0].row(@fed).dots
 }
 
-// The number of black dots in the row that's this far behind the first.
-pub fn Queue.count_at(self, ahead: Size) -> DotCount { @entries[ahead].count }
+// The number of black dots in the row that's this far behind the first. A cursor only goes forward.
+pub fn Queue.count_at(self, ahead: Size, edit cursor: Cursor) -> DotCount {
+  loop {
+    entry = @entries[cursor.entry]
+    at = @fed + ahead - cursor.rows_before
+    if at < entry.size() { return entry.row(at).count }
+    cursor = Cursor { entry: cursor.entry + 1, rows_before: cursor.rows_before + entry.size() }
+  }
+}
 
 pub fn Queue.push(edit self, dots: Row) {
   claim @rows() == (old self).rows() + [dots]
 
-  @entries.push_back(Queued.new(dots))
+  @entries.push_back(:loose(Queued.new(dots)))
   @size += 1
+}
+
+pub fn Queue.submit(edit self, rows: [Row]) -> Int fails EmptyReceipt {
+  claim fails == rows.is_empty()
+  claim @rows() == (old self).rows() + rows
+
+  if rows.is_empty() { fail EmptyReceipt {} }
+  @last_number += 1
+  @entries.push_back(:receipt(Receipt { number: @last_number, rows: rows.map(Queued.new) }))
+  @size += rows.size
+  @last_number
 }
 
 // Records that the paper has moved past the first row.
@@ -41,14 +121,24 @@ pub fn Queue.feed(edit self) {
   require @size > 0
   claim @rows() == (old self).rows()[1..]
 
-  _ = @entries.pop_front()
   @size -= 1
+  @fed += 1
+  if @fed < @entries[0].size() { return }
+  @fed = 0
+  if @entries.pop_front() is some(:receipt(receipt)) { @outcomes.push(receipt.outcome(:printed)) }
 }
 
 pub fn Queue.abandon(edit self, is_row_begun: Bool) {
   require not is_row_begun or @size > 0
   claim @rows() == (old self).rows()[..Int(is_row_begun)]
 
-  @entries = if is_row_begun { Deque.of([@entries[0]]) } else { Deque() }
+  for entry in @entries {
+    if entry is :receipt(receipt) { @outcomes.push(receipt.outcome(:cancelled)) }
+  }
+
+  @entries = if is_row_begun { Deque.of([Entry.loose(@entries[0].row(@fed))]) } else { Deque() }
+  @fed = 0
   @size = Int(is_row_begun)
 }
+
+pub fn Queue.collect_outcomes(edit self) -> List<Outcome> { replace(edit @outcomes, []) }

@@ -227,3 +227,29 @@ test "after a pause between rows at full speed, the paper starts from its lowest
     List.filled_by(4, at => simulator.paper[29 + at].fed_at - simulator.paper[28 + at].fed_at)
   expect intervals == [1563, 6250, 6250, 4491]
 }
+
+test "receipts are heated and paced just as their rows would be if loose" (seed: u64) {
+  var rng = random.new(seed)
+  profile = if each(true, false) { Profile {} } else { samples.profile(edit rng) }
+  (millivolts, rows) = (samples.charged(edit rng, profile), samples.picture(edit rng, 80))
+  var loose = Printer.new(profile), mixed = Printer.new(profile), at = 0
+  for row in rows { loose.push(row) }
+  longest = each(3, 40)
+  while at < rows.size {
+    part = rows[at..].first_items(between(edit rng, 1, longest))
+    if rng.below(3) > 0 {
+      _ = mixed.submit(part)
+    } else {
+      for row in part { mixed.push(row) }
+    }
+
+    at += part.size
+  }
+
+  var expected = Simulator.new(profile), board = Simulator.new(profile)
+  expected.apply(:battery(millivolts))
+  board.apply(:battery(millivolts))
+  expect (with Mechanism = edit expected { loose.print() }) == :finished
+  expect (with Mechanism = edit board { mixed.print() }) == :finished
+  expect board.paper == expected.paper
+}
