@@ -2,7 +2,7 @@
 //
 // Submit receipts or push loose rows to a Printer, and call `print` with a provider of `Mechanism`.
 // Between calls the heaters are always off, and after a pause the next call carries on from where
-// it stopped.
+// it stopped, unless a receipt's copy was spoiled.
 
 pub module
 
@@ -72,7 +72,7 @@ pub unique type Printer {
       and not Mechanism.step called
   }
 
-  claim every pub method except [advance, print, abandon] {
+  claim every pub method except [advance, print, abandon, spoil] {
     (old @queue).rows().is_prefix_of(@queue.rows())
   }
 
@@ -134,6 +134,8 @@ spec fn Printer.has_read_too_hot(self) -> Bool {
   any Mechanism.temperature() returned celsius { celsius >= @profile.head.pause_celsius }
 }
 
+spec fn has_spoiled() -> Bool { Queue.spoil returned true }
+
 spec fn Printer.has_cooled(self) -> Bool {
   Printer.check_temperature called
     and Mechanism.temperature.calls.first()?.result is some(celsius)
@@ -155,13 +157,23 @@ pub fn Printer.push(edit self, dots: Row) {
   @queue.push(dots)
 }
 
-// Adds a receipt to the end of the queue, and returns its number.
-pub fn Printer.submit(edit self, rows: [Row]) -> Int fails EmptyReceipt {
+// Adds a receipt to the end of the queue, and returns its number. The heading is only printed on
+// fresh copies, after one was spoiled.
+pub fn Printer.submit(edit self, rows: [Row], heading: [Row] = []) -> Int fails EmptyReceipt {
   claim never uses Mechanism
   claim fails == rows.is_empty()
   claim @queue.rows() == (old @queue).rows() + rows
 
-  @queue.submit(rows)
+  @queue.submit(rows, heading)
+}
+
+// Spoils the copy that's under way, as running out of paper does. A row that has begun is finished,
+// and then come a gap and a fresh copy, unless the receipt has failed. Returns false, and changes
+// nothing, if no copy is under way.
+pub fn Printer.spoil(edit self) -> Bool {
+  claim never uses Mechanism
+
+  @queue.spoil(@is_row_begun)
 }
 
 // Returns the outcomes that haven't been collected yet, in the order that their receipts ended.
@@ -230,13 +242,16 @@ pub fn Printer.advance(edit self) -> Status uses Mechanism {
     }
   }
 
-  // Until then, a pause loses no share. No heat spills over to the next row.
+  // Until then, a pause loses no share, though a spoiled copy's row is dropped if it hasn't begun.
+  // No heat spills over to the next row.
   claim before Mechanism.heaters_on() { Mechanism.step never called }
-  claim if not Mechanism.step returned :moved {
+  claim if not Mechanism.step returned :moved and (@is_row_begun or not has_spoiled()) {
     every dot in 0..dots_per_row {
       @owed(dot) == (old self).owed(dot).less_all(pulses_given(dot))
     }
   }
+
+  claim @is_row_begun or Mechanism.step returned :moved or Mechanism.heaters_on never called
 
   claim if Mechanism.step returned :moved {
     not @is_row_begun
@@ -280,12 +295,12 @@ pub fn Printer.advance(edit self) -> Status uses Mechanism {
     after Mechanism.wait(_) returned _ { Mechanism.alarm called }
   }
 
-  // A row leaves the queue exactly when the paper has moved past it.
+  // A row leaves the queue exactly when the paper has moved past it, unless its copy is spoiled.
   claim Mechanism.step.calls.size <= 1
   claim if Mechanism.step returned :moved {
     @queue.rows() == (old @queue).rows()[1..]
   } else {
-    @queue.rows() == (old @queue).rows()
+    has_spoiled() or @queue.rows() == (old @queue).rows()
   }
 
   // The status says what happened, and the motor is released unless there's more to do at once.
@@ -301,6 +316,7 @@ pub fn Printer.advance(edit self) -> Status uses Mechanism {
 
   @print_row() catch reason {
     @stop()
+    if reason is :paper_missing { _ = @spoil() }
     return :paused(reason)
   }
 

@@ -3,9 +3,15 @@
 // A receipt is one entry, so nothing can come between its rows, and they go when it ends.
 import ../row { DotCount, Row }
 
-pub type Ending = printed | cancelled
+// The white rows that follow a copy that was broken off.
+const gap_rows = 24
 
-pub data Outcome { number: Int, ending: Ending }
+// A receipt fails at this many.
+const max_spoiled_copies = 3
+
+pub type Ending = printed | cancelled | failed
+
+pub data Outcome { number: Int, ending: Ending, spoiled_copies: Size }
 
 pub data EmptyReceipt {}
 
@@ -17,10 +23,17 @@ EmptyReceipt is Shown {
 type Queued { dots: Row, count: DotCount }
   claim @count == @dots.count()
 
-type Receipt { number: Int, rows: List<Queued> }
+type Receipt {
+  number: Int,
+  // The copy that's to be printed. The first time that one is spoiled, the heading moves here.
+  rows: List<Queued>,
+  heading: List<Queued>,
+  spoiled_copies: Size = 0,
+}
   claim @rows.size > 0
 
-type Entry = loose(Queued) | receipt(Receipt)
+// The begun row of a copy that was broken off becomes a loose one.
+type Entry = loose(Queued) | gap | receipt(Receipt)
 
 pub type Queue {
   entries: Deque<Entry> = Deque(),
@@ -39,9 +52,12 @@ pub type Cursor { entry: Size = 0, rows_before: Size = 0 }
 
 spec fn dots_of(rows: [Queued]) -> [Row] { rows.map(queued => queued.dots) }
 
+spec fn gap() -> [Row] { range_list(0, gap_rows).map(_ => Row.white()) }
+
 spec fn Entry.rows(self) -> [Row] {
   match self {
     :loose(queued) => [queued.dots]
+    :gap => gap()
     :receipt(receipt) => dots_of(receipt.rows)
   }
 }
@@ -56,11 +72,19 @@ pub spec fn Queue.rows(self) -> [Row] {
 
 fn Queued.new(dots: Row) -> Queued { Queued { dots, count: dots.count() } }
 
-fn Receipt.outcome(self, ending: Ending) -> Outcome { Outcome { number: @number, ending } }
+fn Receipt.outcome(self, ending: Ending) -> Outcome {
+  Outcome { number: @number, ending, spoiled_copies: @spoiled_copies }
+}
+
+// The receipt as it's printed after another spoiled copy.
+fn Receipt.fresh(take self) -> Receipt {
+  Receipt { ..self, rows: @heading + @rows, heading: [], spoiled_copies: @spoiled_copies + 1 }
+}
 
 fn Entry.size(self) -> Size {
   match self {
     :loose(_) => 1
+    :gap => gap_rows
     :receipt(receipt) => receipt.rows.size
   }
 }
@@ -68,6 +92,7 @@ fn Entry.size(self) -> Size {
 fn Entry.row(self, at: Size) -> Queued {
   match self {
     :loose(queued) => queued
+    :gap => Queued.new(Row.white())
     :receipt(receipt) => receipt.rows[at]
   }
 }
@@ -105,13 +130,19 @@ pub fn Queue.push(edit self, dots: Row) {
   @size += 1
 }
 
-pub fn Queue.submit(edit self, rows: [Row]) -> Int fails EmptyReceipt {
+pub fn Queue.submit(edit self, rows: [Row], heading: [Row]) -> Int fails EmptyReceipt {
   claim fails == rows.is_empty()
   claim @rows() == (old self).rows() + rows
 
   if rows.is_empty() { fail EmptyReceipt {} }
   @last_number += 1
-  @entries.push_back(:receipt(Receipt { number: @last_number, rows: rows.map(Queued.new) }))
+  receipt = Receipt {
+    number: @last_number,
+    rows: rows.map(Queued.new),
+    heading: heading.map(Queued.new),
+  }
+
+  @entries.push_back(:receipt(receipt))
   @size += rows.size
   @last_number
 }
@@ -126,6 +157,36 @@ pub fn Queue.feed(edit self) {
   if @fed < @entries[0].size() { return }
   @fed = 0
   if @entries.pop_front() is some(:receipt(receipt)) { @outcomes.push(receipt.outcome(:printed)) }
+}
+
+// Returns false if no copy is under way.
+pub fn Queue.spoil(edit self, is_row_begun: Bool) -> Bool {
+  if not @is_under_way(is_row_begun) { return false }
+  :receipt(spoiled) = @entries[0] else panic("only a receipt has copies")
+  fresh = spoiled.fresh()
+  if fresh.spoiled_copies < max_spoiled_copies {
+    @break_off(is_row_begun, fresh)
+  } else {
+    @outcomes.push(fresh.outcome(:failed))
+    @break_off(is_row_begun, none)
+  }
+
+  true
+}
+
+// Only the first entry can be.
+fn Queue.is_under_way(self, is_row_begun: Bool) -> Bool {
+  @entries.first() is some(:receipt(_)) and (is_row_begun or @fed > 0)
+}
+
+// Replaces the copy that's under way with its begun row, a gap and any fresh copy.
+fn Queue.break_off(edit self, is_row_begun: Bool, take fresh: Receipt?) {
+  broken = @entries.remove(0)
+  @size += gap_rows + Int(is_row_begun) + (fresh?.rows.size else 0) - (broken.size() - @fed)
+  if take fresh is some(receipt) { @entries.push_front(:receipt(receipt)) }
+  @entries.push_front(:gap)
+  if is_row_begun { @entries.push_front(:loose(broken.row(@fed))) }
+  @fed = 0
 }
 
 pub fn Queue.abandon(edit self, is_row_begun: Bool) {

@@ -1,8 +1,8 @@
 // Whole receipts, and what becomes of each. A row here has one black dot, and is written as that
 // dot's position.
-import ../mechanism { Mechanism }
+import ../mechanism { Alarm, Mechanism }
 import ../simulator { Simulator }
-import ../thermal { EmptyReceipt, Outcome, Printer, Row }
+import ../thermal { EmptyReceipt, Outcome, Printer, Row, Status }
 
 with Mechanism = Simulator.new()
 
@@ -16,12 +16,17 @@ fn rows_at(dots: [Int]) -> List<Row> {
   })
 }
 
-fn submit_a(edit printer: Printer) -> Int { printer.submit(rows_at([0, 1, 2])) }
+fn submit_a(edit printer: Printer) -> Int { printer.submit(rows_at([0, 1, 2]), rows_at([100])) }
 fn submit_b(edit printer: Printer) -> Int { printer.submit(rows_at([10, 11])) }
 fn submit_c(edit printer: Printer) -> Int { printer.submit(rows_at([20])) }
 
-fn printed(number: Int) -> Outcome { Outcome { number, ending: :printed } }
-fn cancelled(number: Int) -> Outcome { Outcome { number, ending: :cancelled } }
+fn printed(number: Int, spoiled_copies: Size = 0) -> Outcome {
+  Outcome { number, ending: :printed, spoiled_copies }
+}
+
+fn cancelled(number: Int, spoiled_copies: Size = 0) -> Outcome {
+  Outcome { number, ending: :cancelled, spoiled_copies }
+}
 
 // The dots that were heated in each line of the paper.
 fn dots_on(board: Simulator) -> List<List<Int>> {
@@ -30,13 +35,41 @@ fn dots_on(board: Simulator) -> List<List<Int>> {
 
 fn lines(dots: [Int]) -> List<List<Int>> { dots.map(dot => List.filled(1, dot)) }
 
+fn gap() -> List<List<Int>> { List.filled(24, List<Int>()) }
+
+fn print(edit printer: Printer, edit board: Simulator) -> Status {
+  with Mechanism = edit board { printer.print() }
+}
+
+// Prints some rows, and stops before the next begins.
+fn feed(edit printer: Printer, edit board: Simulator, rows: Int) {
+  for _ in 0..rows {
+    expect (with Mechanism = edit board { printer.advance() }) == :printing
+  }
+}
+
+// Pauses for an alarm after 100 µs of the next row's heat, and then clears it.
+fn interrupt(edit printer: Printer, edit board: Simulator, alarm: Alarm) {
+  board.schedule(latch_micros + 100, :raise(alarm))
+  expect print(edit printer, edit board) is :paused(reason) and reason.name == alarm.name
+  expect board.under_head.sum() == 100
+  board.apply(:clear(alarm))
+}
+
+// Pauses for missing paper before the next row begins, and then puts in a new roll.
+fn run_out(edit printer: Printer, edit board: Simulator) {
+  board.apply(:raise(:paper_missing))
+  expect print(edit printer, edit board) == :paused(:paper_missing)
+  board.apply(:clear(:paper_missing))
+}
+
 test "receipts and loose rows share one queue, and print just as loose rows do" {
   var printer = Printer.new(), board = Simulator.new()
   expect submit_a(edit printer) == 1
   expect printer.submit([]) fails EmptyReceipt {}
   printer.push(rows_at([50])[0])
   expect submit_b(edit printer) == 2 and printer.rows_left() == 6
-  expect (with Mechanism = edit board { printer.print() }) == :finished
+  expect print(edit printer, edit board) == :finished
   expect dots_on(board) == lines([0, 1, 2, 50, 10, 11])
   expect printer.collect_outcomes() == [printed(1), printed(2)]
   expect printer.collect_outcomes().is_empty()
@@ -58,15 +91,119 @@ test "a receipt isn't printed until the paper has moved past its last row" {
 test "abandoning cancels every receipt in order, and leaves just a begun row" {
   var printer = Printer.new(), board = Simulator.new()
   _ = (submit_a(edit printer), submit_b(edit printer))
-  expect (with Mechanism = edit board { printer.advance() }) == :printing
-  board.schedule(latch_micros + 100, :raise(:lid_open))
-  expect (with Mechanism = edit board { printer.print() }) == :paused(:lid_open)
-  expect board.under_head[1] == 100
-
+  feed(edit printer, edit board, 1)
+  interrupt(edit printer, edit board, :lid_open)
   printer.abandon()
   expect printer.rows_left() == 1 and submit_c(edit printer) == 3
-  board.apply(:clear(:lid_open))
-  expect (with Mechanism = edit board { printer.print() }) == :finished
+  expect print(edit printer, edit board) == :finished
   expect dots_on(board) == lines([0, 1, 20])
   expect printer.collect_outcomes() == [cancelled(1), cancelled(2), printed(3)]
+}
+
+test "running out of paper spoils a copy once, however often printing is tried" {
+  var printer = Printer.new(), board = Simulator.new()
+  _ = (submit_a(edit printer), submit_b(edit printer))
+  feed(edit printer, edit board, 1)
+  board.apply(:raise(:paper_missing))
+  for _ in 0..3 {
+    expect print(edit printer, edit board) == :paused(:paper_missing) and printer.rows_left() == 30
+  }
+
+  board.apply(:clear(:paper_missing))
+  expect print(edit printer, edit board) == :finished
+  expect dots_on(board) == lines([0]) + gap() + lines([100, 0, 1, 2, 10, 11])
+  expect printer.collect_outcomes() == [printed(1, spoiled_copies: 1), printed(2)]
+}
+
+test "a begun row is finished when the paper runs out, or the application spoils its copy" {
+  var printer = Printer.new(), board = Simulator.new()
+  _ = submit_a(edit printer)
+  feed(edit printer, edit board, 1)
+  if each(true, false) {
+    interrupt(edit printer, edit board, :paper_missing)
+  } else {
+    interrupt(edit printer, edit board, :lid_open)
+    expect printer.spoil()
+  }
+
+  expect not printer.spoil() and printer.rows_left() == 29
+  expect print(edit printer, edit board) == :finished
+  expect dots_on(board) == lines([0, 1]) + gap() + lines([100, 0, 1, 2])
+  expect board.paper[1].heat[1] == 479
+  expect printer.collect_outcomes() == [printed(1, spoiled_copies: 1)]
+}
+
+test "a copy that's spoiled in its last row isn't reported printed" {
+  var printer = Printer.new(), board = Simulator.new()
+  _ = submit_a(edit printer)
+  feed(edit printer, edit board, 2)
+  interrupt(edit printer, edit board, :paper_missing)
+  feed(edit printer, edit board, 1 + 24 + 3)
+  expect printer.collect_outcomes().is_empty()
+  expect print(edit printer, edit board) == :finished
+  expect dots_on(board) == lines([0, 1, 2]) + gap() + lines([100, 0, 1, 2])
+  expect printer.collect_outcomes() == [printed(1, spoiled_copies: 1)]
+}
+
+test "a copy carries on after any other alarm" {
+  var printer = Printer.new(), board = Simulator.new()
+  _ = submit_a(edit printer)
+  feed(edit printer, edit board, 1)
+  interrupt(edit printer, edit board, each(:lid_open, :motor_fault))
+  expect print(edit printer, edit board) == :finished and dots_on(board) == lines([0, 1, 2])
+  expect printer.collect_outcomes() == [printed(1)]
+}
+
+test "running out of paper before or between receipts spoils nothing" {
+  var printer = Printer.new(), board = Simulator.new()
+  _ = (submit_a(edit printer), submit_b(edit printer))
+  run_out(edit printer, edit board)
+  feed(edit printer, edit board, 3)
+  run_out(edit printer, edit board)
+  expect print(edit printer, edit board) == :finished
+  expect dots_on(board) == lines([0, 1, 2, 10, 11])
+  expect printer.collect_outcomes() == [printed(1), printed(2)]
+}
+
+test "running out of paper in a gap, or the begun row before it, spoils nothing" {
+  var printer = Printer.new(), board = Simulator.new()
+  _ = submit_a(edit printer)
+  interrupt(edit printer, edit board, :paper_missing)
+  for _ in 0..1 + 24 {
+    board.schedule(100, :raise(:paper_missing))
+    expect print(edit printer, edit board) == :paused(:paper_missing)
+    board.apply(:clear(:paper_missing))
+    feed(edit printer, edit board, 1)
+    run_out(edit printer, edit board)
+  }
+
+  expect print(edit printer, edit board) == :finished
+  expect dots_on(board) == lines([0]) + gap() + lines([100, 0, 1, 2])
+  expect printer.collect_outcomes() == [printed(1, spoiled_copies: 1)]
+}
+
+test "a receipt fails at its third spoiled copy, and the queue goes on" {
+  var printer = Printer.new(), board = Simulator.new()
+  _ = (submit_a(edit printer), submit_b(edit printer))
+  for rows in [1, 24 + 1, 24 + 1] {
+    expect printer.collect_outcomes().is_empty()
+    feed(edit printer, edit board, rows)
+    run_out(edit printer, edit board)
+  }
+
+  expect printer.rows_left() == 26
+  expect printer.collect_outcomes() == [Outcome { number: 1, ending: :failed, spoiled_copies: 3 }]
+  expect print(edit printer, edit board) == :finished
+  expect dots_on(board)
+    == lines([0]) + gap() + lines([100]) + gap() + lines([100]) + gap() + lines([10, 11])
+  expect printer.collect_outcomes() == [printed(2)]
+}
+
+test "abandoning drops a gap that's due, and reports the copies that were spoiled" {
+  var printer = Printer.new(), board = Simulator.new()
+  _ = submit_a(edit printer)
+  interrupt(edit printer, edit board, :paper_missing)
+  printer.abandon()
+  expect print(edit printer, edit board) == :finished and dots_on(board) == lines([0])
+  expect printer.collect_outcomes() == [cancelled(1, spoiled_copies: 1)]
 }
