@@ -72,7 +72,7 @@ pub unique type Printer {
       and not Mechanism.step called
   }
 
-  claim every pub method except [advance, print, abandon, spoil] {
+  claim every pub method except [advance, print, abandon, spoil, cancel] {
     (old @queue).rows().is_prefix_of(@queue.rows())
   }
 
@@ -174,6 +174,15 @@ pub fn Printer.spoil(edit self) -> Bool {
   claim never uses Mechanism
 
   @queue.spoil(@is_row_begun)
+}
+
+// Cancels a receipt. If a copy of it is under way, a row that has begun is finished, and a gap
+// follows. Returns false, and changes nothing, if the receipt has ended or the number is unknown.
+// As after `abandon`, call `print` promptly if the paper is moving.
+pub fn Printer.cancel(edit self, number: Int) -> Bool {
+  claim never uses Mechanism
+
+  @queue.cancel(number, @is_row_begun)
 }
 
 // Returns the outcomes that haven't been collected yet, in the order that their receipts ended.

@@ -174,6 +174,24 @@ pub fn Queue.spoil(edit self, is_row_begun: Bool) -> Bool {
   true
 }
 
+// Returns false if the number isn't that of a receipt in the queue.
+pub fn Queue.cancel(edit self, number: Int, is_row_begun: Bool) -> Bool {
+  for at in 0..@entries.size {
+    :receipt(receipt) = @entries[at] else continue
+    if receipt.number != number { continue }
+    @outcomes.push(receipt.outcome(:cancelled))
+    if at == 0 and @is_under_way(is_row_begun) {
+      @break_off(is_row_begun, none)
+    } else {
+      @size -= @entries.remove(at).size()
+    }
+
+    return true
+  }
+
+  false
+}
+
 // Only the first entry can be.
 fn Queue.is_under_way(self, is_row_begun: Bool) -> Bool {
   @entries.first() is some(:receipt(_)) and (is_row_begun or @fed > 0)

@@ -207,3 +207,34 @@ test "abandoning drops a gap that's due, and reports the copies that were spoile
   expect print(edit printer, edit board) == :finished and dots_on(board) == lines([0])
   expect printer.collect_outcomes() == [cancelled(1, spoiled_copies: 1)]
 }
+
+test "a waiting receipt just leaves the queue, and one that's under way leaves a gap" {
+  var printer = Printer.new(), board = Simulator.new()
+  _ = (submit_a(edit printer), submit_b(edit printer), submit_c(edit printer))
+  feed(edit printer, edit board, 1)
+  expect printer.cancel(2) and printer.cancel(1) and printer.rows_left() == 25
+  for number in [1, 9, 0, -1] { expect not printer.cancel(number) }
+  expect print(edit printer, edit board) == :finished
+  expect dots_on(board) == lines([0]) + gap() + lines([20])
+  expect not printer.cancel(3)
+  expect printer.collect_outcomes() == [cancelled(2), cancelled(1), printed(3)]
+}
+
+test "a copy that's cancelled in its last row has that finished, and isn't reported printed" {
+  var printer = Printer.new(), board = Simulator.new()
+  _ = submit_c(edit printer)
+  interrupt(edit printer, edit board, :lid_open)
+  expect printer.cancel(1) and printer.collect_outcomes() == [cancelled(1)]
+  expect print(edit printer, edit board) == :finished and dots_on(board) == lines([20]) + gap()
+  expect board.paper[0].heat[20] == 479 and printer.collect_outcomes().is_empty()
+}
+
+test "cancelling a fresh copy before it begins leaves the gap that's due, and adds none" {
+  var printer = Printer.new(), board = Simulator.new()
+  _ = (submit_a(edit printer), submit_c(edit printer))
+  interrupt(edit printer, edit board, :paper_missing)
+  feed(edit printer, edit board, each(0, 1, 10, 1 + 24))
+  expect printer.cancel(1) and print(edit printer, edit board) == :finished
+  expect dots_on(board) == lines([0]) + gap() + lines([20])
+  expect printer.collect_outcomes() == [cancelled(1, spoiled_copies: 1), printed(2)]
+}
