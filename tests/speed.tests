@@ -253,3 +253,19 @@ test "receipts are heated and paced just as their rows would be if loose" (seed:
   expect (with Mechanism = edit board { mixed.print() }) == :finished
   expect board.paper == expected.paper
 }
+
+test "a copy that's spoiled or cancelled at full speed doesn't stall the motor" {
+  var simulator = Simulator.new(), printer = Printer.new()
+  _ = printer.submit(List.filled(60, Row.white()), List.filled(3, Row.black()))
+  _ = printer.submit(List.filled(40, Row.white()))
+  _ = printer.submit(List.filled(3, Row.black()))
+  (number, fed, total) = each((0, 30, 160), (1, 30, 97), (2, 59, 63))
+  with Mechanism = edit simulator {
+    for _ in 0..fed { expect printer.advance() == :printing }
+    expect if number == 0 { printer.spoil() } else { printer.cancel(number) }
+    expect printer.print() == :finished
+  }
+
+  // A gap is long enough to slow down in. Black rows that suddenly come next aren't.
+  expect simulator.paper.size == total and (simulator.hard_stops > 0) == (number == 2)
+}

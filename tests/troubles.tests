@@ -4,8 +4,9 @@ import random
 import ../mechanism { Alarm, Mechanism }
 import ../profile { Micros, Millivolts }
 import ../simulator { Event, Simulator }
-import ../thermal { Pause, Printer, Profile, Row, Status }
+import ../thermal { Outcome, Pause, Printer, Profile, Row, Status }
 import ./plain
+import ./plain_queue { PlainQueue }
 import ./samples { between }
 
 // Schedules something to go wrong within the next 200 ms, and to be put right within 20 ms of that.
@@ -156,7 +157,7 @@ fn Model.check_burst(edit self, rows: [Row], printed: Int, burst: Burst) {
 
 // Has the printer advance once, and checks that it pauses when it has to, and for a real reason.
 // `rows` are all that have been pushed so far.
-fn Model.advance(
+fn Model.check_row(
   edit self,
   edit printer: Printer,
   edit simulator: Simulator,
@@ -190,10 +191,21 @@ fn Model.advance(
   }
 
   expect not simulator.is_heating and simulator.is_motor_powered == (status is :printing)
-  expect printer.rows_left() + simulator.paper.size == rows.size
   expect (status is :finished) == (simulator.paper.size == rows.size)
   expect simulator.paper.size
     == if status is :paused(_) { printed } else { min(printed + 1, rows.size) }
+  status
+}
+
+// The same for loose rows, which no pause adds to or drops.
+fn Model.advance(
+  edit self,
+  edit printer: Printer,
+  edit simulator: Simulator,
+  rows: [Row],
+) -> Status {
+  status = @check_row(edit printer, edit simulator, rows)
+  expect printer.rows_left() + simulator.paper.size == rows.size
   status
 }
 
@@ -280,6 +292,104 @@ test "whenever a receipt is abandoned, each line of the paper is one row with it
   }
 
   for at, line in simulator.paper { expect line.heat[..] == model.heat[at] }
+}
+
+// An application that does whatever it likes with its receipts, beside the plain rules for them.
+type Till {
+  printer: Printer,
+  board: Simulator,
+  model: Model,
+  queue: PlainQueue = PlainQueue.new(),
+  // Each receipt's heading and rows.
+  submitted: List<(List<Row>, List<Row>)> = [],
+  collected: List<Outcome> = [],
+}
+
+fn Till.act(edit self, edit rng: random.Rng) {
+  match rng.below(16) {
+    0 | 1 | 2 => {
+      (heading, rows) = (sparse_rows(edit rng, 2), sparse_rows(edit rng, 5))
+      if rows.is_empty() {
+        expect @printer.submit(rows, heading) fails _
+      } else {
+        expect @printer.submit(rows, heading) == @queue.submit(rows, heading)
+        @submitted.push((heading, rows))
+      }
+    }
+    3 => for row in sparse_rows(edit rng, 2) {
+      @printer.push(row)
+      @queue.push(row)
+    }
+    4 => {
+      // The oldest receipts that haven't ended are the likeliest to be under way.
+      number = [@queue.outcomes.size + rng.below(3), rng.below(@submitted.size + 2)][rng.below(2)]
+      expect @printer.cancel(number) == @queue.cancel(number)
+    }
+    5 | 6 => expect @printer.spoil() == @queue.spoil()
+    7 => if rng.below(4) == 0 {
+      @printer.abandon()
+      @queue.abandon()
+    }
+    8 | 9 | 10 | 11 => {
+      alarm = [Alarm.paper_missing, Alarm.lid_open][rng.below(2)]
+      @board.schedule([0, 20, 150, 1500][rng.below(4)], :raise(alarm))
+      @board.schedule(2000, :clear(alarm))
+      @advance(edit rng)
+    }
+    else => for _ in 0..[1, 2, 24, 25][rng.below(4)] { @advance(edit rng) }
+  }
+
+  expect @printer.rows_left() + @board.paper.size == @queue.rows().size
+  if rng.below(2) == 0 { @collect() }
+}
+
+fn sparse_rows(edit rng: random.Rng, most: Int) -> List<Row> {
+  List.filled_by(rng.below(most + 1), _ => samples.noise(edit rng, [0, 2, 2, 30][rng.below(4)]))
+}
+
+fn Till.advance(edit self, edit rng: random.Rng) {
+  ended = @queue.outcomes.size
+  status = @model.check_row(edit @printer, edit @board, @queue.rows())
+  @queue.follow(@model.began.size, @board.paper.size)
+  if status is :paused(:paper_missing) { _ = @queue.spoil() }
+  if status is :paused(reason) { wait_out(reason, edit rng, edit @board) }
+
+  // Whatever the plain rules say, a receipt that has just been printed is the end of the paper.
+  if @queue.outcomes.get(ended) is some(outcome) and outcome.ending is :printed {
+    (heading, rows) = @submitted[outcome.number - 1]
+    whole = if outcome.spoiled_copies > 0 { heading + rows } else { rows }
+    for at, line in @board.paper[@board.paper.size - whole.size..] {
+      expect every dot in 0..384 { (line.heat[dot] > 0) == whole[at].has(dot) }
+    }
+  }
+}
+
+fn Till.collect(edit self) {
+  @collected += @printer.collect_outcomes()
+  expect @collected == @queue.outcomes
+}
+
+test "each receipt ends once, and each row has its exact times, whatever is spoiled or cancelled" (
+  seed: u64,
+) {
+  var rng = random.new(seed)
+  profile = if each(true, false) { Profile {} } else { samples.profile(edit rng) }
+  var till = Till {
+    printer: Printer.new(profile),
+    board: Simulator.new(profile),
+    model: Model { profile },
+  }
+
+  till.board.apply(:battery(samples.charged(edit rng, profile)))
+  for _ in 0..rng.below(20) { add_trouble(edit rng, profile, edit till.board) }
+  for _ in 0..60 { till.act(edit rng) }
+  while till.printer.rows_left() > 0 { till.advance(edit rng) }
+
+  till.collect()
+  expect till.collected.map(outcome => outcome.number).sorted()
+    == List.filled_by(till.submitted.size, at => at + 1)
+  expect till.board.paper.size == till.queue.rows().size and till.board.under_head.sum() == 0
+  for at, line in till.board.paper { expect line.heat[..] == till.model.heat[at] }
 }
 
 // What may happen while an overheated head rests.
