@@ -1,5 +1,5 @@
-// Prints a payment slip on the simulator, while the lid is opened and the battery tires. It saves
-// the paper as receipt.pgm, where a darker dot was heated for longer.
+// Prints a payment slip on the simulator, while the lid is opened, the battery tires and the paper
+// runs out. It saves both rolls as receipt.pgm, where a darker dot was heated for longer.
 import io
 import thermal { Printer }
 import thermal/mechanism { Mechanism }
@@ -11,9 +11,11 @@ fn main() {
   simulator.schedule(300_000, :raise(:lid_open))
   simulator.schedule(700_000, :clear(:lid_open))
   simulator.schedule(900_000, :battery(6700))
+  simulator.schedule(1_000_000, :raise(:paper_missing))
+  simulator.schedule(1_200_000, :clear(:paper_missing))
 
   var printer = Printer.new()
-  for row in receipt.draw() { printer.push(row) }
+  _ = printer.submit(receipt.draw(), heading: receipt.draw_heading())
 
   // On a terminal, Mechanism would be your own board, and you'd tell the cashier what's wrong.
   while (with Mechanism = edit simulator { printer.print() }) is :paused(reason) {
@@ -23,6 +25,11 @@ fn main() {
 
   Console.print("{simulator.clock / 1000} ms: printed {simulator.paper.size} rows")
   Console.print("{simulator.bursts} bursts, of at most {simulator.most_dots_at_once} dots")
+  for outcome in printer.collect_outcomes() {
+    spoiled = outcome.spoiled_copies.with_noun("spoiled copy", "spoiled copies")
+    Console.print("receipt {outcome.number}: {outcome.ending}, with {spoiled}")
+  }
+
   io.save("receipt.pgm", picture(simulator.paper))
 }
 

@@ -21,6 +21,13 @@ pub fn draw() -> List<Row> {
   rows
 }
 
+// What a fresh copy begins with.
+pub fn draw_heading() -> List<Row> {
+  var rows = List<Row>()
+  add_line(edit rows, "DUPLICATE")
+  rows
+}
+
 // Adds a centered line of text, with two pixels of space above and below it.
 fn add_line(edit rows: List<Row>, text: Str, is_inverted: Bool = false) {
   left = (384 - text.size * letter_width) / 2
@@ -53,6 +60,7 @@ table glyph(letter: u8) -> Int {
   '7'  => 0x1f_01_02_04_08_08_08
   '9'  => 0x0e_11_11_0f_01_02_0c
   'A'  => 0x0e_11_11_1f_11_11_11
+  'C'  => 0x0e_11_10_10_10_11_0e
   'D'  => 0x1e_11_11_11_11_11_1e
   'E'  => 0x1f_10_10_1e_10_10_1f
   'I'  => 0x0e_04_04_04_04_04_0e
@@ -64,6 +72,7 @@ table glyph(letter: u8) -> Int {
   'R'  => 0x1e_11_11_1e_14_12_11
   'S'  => 0x0f_10_10_0e_01_01_1e
   'T'  => 0x1f_04_04_04_04_04_04
+  'U'  => 0x11_11_11_11_11_11_0e
   'V'  => 0x11_11_11_11_11_0a_04
   'Y'  => 0x11_11_0a_04_04_04_04
   else => 0x1f_11_11_11_11_11_1f
