@@ -9,7 +9,7 @@ pub module
 import ./driver/bursts { Work }
 import ./driver/pace { Pace }
 import ./driver/power
-import ./driver/queue { Cursor, Queue }
+import ./driver/queue { Queue }
 import ./driver/shares { Owed, Pulse }
 import ./driver/timing { Start }
 import ./driver/warmth { History }
@@ -432,9 +432,9 @@ fn Printer.begin_row(edit self, celsius: WorkingCelsius) -> Micros fails Pause {
     @pace.brake()
   } else {
     longest_pulse = power.cold_pulse(@profile, battery, celsius, limit)
-    var cursor = Cursor.new()
-    @pace.plan(@queue.size, ahead => {
-      longest_row_time(@profile, @queue.count_at(ahead, edit cursor), limit, longest_pulse)
+    var cursor = @queue.cursor()
+    @pace.plan(@queue.size, _ => {
+      longest_row_time(@profile, @queue.next_count(edit cursor), limit, longest_pulse)
     })
   }
 

@@ -47,6 +47,7 @@ fn period_at(numerator: i128, denominator: i128) -> Micros {
 
 // Chooses the highest gear for the first of `rows` rows from which the motor can still slow down
 // for each of the others, and stop after the last. `row_time` says how long each takes to heat.
+// It's asked once for each row, in order, so it can read them with a cursor.
 pub fn Pace.plan(edit self, rows: Size, row_time: fn(Size) -> Int) {
   require rows > 0
 

@@ -48,7 +48,7 @@ pub type Queue {
   claim @size == @rows().size
 
 // Where a look ahead has got to, so that it needn't pass the same entries again for each row.
-pub type Cursor { entry: Size = 0, rows_before: Size = 0 }
+pub type Cursor { entry: Size, row: Size }
 
 spec fn dots_of(rows: [Queued]) -> [Row] { rows.map(queued => queued.dots) }
 
@@ -97,8 +97,6 @@ fn Entry.row(self, at: Size) -> Queued {
   }
 }
 
-pub fn Cursor.new() -> Cursor { Cursor {} }
-
 pub fn Queue.new() -> Queue {
   claim result.rows().is_empty()
 
@@ -113,14 +111,16 @@ pub fn Queue.first(self) -> Row {
   @entries[0].row(@fed).dots
 }
 
-// The number of black dots in the row that's this far behind the first. A cursor only goes forward.
-pub fn Queue.count_at(self, ahead: Size, edit cursor: Cursor) -> DotCount {
-  loop {
-    entry = @entries[cursor.entry]
-    at = @fed + ahead - cursor.rows_before
-    if at < entry.size() { return entry.row(at).count }
-    cursor = Cursor { entry: cursor.entry + 1, rows_before: cursor.rows_before + entry.size() }
-  }
+// Starts a look ahead, at the first row.
+pub fn Queue.cursor(self) -> Cursor { Cursor { entry: 0, row: @fed } }
+
+// Returns the number of black dots in the cursor's row, and moves it on to the next.
+pub fn Queue.next_count(self, edit cursor: Cursor) -> DotCount {
+  entry = @entries[cursor.entry]
+  count = entry.row(cursor.row).count
+  cursor.row += 1
+  if cursor.row == entry.size() { cursor = Cursor { entry: cursor.entry + 1, row: 0 } }
+  count
 }
 
 pub fn Queue.push(edit self, dots: Row) {
