@@ -159,7 +159,7 @@ pub fn Printer.push(edit self, dots: Row) {
 
 // Adds a receipt to the end of the queue, and returns its number. The heading is only printed on
 // fresh copies, after one was spoiled.
-pub fn Printer.submit(edit self, rows: [Row], heading: [Row] = []) -> Int fails EmptyReceipt {
+pub fn Printer.submit(edit self, rows: [Row], heading: [Row] = []) -> Size fails EmptyReceipt {
   claim never uses Mechanism
   claim fails == rows.is_empty()
   claim @queue.rows() == (old @queue).rows() + rows

@@ -11,7 +11,7 @@ const max_spoiled_copies = 3
 
 pub type Ending = printed | cancelled | failed
 
-pub data Outcome { number: Int, ending: Ending, spoiled_copies: Size }
+pub data Outcome { number: Size, ending: Ending, spoiled_copies: Size }
 
 pub data EmptyReceipt {}
 
@@ -23,13 +23,7 @@ EmptyReceipt is Shown {
 type Queued { dots: Row, count: DotCount }
   claim @count == @dots.count()
 
-type Receipt {
-  number: Int,
-  // The copy that's to be printed. The first time that one is spoiled, the heading moves here.
-  rows: List<Queued>,
-  heading: List<Queued>,
-  spoiled_copies: Size = 0,
-}
+type Receipt { number: Size, rows: List<Queued>, heading: List<Queued>, spoiled_copies: Size = 0 }
   claim @rows.size > 0
 
 // The begun row of a copy that was broken off becomes a loose one.
@@ -58,7 +52,7 @@ spec fn Entry.rows(self) -> [Row] {
   match self {
     :loose(queued) => [queued.dots]
     :gap => gap()
-    :receipt(receipt) => dots_of(receipt.rows)
+    :receipt(receipt) => dots_of(receipt.heading[..receipt.heading_size()] + receipt.rows)
   }
 }
 
@@ -76,16 +70,22 @@ fn Receipt.outcome(self, ending: Ending) -> Outcome {
   Outcome { number: @number, ending, spoiled_copies: @spoiled_copies }
 }
 
-// The receipt as it's printed after another spoiled copy.
-fn Receipt.fresh(take self) -> Receipt {
-  Receipt { ..self, rows: @heading + @rows, heading: [], spoiled_copies: @spoiled_copies + 1 }
+// Only a fresh copy has the heading.
+fn Receipt.heading_size(self) -> Size {
+  if @spoiled_copies > 0 { @heading.size } else { 0 }
+}
+
+fn Receipt.size(self) -> Size { @heading_size() + @rows.size }
+
+fn Receipt.row(self, at: Size) -> Queued {
+  if at < @heading_size() { @heading[at] } else { @rows[at - @heading_size()] }
 }
 
 fn Entry.size(self) -> Size {
   match self {
     :loose(_) => 1
     :gap => gap_rows
-    :receipt(receipt) => receipt.rows.size
+    :receipt(receipt) => receipt.size()
   }
 }
 
@@ -93,7 +93,7 @@ fn Entry.row(self, at: Size) -> Queued {
   match self {
     :loose(queued) => queued
     :gap => Queued.new(Row.white())
-    :receipt(receipt) => receipt.rows[at]
+    :receipt(receipt) => receipt.row(at)
   }
 }
 
@@ -130,7 +130,7 @@ pub fn Queue.push(edit self, dots: Row) {
   @size += 1
 }
 
-pub fn Queue.submit(edit self, rows: [Row], heading: [Row]) -> Int fails EmptyReceipt {
+pub fn Queue.submit(edit self, rows: [Row], heading: [Row]) -> Size fails EmptyReceipt {
   claim fails == rows.is_empty()
   claim @rows() == (old self).rows() + rows
 
@@ -162,15 +162,7 @@ pub fn Queue.feed(edit self) {
 // Returns false if no copy is under way.
 pub fn Queue.spoil(edit self, is_row_begun: Bool) -> Bool {
   if not @is_under_way(is_row_begun) { return false }
-  :receipt(spoiled) = @entries[0] else panic("only a receipt has copies")
-  fresh = spoiled.fresh()
-  if fresh.spoiled_copies < max_spoiled_copies {
-    @break_off(is_row_begun, fresh)
-  } else {
-    @outcomes.push(fresh.outcome(:failed))
-    @break_off(is_row_begun, none)
-  }
-
+  @break_off(is_row_begun, is_spoiled: true)
   true
 }
 
@@ -179,11 +171,12 @@ pub fn Queue.cancel(edit self, number: Int, is_row_begun: Bool) -> Bool {
   for at in 0..@entries.size {
     :receipt(receipt) = @entries[at] else continue
     if receipt.number != number { continue }
-    @outcomes.push(receipt.outcome(:cancelled))
     if at == 0 and @is_under_way(is_row_begun) {
-      @break_off(is_row_begun, none)
+      @break_off(is_row_begun, is_spoiled: false)
     } else {
-      @size -= @entries.remove(at).size()
+      @outcomes.push(receipt.outcome(:cancelled))
+      @size -= receipt.size()
+      _ = @entries.remove(at)
     }
 
     return true
@@ -197,14 +190,24 @@ fn Queue.is_under_way(self, is_row_begun: Bool) -> Bool {
   @entries.first() is some(:receipt(_)) and (is_row_begun or @fed > 0)
 }
 
-// Replaces the copy that's under way with its begun row, a gap and any fresh copy.
-fn Queue.break_off(edit self, is_row_begun: Bool, take fresh: Receipt?) {
-  broken = @entries.remove(0)
-  @size += gap_rows + Int(is_row_begun) + (fresh?.rows.size else 0) - (broken.size() - @fed)
-  if take fresh is some(receipt) { @entries.push_front(:receipt(receipt)) }
-  @entries.push_front(:gap)
-  if is_row_begun { @entries.push_front(:loose(broken.row(@fed))) }
+// Replaces the copy that's under way with its begun row, a gap and any fresh copy. If it isn't
+// spoiled, it's cancelled.
+fn Queue.break_off(edit self, is_row_begun: Bool, is_spoiled: Bool) {
+  :receipt(broken) = @entries.remove(0) else panic("only a receipt has copies")
+  under_head = broken.row(@fed)
+  @size += Int(is_row_begun) + gap_rows - (broken.size() - @fed)
   @fed = 0
+
+  receipt = Receipt { ..broken, spoiled_copies: broken.spoiled_copies + Int(is_spoiled) }
+  if is_spoiled and receipt.spoiled_copies < max_spoiled_copies {
+    @size += receipt.size()
+    @entries.push_front(:receipt(receipt))
+  } else {
+    @outcomes.push(receipt.outcome(if is_spoiled { :failed } else { :cancelled }))
+  }
+
+  @entries.push_front(:gap)
+  if is_row_begun { @entries.push_front(:loose(under_head)) }
 }
 
 pub fn Queue.abandon(edit self, is_row_begun: Bool) {
