@@ -10,6 +10,7 @@ import ./driver/bursts { Work }
 import ./driver/pace { Pace }
 import ./driver/power
 import ./driver/queue { Queue }
+import ./driver/receipts { Ledger }
 import ./driver/shares { Owed, Pulse }
 import ./driver/timing { Start }
 import ./driver/warmth { History }
@@ -83,7 +84,9 @@ spec fn Printer.owed(self, dot: Dot) -> Owed {
   if @first_row().has(dot) { shares.whole() } else { shares.nothing() }
 }
 
-spec fn Printer.first_row(self) -> Row { @queue.rows().first() else Row.white() }
+spec fn Printer.ledger(self) -> Ledger { @queue.ledger() }
+
+spec fn Printer.first_row(self) -> Row { @queue.first_row() }
 
 // What each burst so far in this call has given a dot.
 spec fn pulses_given(dot: Dot) -> [Pulse] {
@@ -103,7 +106,7 @@ spec fn pulse_of(burst: Heated?, dot: Dot) -> Pulse {
 // What the first row's full times are calculated from, apart from each burst's voltage. Each call
 // begins or resumes a row, so that's the board's first answers in it. A row keeps its batch size.
 spec fn Printer.row_start(self) -> Start {
-  limit = power.dot_limit(@profile, Mechanism.battery.calls.first()?.result else 0)
+  limit = power.dot_limit(@profile, first_battery())
   Start {
     profile: @profile,
     dots: @first_row(),
@@ -117,6 +120,8 @@ spec fn Printer.row_start(self) -> Start {
     now: Mechanism.now.calls.first()?.result else 0,
   }
 }
+
+spec fn first_battery() -> Millivolts { Mechanism.battery.calls.first()?.result else 0 }
 
 spec fn Printer.first_began(self) -> Micros {
   if @is_row_begun { @began } else { Mechanism.now.calls.first()?.result else 0 }
@@ -145,6 +150,7 @@ spec fn Printer.has_cooled(self) -> Bool {
 pub fn Printer.new(profile: Profile = Profile {}) -> Printer {
   claim result.profile == profile and result.queue.size == 0 and result.history == History.new()
   claim not result.is_row_begun
+  claim result.ledger().last_number == 0 and result.ledger().outcomes.is_empty()
 
   Printer { profile, pace: Pace.new(profile.motor) }
 }
@@ -153,6 +159,7 @@ pub fn Printer.new(profile: Profile = Profile {}) -> Printer {
 // that are queued, so keep more than the motor's `ramp_rows` of them there.
 pub fn Printer.push(edit self, dots: Row) {
   claim @queue.rows() == (old @queue).rows() + [dots]
+  claim @ledger() == (old self).ledger().pushed(dots)
 
   @queue.push(dots)
 }
@@ -163,6 +170,12 @@ pub fn Printer.submit(edit self, rows: [Row], heading: [Row] = []) -> Size fails
   claim never uses Mechanism
   claim fails == rows.is_empty()
   claim @queue.rows() == (old @queue).rows() + rows
+  claim if succeeds {
+    result == (old self).ledger().last_number + 1
+      and @ledger() == (old self).ledger().submitted(rows, heading)
+  } else {
+    identical(self, old self)
+  }
 
   @queue.submit(rows, heading)
 }
@@ -172,6 +185,9 @@ pub fn Printer.submit(edit self, rows: [Row], heading: [Row] = []) -> Size fails
 // nothing, if no copy is under way.
 pub fn Printer.spoil(edit self) -> Bool {
   claim never uses Mechanism
+  claim result == (old self).ledger().is_under_way(old @is_row_begun)
+  claim @ledger() == (old self).ledger().spoiled(old @is_row_begun)
+  claim result or identical(self, old self)
 
   @queue.spoil(@is_row_begun)
 }
@@ -181,6 +197,9 @@ pub fn Printer.spoil(edit self) -> Bool {
 // As after `abandon`, call `print` promptly if the paper is moving.
 pub fn Printer.cancel(edit self, number: Int) -> Bool {
   claim never uses Mechanism
+  claim result == (old self).ledger().has(number)
+  claim @ledger() == (old self).ledger().cancelled(number, old @is_row_begun)
+  claim result or identical(self, old self)
 
   @queue.cancel(number, @is_row_begun)
 }
@@ -188,6 +207,7 @@ pub fn Printer.cancel(edit self, number: Int) -> Bool {
 // Returns the outcomes that haven't been collected yet, in the order that their receipts ended.
 pub fn Printer.collect_outcomes(edit self) -> List<Outcome> {
   claim never uses Mechanism
+  claim result == (old self).ledger().outcomes and @ledger() == (old self).ledger().emptied()
 
   @queue.collect_outcomes()
 }
@@ -197,6 +217,7 @@ pub fn Printer.collect_outcomes(edit self) -> List<Outcome> {
 // release the motor.
 pub fn Printer.abandon(edit self) {
   claim @queue.rows() == (old @queue).rows()[..Int(@is_row_begun)]
+  claim @ledger() == (old self).ledger().abandoned(old @is_row_begun)
 
   @queue.abandon(@is_row_begun)
 }
@@ -312,6 +333,18 @@ pub fn Printer.advance(edit self) -> Status uses Mechanism {
     has_spoiled() or @queue.rows() == (old @queue).rows()
   }
 
+  // Only a pause for missing paper spoils a copy, and nothing else in this call ends a receipt but
+  // a step.
+  claim has_spoiled()
+    == (result is :paused(:paper_missing) and (old self).ledger().is_under_way(@is_row_begun))
+  claim if Mechanism.step returned :moved {
+    @ledger() == (old self).ledger().stepped()
+  } else if result is :paused(:paper_missing) {
+    @ledger() == (old self).ledger().spoiled(@is_row_begun)
+  } else {
+    @ledger() == (old self).ledger()
+  }
+
   // The status says what happened, and the motor is released unless there's more to do at once.
   claim (result is :finished) == @queue.rows().is_empty()
   claim (result is :paused(_)) == (old @queue.size > 0 and not Mechanism.step returned :moved)
@@ -353,6 +386,10 @@ fn Printer.print_row(edit self) fails Pause {
     }
   }
 
+  claim if @is_row_begun {
+    @work.batch_size == (old self).row_start().batch_size and @began == (old self).first_began()
+  }
+
   check_alarms()
   celsius = @check_temperature()
   dots = @queue.first()
@@ -372,10 +409,13 @@ fn Printer.print_row(edit self) fails Pause {
   // Later readings don't matter, so this is the easiest place to show it.
   prove start == (old self).row_start() and @began == (old self).first_began()
 
+  spec first_reading = first_battery()
   spec owed = @work
   prove every dot in 0..dots_per_row { owed.owed(dot) == (old self).owed(dot) }
   while not @work.is_done() {
-    invariant start == (old self).row_start()
+    invariant old @is_row_begun or (Mechanism.battery called and first_battery() == first_reading)
+    invariant Mechanism.now called and Mechanism.temperature called
+    invariant start == (old self).row_start() and @began == (old self).first_began()
     invariant every dot in 0..dots_per_row {
       @work.owed(dot) == owed.owed(dot).less_all(pulses_given(dot))
     }

@@ -2,6 +2,7 @@
 //
 // A receipt is one entry, so nothing can come between its rows, and they go when it ends.
 import ../row { DotCount, Row }
+import ./receipts { Job, Ledger }
 
 // The white rows that follow a copy that was broken off.
 const gap_rows = 24
@@ -24,7 +25,7 @@ type Queued { dots: Row, count: DotCount }
   claim @count == @dots.count()
 
 type Receipt { number: Size, rows: List<Queued>, heading: List<Queued>, spoiled_copies: Size = 0 }
-  claim @rows.size > 0
+  claim @number > 0 and @rows.size > 0
 
 // The begun row of a copy that was broken off becomes a loose one.
 type Entry = loose(Queued) | gap | receipt(Receipt)
@@ -37,31 +38,60 @@ pub type Queue {
   pub readonly size: Size = 0,
   last_number: Size = 0,
   outcomes: List<Outcome> = [],
+  // These two are only for claims, and take no memory.
+  collected: ProofOnly<List<Outcome>> = proof_only([]),
+  paper: ProofOnly<List<Row>> = proof_only([]),
 }
-  claim @fed < (@entries.first()?.size() else 1)
-  claim @size == @rows().size
+  claim @size == receipts.rows_of(@jobs()).size - @fed
+  claim every job in @jobs() { job.whole().size > 0 and job.spoiled < max_spoiled_copies }
+  claim @ledger().is_unbroken()
+  claim @ledger().counts_each_once()
 
 // Where a look ahead has got to, so that it needn't pass the same entries again for each row.
 pub type Cursor { entry: Size, row: Size }
 
 spec fn dots_of(rows: [Queued]) -> [Row] { rows.map(queued => queued.dots) }
 
-spec fn gap() -> [Row] { range_list(0, gap_rows).map(_ => Row.white()) }
-
-spec fn Entry.rows(self) -> [Row] {
+spec fn Entry.job(self) -> Job {
   match self {
-    :loose(queued) => [queued.dots]
-    :gap => gap()
-    :receipt(receipt) => dots_of(receipt.heading[..receipt.heading_size()] + receipt.rows)
+    :loose(queued) => receipts.loose([queued.dots])
+    :gap => receipts.gap()
+    :receipt(receipt) => Job {
+      number: receipt.number,
+      rows: dots_of(receipt.rows),
+      heading: dots_of(receipt.heading),
+      spoiled: receipt.spoiled_copies,
+    }
   }
 }
 
-spec fn rows_of(entries: [Entry]) -> [Row] { entries.flat_map(entry => entry.rows()) }
+spec fn Queue.jobs(self) -> [Job] { @entries.items().map(entry => entry.job()) }
+
+pub spec fn Queue.ledger(self) -> Ledger {
+  Ledger {
+    jobs: @jobs(),
+    fed: @fed,
+    last_number: @last_number,
+    outcomes: @outcomes,
+    collected: @collected,
+    paper: @paper,
+  }
+}
 
 // The rows that will be printed, unless something is spoiled or cancelled.
 pub spec fn Queue.rows(self) -> [Row] {
-  all = rows_of(@entries.items())
+  all = receipts.rows_of(@jobs())
   all[min(@fed, all.size)..]
+}
+
+pub spec fn Queue.first_row(self) -> Row {
+  opaque
+
+  @rows().first() else Row.white()
+}
+
+pub spec fn Queue.has_kept_begun_row(self, before: Queue, is_row_begun: Bool) -> Bool {
+  not is_row_begun or before.size == 0 or (@size > 0 and @first_row() == before.first_row())
 }
 
 fn Queued.new(dots: Row) -> Queued { Queued { dots, count: dots.count() } }
@@ -82,6 +112,8 @@ fn Receipt.row(self, at: Size) -> Queued {
 }
 
 fn Entry.size(self) -> Size {
+  claim result == @job().whole().size
+
   match self {
     :loose(_) => 1
     :gap => gap_rows
@@ -90,6 +122,8 @@ fn Entry.size(self) -> Size {
 }
 
 fn Entry.row(self, at: Size) -> Queued {
+  claim at >= @job().whole().size or result.dots == @job().whole()[at]
+
   match self {
     :loose(queued) => queued
     :gap => Queued.new(Row.white())
@@ -98,7 +132,7 @@ fn Entry.row(self, at: Size) -> Queued {
 }
 
 pub fn Queue.new() -> Queue {
-  claim result.rows().is_empty()
+  claim result.size == 0 and result.ledger().last_number == 0 and result.outcomes.is_empty()
 
   Queue {}
 }
@@ -106,8 +140,9 @@ pub fn Queue.new() -> Queue {
 // The row that's under the head.
 pub fn Queue.first(self) -> Row {
   require @size > 0
-  claim result == @rows()[0]
+  claim result == @first_row()
 
+  proof receipts.first_and_rest(@jobs())
   @entries[0].row(@fed).dots
 }
 
@@ -124,6 +159,7 @@ pub fn Queue.next_count(self, edit cursor: Cursor) -> DotCount {
 }
 
 pub fn Queue.push(edit self, dots: Row) {
+  claim @ledger() == (old self).ledger().pushed(dots)
   claim @rows() == (old self).rows() + [dots]
 
   @entries.push_back(:loose(Queued.new(dots)))
@@ -132,6 +168,12 @@ pub fn Queue.push(edit self, dots: Row) {
 
 pub fn Queue.submit(edit self, rows: [Row], heading: [Row]) -> Size fails EmptyReceipt {
   claim fails == rows.is_empty()
+  claim if fails {
+    identical(self, old self)
+  } else {
+    result == old @last_number + 1 and @ledger() == (old self).ledger().submitted(rows, heading)
+  }
+
   claim @rows() == (old self).rows() + rows
 
   if rows.is_empty() { fail EmptyReceipt {} }
@@ -150,8 +192,10 @@ pub fn Queue.submit(edit self, rows: [Row], heading: [Row]) -> Size fails EmptyR
 // Records that the paper has moved past the first row.
 pub fn Queue.feed(edit self) {
   require @size > 0
+  claim @ledger() == (old self).ledger().stepped()
   claim @rows() == (old self).rows()[1..]
 
+  @paper = proof_only(@paper + [@first()])
   @size -= 1
   @fed += 1
   if @fed < @entries[0].size() { return }
@@ -161,6 +205,14 @@ pub fn Queue.feed(edit self) {
 
 // Returns false if no copy is under way.
 pub fn Queue.spoil(edit self, is_row_begun: Bool) -> Bool {
+  claim result == (old self).ledger().is_under_way(is_row_begun)
+  claim @ledger() == (old self).ledger().spoiled(is_row_begun)
+  claim if result {
+    @has_kept_begun_row(old self, is_row_begun) and @size > 0
+  } else {
+    identical(self, old self)
+  }
+
   if not @is_under_way(is_row_begun) { return false }
   @break_off(is_row_begun, is_spoiled: true)
   true
@@ -168,15 +220,26 @@ pub fn Queue.spoil(edit self, is_row_begun: Bool) -> Bool {
 
 // Returns false if the number isn't that of a receipt in the queue.
 pub fn Queue.cancel(edit self, number: Int, is_row_begun: Bool) -> Bool {
+  claim result == (old self).ledger().has(number)
+  claim @ledger() == (old self).ledger().cancelled(number, is_row_begun)
+  claim if result { @has_kept_begun_row(old self, is_row_begun) } else { identical(self, old self) }
+
   for at in 0..@entries.size {
+    invariant every job in @jobs()[..at] { number <= 0 or job.number != number }
+
     :receipt(receipt) = @entries[at] else continue
     if receipt.number != number { continue }
+    prove @jobs().find_where(job => number > 0 and job.number == number) == at
     if at == 0 and @is_under_way(is_row_begun) {
       @break_off(is_row_begun, is_spoiled: false)
     } else {
       @outcomes.push(receipt.outcome(:cancelled))
       @size -= receipt.size()
       _ = @entries.remove(at)
+      prove @jobs() == (old self).jobs().without(at)
+      proof receipts.size_without((old self).jobs(), at)
+      proof receipts.first_and_rest((old self).jobs())
+      proof if at > 0 { receipts.first_and_rest(@jobs()) }
     }
 
     return true
@@ -193,6 +256,17 @@ fn Queue.is_under_way(self, is_row_begun: Bool) -> Bool {
 // Replaces the copy that's under way with its begun row, a gap and any fresh copy. If it isn't
 // spoiled, it's cancelled.
 fn Queue.break_off(edit self, is_row_begun: Bool, is_spoiled: Bool) {
+  proved require @is_under_way(is_row_begun)
+  claim @ledger()
+    == if is_spoiled {
+      (old self).ledger().spoiled(is_row_begun)
+    } else {
+      (old self).ledger().cancelled((old self).jobs()[0].number, is_row_begun)
+    }
+
+  claim @has_kept_begun_row(old self, is_row_begun) and @size > 0
+
+  proof receipts.first_and_rest(@jobs())
   :receipt(broken) = @entries.remove(0) else panic("only a receipt has copies")
   under_head = broken.row(@fed)
   @size += Int(is_row_begun) + gap_rows - (broken.size() - @fed)
@@ -206,21 +280,36 @@ fn Queue.break_off(edit self, is_row_begun: Bool, is_spoiled: Bool) {
     @outcomes.push(receipt.outcome(if is_spoiled { :failed } else { :cancelled }))
   }
 
+  prove @size == Int(is_row_begun) + gap_rows + receipts.rows_of(@jobs()).size
+  spec after_gap = @jobs()
   @entries.push_front(:gap)
+  prove @jobs() == [receipts.gap()] + after_gap
   if is_row_begun { @entries.push_front(:loose(under_head)) }
+  prove @jobs() == (old self).ledger().begun(is_row_begun) + [receipts.gap()] + after_gap
+  proof receipts.first_and_rest(@jobs())
 }
 
 pub fn Queue.abandon(edit self, is_row_begun: Bool) {
   require not is_row_begun or @size > 0
+  claim @ledger() == (old self).ledger().abandoned(is_row_begun)
   claim @rows() == (old self).rows()[..Int(is_row_begun)]
 
-  for entry in @entries {
+  for at, entry in @entries {
+    invariant @outcomes == old @outcomes + receipts.cancellations(@jobs()[..at])
+
     if entry is :receipt(receipt) { @outcomes.push(receipt.outcome(:cancelled)) }
   }
 
+  proof receipts.cancels_each_once(@jobs())
+  proof if is_row_begun { receipts.first_and_rest(@jobs()) }
   @entries = if is_row_begun { Deque.of([Entry.loose(@entries[0].row(@fed))]) } else { Deque() }
   @fed = 0
   @size = Int(is_row_begun)
 }
 
-pub fn Queue.collect_outcomes(edit self) -> List<Outcome> { replace(edit @outcomes, []) }
+pub fn Queue.collect_outcomes(edit self) -> List<Outcome> {
+  claim result == (old self).ledger().outcomes and @ledger() == (old self).ledger().emptied()
+
+  @collected = proof_only(@collected + @outcomes)
+  replace(edit @outcomes, [])
+}
