@@ -204,6 +204,4 @@ pub proof fn cancels_each_once(jobs: [Job]) {
 pub proof fn size_without(jobs: [Job], at: Int) {
   require 0 <= at < jobs.size
   claim rows_of(jobs.without(at)).size == rows_of(jobs).size - jobs[at].whole().size
-
-  prove jobs == jobs[..at] + [jobs[at]] + jobs[at + 1..]
 }
