@@ -1,5 +1,5 @@
 # thermal
-A driver for a handheld receipt printer with a 384-dot thermal head. You queue rows of dots, and it works out each dot's heating time, heats them in bursts that the battery can supply, and steps the paper. It comes with a simulated head, motor and battery.
+A driver for a handheld receipt printer with a 384-dot thermal head. You queue receipts or loose rows of dots, and it works out each dot's heating time, heats them in bursts that the battery can supply, and steps the paper. A receipt that runs out of paper is printed again whole, and you learn what became of each. It comes with a simulated head, motor and battery.
 
 ## Using it
 Add the package to your program with `stet add PATH_TO_THIS_FOLDER acme/thermal`.
@@ -14,15 +14,20 @@ fn main() {
   board.schedule(20_000, :raise(:lid_open))  // Times are in microseconds.
   board.schedule(90_000, :clear(:lid_open))
 
-  for _ in 0..24 { printer.push(Row.from_bytes([0xff, 0x00, 0xf0])) }
+  slip = List.filled(24, Row.from_bytes([0xff, 0x00, 0xf0]))
+  number = printer.submit(slip, heading: [Row.black()])  // Only fresh copies have the heading.
 
-  // After a pause, printing carries on from where it stopped, even in the middle of a pulse.
+  // After a pause, printing carries on from where it stopped, even in the middle of a pulse. If the
+  // paper ran out in a receipt, a fresh copy follows.
   while (with Mechanism = edit board { printer.print() }) is :paused(reason) {
     Console.print("paused: {reason}")
     board.idle(100_000)
   }
 
   Console.print("{board.paper.size} rows, and the first dot had {board.paper[0].heat[0]} µs")
+  for outcome in printer.collect_outcomes() {
+    if outcome.number == number { Console.print("the slip: {outcome.ending}") }
+  }
 }
 ```
 
@@ -30,10 +35,14 @@ fn main() {
 |-|-|
 | `Row.from_bytes(bytes)` | Reads up to 48 bytes, with the leftmost dot in the first byte's highest bit. A white row feeds the paper. |
 | `Printer.new(profile)` | Makes a driver. Keep the same one for every receipt. profile.stet has the head's, battery's and motor's numbers, with their defaults. |
-| `push(row)`, `rows_left()` | Queue a row, and count those that aren't finished. Keep more than 16 queued for full speed. |
+| `submit(rows, heading)` | Queues a receipt, and returns its number, counted from 1. The heading is optional. With no rows, it fails with `EmptyReceipt`. |
+| `push(row)`, `rows_left()` | Queue a loose row, and count the rows that aren't finished, including gaps and headings that are due. Keep more than 16 queued for full speed. |
 | `print()` | Prints until it's `:finished` or `:paused(reason)`. Call it again to carry on. |
 | `advance()` | The same for one row, and returns `:printing` if there are more. Call it again promptly, since the paper is moving. |
-| `abandon()` | Drops the rest of a receipt. A row that has begun stays queued, so that the next receipt isn't printed over it. |
+| `spoil()` | Spoils the copy that's under way, as when the roll was changed with the lid open. Returns false if there's none. |
+| `cancel(number)` | Cancels a receipt. Returns false if it has ended, or the number is unknown. |
+| `abandon()` | Cancels every receipt and drops the loose rows, with no gap. A row that has begun stays queued, so that the next receipt isn't printed over it. |
+| `collect_outcomes()` | Returns each new `Outcome` once, in the order that they ended. It has the receipt's `number`, its `ending` (`printed`, `cancelled` or `failed`) and its `spoiled_copies`. |
 
 It pauses for `lid_open`, `paper_missing`, `motor_fault`, `overheated`, `battery_low` and `too_cold`, with the heaters off and the motor released.
 
@@ -43,9 +52,19 @@ For real hardware, provide the `Mechanism` port in mechanism.stet. The board has
 - **Wake the driver at an alarm.** `wait` has to return as soon as one is raised, since that's how the driver learns to cut a burst short. The heaters stay on for that wake-up time, unless the board also gates the strobe.
 - **Time each burst exactly.** The driver takes `wait` at its word, so a timer that's 20 µs late adds that to each burst unnoticed. End the strobe in hardware if the timer can be late.
 
-The demo prints a payment slip while the lid is opened and the battery tires, and saves the paper as receipt.pgm:
+The demo prints a payment slip while the lid is opened, the battery tires and the paper runs out. It shows the slip's outcome, and saves the paper as receipt.pgm:
 
     stet build demo/main.stet -o tmp/demo && tmp/demo
+
+## Receipts
+Receipts and loose rows share one queue, and are heated and paced alike. Only `print` and `advance` touch the board.
+
+- **Copies.** A copy is under way from when its first row begins until the paper moves past its last, and the receipt then ends as printed. A fresh copy's heading is part of it.
+- **Spoiling.** A pause for `paper_missing`, or a call of `spoil`, spoils the copy that's under way. A row that has begun is finished, even if it's the last, and the copy's other rows are dropped. Then come a gap of 24 white rows, the heading and the whole receipt. A gap, and the begun row before it, belong to no copy.
+- **Failing.** At its third spoiled copy a receipt fails. The gap follows, and the queue goes on.
+- **Cancelling.** If a copy of the receipt is under way, a begun row is finished and a gap follows. That copy doesn't count as spoiled. Otherwise its rows just leave the queue, and a gap that's already due stays.
+
+Cancelling, spoiling or abandoning may slow the paper without a ramp. An ended receipt's rows aren't kept. `cancel` searches the queue from its front, which takes under a microsecond for each hundred receipts or loose rows on a desktop processor.
 
 ## How it prints
 The numbers here are the default profile's.
@@ -65,15 +84,20 @@ bench/main.stet prints a 20 m roll. On a desktop processor the driver takes abou
 These hold for any profile, any rows and any answers from the board. The claims on `Printer.advance` in thermal.stet are the place to start reading.
 
 - **The battery.** No burst draws more current than the profile allows, or pulls the battery below its floor, by Ohm's law at the voltage that was measured for that burst.
-- **Heating times.** The paper is only stepped once each black dot of the row has had exactly one whole heating, by the rules above for shares and rounding (driver/shares.stet), over all its bursts and through any pauses. No burst is asked to last longer than any of its dots still needs, so a finished dot is never heated again. Each full time follows the rules above for batch size, energy, warmth and fading (driver/timing.stet), from the voltage that was read for that burst, and the temperature and clock that were read as the row was begun or last resumed. Pushing a row, abandoning a receipt, or letting the queue run empty, changes no time and forgets no warmth.
+- **Heating times.** The paper is only stepped once each black dot of the row has had exactly one whole heating, by the rules above for shares and rounding (driver/shares.stet), over all its bursts and through any pauses. No burst is asked to last longer than any of its dots still needs, so a finished dot is never heated again. Each full time follows the rules above for batch size, energy, warmth and fading (driver/timing.stet), from the voltage that was read for that burst, and the temperature and clock that were read as the row was begun or last resumed. Adding to the queue, spoiling, cancelling, abandoning, or letting the queue run empty, changes no time and forgets no warmth.
 - **Rounding.** However many bursts a dot has, its true shares add up to at least one whole. They're over by no more than one part in 999, plus a microsecond of its shortest full time. If its full time never changes, it gets exactly that (driver/rounding.stet).
 - **White dots.** Only the black dots of the row that's being printed are ever latched, so white dots get no heat.
 - **Alarms.** The heaters are only switched on if no alarm was found after the dots were latched. They then stay on for a single `wait`, and are switched off before the board is asked anything else. The motor is only stepped if the latest look found no alarm, with no `wait` since.
-- **Overheating.** Once the head has read its pause temperature, that Printer heats and feeds nothing until it reads the resume temperature or lower. No alarm, pushed row, abandoned receipt or reading below -40 °C ends the rest. The temperature is read before each row is begun or resumed, and again whenever printing pauses or finishes. A row that's under way isn't stopped for it.
-- **Rows.** `Row.from_bytes` puts each bit at its own dot. Rows are printed in the order that they were pushed, and one leaves the queue exactly when the motor has moved the paper past it, unless `abandon` drops it before it has begun. `:finished` means that the queue is empty, and the motor is released at each pause and at the end.
+- **Overheating.** Once the head has read its pause temperature, that Printer heats and feeds nothing until it reads the resume temperature or lower. No alarm, change to the queue or reading below -40 °C ends the rest. The temperature is read before each row is begun or resumed, and again whenever printing pauses or finishes. A row that's under way isn't stopped for it.
+- **Rows.** `Row.from_bytes` puts each bit at its own dot. Rows are printed in the order that they were queued, and one leaves the queue exactly when the motor has moved the paper past it, unless it's spoiled, cancelled or abandoned before it has begun. `:finished` means that the queue is empty, and the motor is released at each pause and at the end.
+- **Receipts.** Each call changes the queue and the outcomes just as the rules above say (driver/receipts.stet), and a pause for missing paper is the only one that spoils a copy. Everything else in this list covers gaps and headings too.
+  - No receipt ends twice, and all have ended once printing finishes. Each outcome is collected once, in order.
+  - A receipt is reported printed exactly when the paper moves past the last row of a copy that wasn't spoiled or cancelled. The last rows that were fed are then that whole copy, in order.
+  - Cancelling or spoiling a receipt leaves everything else in the queue, once and in order.
+  - Submitting, cancelling, spoiling and collecting never touch the board.
 
 Where the proofs stop:
-- **They take the board at its word.** A burst counts for as long as `wait` says that it lasted. Ending that `wait` at an alarm, and switching the heaters without delay, are up to the board.
+- **They take the board at its word.** A burst counts for as long as `wait` says that it lasted. Ending that `wait` at an alarm, and switching the heaters without delay, are up to the board. So is noticing that the paper is missing: a roll that's changed without a pause for `paper_missing` needs a call of `spoil`.
 - **They say what's true of a call that returns, and of whatever is done to the board.** They don't show that printing gets anywhere, or that it never panics.
 
 ## What's checked at run time
@@ -81,6 +105,7 @@ The driver panics, with the heaters off, if `wait` reports a longer burst than w
 
 ## What's only tested
 - **That printing finishes, and pauses only when it has to and for the right reason.** The tests print generated pictures on the default printer and on generated ones, through alarms, jams, swings of voltage and temperature, and rows that arrive late. They compare each pause, each burst's length and each dot's shares with a plain model (tests/). They also raise each alarm at each microsecond of a row's heating.
+- **That receipts are paced just as loose rows are.** Generated mixes of the two have to give the same paper, to the microsecond. Another test submits, spoils, cancels and abandons at random through those troubles, and compares each row's heat and each outcome with a plain model.
 - **That bursts are as large as their batch,** and that the coldest dots go first.
 - **The paper's speed.** With nothing wrong, each step's time is compared with a plain model, on a board that's as slow as its profile allows. In every test the simulator panics if the motor would stall. That includes boards that lose up to 50 ms at random, outside their bursts.
 
