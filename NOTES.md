@@ -10,8 +10,10 @@
 7. Every receipt ends at most once, and all have ended when printing finishes.
 8. A receipt is reported printed exactly when an unspoiled, uncancelled copy has come out whole, in order, with nothing between its rows.
 9. Cancelling or spoiling one receipt never drops, repeats or reorders anything else in the queue.
-10. The rules for heat, battery, alarms and rests hold for every row, including gaps and headings.
-11. Submitting, cancelling, spoiling and collecting never touch the board.
+10. The rules for heat, battery, alarms and rests hold for every row, including gaps, headings and feeds.
+11. Submitting, cancelling, spoiling, collecting and asking for a feed never touch the board.
+12. Unless it's abandoned, each feed that's accepted adds exactly its rows to the paper, once, and they get no heat.
+13. No copy or loose row begins while a feed is waiting.
 
 ## Other rules
 - A resumed row carries on with the batch that was interrupted. Its other dots aren't sorted again, even if they've cooled.
@@ -21,8 +23,10 @@
 - Only a pause that's reported as `paper_missing` spoils a copy. The board reports one alarm at a time, so if the paper is gone and back while it reports `lid_open`, or between calls, the application has to call `spoil`.
 - A copy that the application spoils counts toward the three, like one that ran out of paper.
 - Every fresh copy has the heading once. Without a heading, it's the same as the first copy.
+- A feed waits for a row that has begun, and for the rest of a copy that's under way, even through a pause. Going sooner would shift the row or split the slip (rules 5 and 8).
+- A fresh copy that hasn't begun is waiting like any other receipt. So a feed goes ahead of it, even one that was asked for before the old copy was spoiled. The gap is fed as well.
 - A receipt that's cancelled or abandoned reports the copies that were spoiled before that.
-- Abandoning drops a gap that's due or partly fed, and keeps the outcomes that haven't been collected. Numbers carry on after it.
+- Abandoning drops a gap or a feed that's due or partly fed, apart from a row that has begun. It keeps the outcomes that haven't been collected. Numbers carry on after it.
 - A new Printer, as after a restart, knows nothing of an old one's receipts, rest or half-printed row. It prints at 69 °C, and doesn't feed first.
 - An alarm, `battery_low`, `too_cold` or an abandoned receipt stops the paper without a ramp. It starts again from its lowest speed. Cancelling or spoiling may slow it without a ramp too.
 - A board that's late at every step prints more slowly, since its next step might be on time. With the default motor, a `step` that takes 20 µs allows 79 mm/s, and one that takes 100 µs allows 49. A motor with a longer ramp loses more.
