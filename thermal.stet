@@ -432,7 +432,7 @@ fn Printer.print_row(edit self) fails Pause {
   if Mechanism.step() is :faulted { fail :motor_fault }
   @pace.record_step(ready_at, asked_at, Mechanism.now())
   @history.record(dots, @began)
-  @queue.feed()
+  @queue.record_step()
   @is_row_begun = false
 }
 

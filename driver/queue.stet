@@ -190,7 +190,7 @@ pub fn Queue.submit(edit self, rows: [Row], heading: [Row]) -> Size fails EmptyR
 }
 
 // Records that the paper has moved past the first row.
-pub fn Queue.feed(edit self) {
+pub fn Queue.record_step(edit self) {
   require @size > 0
   claim @ledger() == (old self).ledger().stepped()
   claim @rows() == (old self).rows()[1..]

@@ -1,67 +1,13 @@
-// Whole receipts, and what becomes of each. A row here has one black dot, and is written as that
-// dot's position.
-import ../mechanism { Alarm, Mechanism }
+// Whole receipts, and what becomes of each.
+import ../mechanism { Mechanism }
 import ../simulator { Simulator }
-import ../thermal { EmptyReceipt, Outcome, Printer, Row, Status }
+import ../thermal { EmptyReceipt, Outcome, Printer }
+import ./slips {
+  cancelled, dots_on, gap, interrupt, lines, print, print_rows, printed, rows_at, run_out, submit_a,
+  submit_b, submit_c,
+}
 
 with Mechanism = Simulator.new()
-
-const latch_micros = 48
-
-fn rows_at(dots: [Int]) -> List<Row> {
-  dots.map(dot => {
-    var row = Row.white()
-    row.set(dot)
-    row
-  })
-}
-
-fn submit_a(edit printer: Printer) -> Int { printer.submit(rows_at([0, 1, 2]), rows_at([100])) }
-fn submit_b(edit printer: Printer) -> Int { printer.submit(rows_at([10, 11])) }
-fn submit_c(edit printer: Printer) -> Int { printer.submit(rows_at([20])) }
-
-fn printed(number: Int, spoiled_copies: Size = 0) -> Outcome {
-  Outcome { number, ending: :printed, spoiled_copies }
-}
-
-fn cancelled(number: Int, spoiled_copies: Size = 0) -> Outcome {
-  Outcome { number, ending: :cancelled, spoiled_copies }
-}
-
-// The dots that were heated in each line of the paper.
-fn dots_on(board: Simulator) -> List<List<Int>> {
-  board.paper.map(line => List.filled_by(384, dot => dot).filter(dot => line.heat[dot] > 0))
-}
-
-fn lines(dots: [Int]) -> List<List<Int>> { dots.map(dot => List.filled(1, dot)) }
-
-fn gap() -> List<List<Int>> { List.filled(24, List<Int>()) }
-
-fn print(edit printer: Printer, edit board: Simulator) -> Status {
-  with Mechanism = edit board { printer.print() }
-}
-
-// Prints some rows, and stops before the next begins.
-fn feed(edit printer: Printer, edit board: Simulator, rows: Int) {
-  for _ in 0..rows {
-    expect (with Mechanism = edit board { printer.advance() }) == :printing
-  }
-}
-
-// Pauses for an alarm after 100 µs of the next row's heat, and then clears it.
-fn interrupt(edit printer: Printer, edit board: Simulator, alarm: Alarm) {
-  board.schedule(latch_micros + 100, :raise(alarm))
-  expect print(edit printer, edit board) is :paused(reason) and reason.name == alarm.name
-  expect board.under_head.sum() == 100
-  board.apply(:clear(alarm))
-}
-
-// Pauses for missing paper before the next row begins, and then puts in a new roll.
-fn run_out(edit printer: Printer, edit board: Simulator) {
-  board.apply(:raise(:paper_missing))
-  expect print(edit printer, edit board) == :paused(:paper_missing)
-  board.apply(:clear(:paper_missing))
-}
 
 test "receipts and loose rows share one queue, and print just as loose rows do" {
   var printer = Printer.new(), board = Simulator.new()
@@ -91,7 +37,7 @@ test "a receipt isn't printed until the paper has moved past its last row" {
 test "abandoning cancels every receipt in order, and leaves just a begun row" {
   var printer = Printer.new(), board = Simulator.new()
   _ = (submit_a(edit printer), submit_b(edit printer))
-  feed(edit printer, edit board, 1)
+  print_rows(edit printer, edit board, 1)
   interrupt(edit printer, edit board, :lid_open)
   printer.abandon()
   expect printer.rows_left() == 1 and submit_c(edit printer) == 3
@@ -103,7 +49,7 @@ test "abandoning cancels every receipt in order, and leaves just a begun row" {
 test "running out of paper spoils a copy once, however often printing is tried" {
   var printer = Printer.new(), board = Simulator.new()
   _ = (submit_a(edit printer), submit_b(edit printer))
-  feed(edit printer, edit board, 1)
+  print_rows(edit printer, edit board, 1)
   board.apply(:raise(:paper_missing))
   for _ in 0..3 {
     expect print(edit printer, edit board) == :paused(:paper_missing) and printer.rows_left() == 30
@@ -118,7 +64,7 @@ test "running out of paper spoils a copy once, however often printing is tried" 
 test "a begun row is finished when the paper runs out, or the application spoils its copy" {
   var printer = Printer.new(), board = Simulator.new()
   _ = submit_a(edit printer)
-  feed(edit printer, edit board, 1)
+  print_rows(edit printer, edit board, 1)
   if each(true, false) {
     interrupt(edit printer, edit board, :paper_missing)
   } else {
@@ -136,9 +82,9 @@ test "a begun row is finished when the paper runs out, or the application spoils
 test "a copy that's spoiled in its last row isn't reported printed" {
   var printer = Printer.new(), board = Simulator.new()
   _ = submit_a(edit printer)
-  feed(edit printer, edit board, 2)
+  print_rows(edit printer, edit board, 2)
   interrupt(edit printer, edit board, :paper_missing)
-  feed(edit printer, edit board, 1 + 24 + 3)
+  print_rows(edit printer, edit board, 1 + 24 + 3)
   expect printer.collect_outcomes().is_empty()
   expect print(edit printer, edit board) == :finished
   expect dots_on(board) == lines([0, 1, 2]) + gap() + lines([100, 0, 1, 2])
@@ -148,7 +94,7 @@ test "a copy that's spoiled in its last row isn't reported printed" {
 test "a copy carries on after any other alarm" {
   var printer = Printer.new(), board = Simulator.new()
   _ = submit_a(edit printer)
-  feed(edit printer, edit board, 1)
+  print_rows(edit printer, edit board, 1)
   interrupt(edit printer, edit board, each(:lid_open, :motor_fault))
   expect print(edit printer, edit board) == :finished and dots_on(board) == lines([0, 1, 2])
   expect printer.collect_outcomes() == [printed(1)]
@@ -158,7 +104,7 @@ test "running out of paper before or between receipts spoils nothing" {
   var printer = Printer.new(), board = Simulator.new()
   _ = (submit_a(edit printer), submit_b(edit printer))
   run_out(edit printer, edit board)
-  feed(edit printer, edit board, 3)
+  print_rows(edit printer, edit board, 3)
   run_out(edit printer, edit board)
   expect print(edit printer, edit board) == :finished
   expect dots_on(board) == lines([0, 1, 2, 10, 11])
@@ -173,7 +119,7 @@ test "running out of paper in a gap, or the begun row before it, spoils nothing"
     board.schedule(100, :raise(:paper_missing))
     expect print(edit printer, edit board) == :paused(:paper_missing)
     board.apply(:clear(:paper_missing))
-    feed(edit printer, edit board, 1)
+    print_rows(edit printer, edit board, 1)
     run_out(edit printer, edit board)
   }
 
@@ -187,7 +133,7 @@ test "a receipt fails at its third spoiled copy, and the queue goes on" {
   _ = (submit_a(edit printer), submit_b(edit printer))
   for rows in [1, 24 + 1, 24 + 1] {
     expect printer.collect_outcomes().is_empty()
-    feed(edit printer, edit board, rows)
+    print_rows(edit printer, edit board, rows)
     run_out(edit printer, edit board)
   }
 
@@ -211,7 +157,7 @@ test "abandoning drops a gap that's due, and reports the copies that were spoile
 test "a waiting receipt just leaves the queue, and one that's under way leaves a gap" {
   var printer = Printer.new(), board = Simulator.new()
   _ = (submit_a(edit printer), submit_b(edit printer), submit_c(edit printer))
-  feed(edit printer, edit board, 1)
+  print_rows(edit printer, edit board, 1)
   expect printer.cancel(2) and printer.cancel(1) and printer.rows_left() == 25
   for number in [1, 9, 0, -1] { expect not printer.cancel(number) }
   expect print(edit printer, edit board) == :finished
@@ -233,7 +179,7 @@ test "cancelling a fresh copy before it begins leaves the gap that's due, and ad
   var printer = Printer.new(), board = Simulator.new()
   _ = (submit_a(edit printer), submit_c(edit printer))
   interrupt(edit printer, edit board, :paper_missing)
-  feed(edit printer, edit board, each(0, 1, 10, 1 + 24))
+  print_rows(edit printer, edit board, each(0, 1, 10, 1 + 24))
   expect printer.cancel(1) and print(edit printer, edit board) == :finished
   expect dots_on(board) == lines([0]) + gap() + lines([20])
   expect printer.collect_outcomes() == [cancelled(1, spoiled_copies: 1), printed(2)]
@@ -242,7 +188,7 @@ test "cancelling a fresh copy before it begins leaves the gap that's due, and ad
 test "a copy carries on after a rest, and spoiling or cancelling it doesn't end the rest" {
   var printer = Printer.new(), board = Simulator.new()
   _ = submit_a(edit printer)
-  feed(edit printer, edit board, 1)
+  print_rows(edit printer, edit board, 1)
   board.apply(:temperature(70))
   expect print(edit printer, edit board) == :paused(:overheated)
   rest = match each(0..3) {

@@ -1,0 +1,62 @@
+// Small receipts, and ways to print them and read the paper. A row here has one black dot, and is
+// written as that dot's position.
+import ../mechanism { Alarm, Mechanism }
+import ../simulator { Simulator }
+import ../thermal { Outcome, Printer, Row, Status }
+
+const latch_micros = 48
+
+pub fn rows_at(dots: [Int]) -> List<Row> {
+  dots.map(dot => {
+    var row = Row.white()
+    row.set(dot)
+    row
+  })
+}
+
+pub fn submit_a(edit printer: Printer) -> Int { printer.submit(rows_at([0, 1, 2]), rows_at([100])) }
+pub fn submit_b(edit printer: Printer) -> Int { printer.submit(rows_at([10, 11])) }
+pub fn submit_c(edit printer: Printer) -> Int { printer.submit(rows_at([20])) }
+
+pub fn printed(number: Int, spoiled_copies: Size = 0) -> Outcome {
+  Outcome { number, ending: :printed, spoiled_copies }
+}
+
+pub fn cancelled(number: Int, spoiled_copies: Size = 0) -> Outcome {
+  Outcome { number, ending: :cancelled, spoiled_copies }
+}
+
+// The dots that were heated in each line of the paper.
+pub fn dots_on(board: Simulator) -> List<List<Int>> {
+  board.paper.map(line => List.filled_by(384, dot => dot).filter(dot => line.heat[dot] > 0))
+}
+
+pub fn lines(dots: [Int]) -> List<List<Int>> { dots.map(dot => List.filled(1, dot)) }
+
+pub fn gap() -> List<List<Int>> { List.filled(24, List<Int>()) }
+
+pub fn print(edit printer: Printer, edit board: Simulator) -> Status {
+  with Mechanism = edit board { printer.print() }
+}
+
+// Prints some rows, and stops before the next begins.
+pub fn print_rows(edit printer: Printer, edit board: Simulator, rows: Int) {
+  for _ in 0..rows {
+    expect (with Mechanism = edit board { printer.advance() }) == :printing
+  }
+}
+
+// Pauses for an alarm after 100 µs of the next row's heat, and then clears it.
+pub fn interrupt(edit printer: Printer, edit board: Simulator, alarm: Alarm) {
+  board.schedule(latch_micros + 100, :raise(alarm))
+  expect print(edit printer, edit board) is :paused(reason) and reason.name == alarm.name
+  expect board.under_head.sum() == 100
+  board.apply(:clear(alarm))
+}
+
+// Pauses for missing paper before the next row begins, and then puts in a new roll.
+pub fn run_out(edit printer: Printer, edit board: Simulator) {
+  board.apply(:raise(:paper_missing))
+  expect print(edit printer, edit board) == :paused(:paper_missing)
+  board.apply(:clear(:paper_missing))
+}
