@@ -23,6 +23,7 @@ pub type Profile = profile.Profile
 pub type Outcome = queue.Outcome
 pub type Ending = queue.Ending
 pub type EmptyReceipt = queue.EmptyReceipt
+pub type FeedOutOfRange = queue.FeedOutOfRange
 
 pub type Pause =
   | lid_open
@@ -73,7 +74,7 @@ pub unique type Printer {
       and not Mechanism.step called
   }
 
-  claim every pub method except [advance, print, abandon, spoil, cancel] {
+  claim every pub method except [advance, print, abandon, spoil, cancel, feed] {
     (old @queue).rows().is_prefix_of(@queue.rows())
   }
 
@@ -178,6 +179,14 @@ pub fn Printer.submit(edit self, rows: [Row], heading: [Row] = []) -> Size fails
   }
 
   @queue.submit(rows, heading)
+}
+
+// Asks for 1 to 800 white rows, ahead of the receipts and loose rows that are waiting. A row that
+// has begun, and a copy that's under way, are finished first.
+pub fn Printer.feed(edit self, rows: Int) fails FeedOutOfRange {
+  claim never uses Mechanism
+
+  @queue.feed(rows, @is_row_begun)
 }
 
 // Spoils the copy that's under way, as running out of paper does. A row that has begun is finished,

@@ -7,6 +7,9 @@ import ./receipts { Job, Ledger }
 // The white rows that follow a copy that was broken off.
 const gap_rows = 24
 
+// The most that one request can feed, which is 100 mm.
+const max_feed_rows = 800
+
 // A receipt fails at this many.
 const max_spoiled_copies = 3
 
@@ -20,6 +23,14 @@ EmptyReceipt is Shown {
   fn text(self) -> Text { "a receipt needs at least one row" }
 }
 
+pub data FeedOutOfRange { rows: Int }
+
+FeedOutOfRange is Shown {
+  fn text(self) -> Text {
+    "a feed has 1 to {max_feed_rows} rows, and this one has {@rows}"
+  }
+}
+
 // Looking ahead reads each row's count many times.
 type Queued { dots: Row, count: DotCount }
   claim @count == @dots.count()
@@ -27,8 +38,9 @@ type Queued { dots: Row, count: DotCount }
 type Receipt { number: Size, rows: List<Queued>, heading: List<Queued>, spoiled_copies: Size = 0 }
   claim @number > 0 and @rows.size > 0
 
-// The begun row of a copy that was broken off becomes a loose one.
-type Entry = loose(Queued) | gap | receipt(Receipt)
+// A blank is a feed or a gap, with that many white rows. The begun row of a copy that was broken
+// off becomes a loose one.
+type Entry = loose(Queued) | blank(Size) | receipt(Receipt)
 
 pub type Queue {
   entries: Deque<Entry> = Deque(),
@@ -55,7 +67,7 @@ spec fn dots_of(rows: [Queued]) -> [Row] { rows.map(queued => queued.dots) }
 spec fn Entry.job(self) -> Job {
   match self {
     :loose(queued) => receipts.loose([queued.dots])
-    :gap => receipts.gap()
+    :blank(rows) => receipts.blank(rows)
     :receipt(receipt) => Job {
       number: receipt.number,
       rows: dots_of(receipt.rows),
@@ -116,7 +128,7 @@ fn Entry.size(self) -> Size {
 
   match self {
     :loose(_) => 1
-    :gap => gap_rows
+    :blank(rows) => rows
     :receipt(receipt) => receipt.size()
   }
 }
@@ -126,7 +138,7 @@ fn Entry.row(self, at: Size) -> Queued {
 
   match self {
     :loose(queued) => queued
-    :gap => Queued.new(Row.white())
+    :blank(_) => Queued.new(Row.white())
     :receipt(receipt) => receipt.row(at)
   }
 }
@@ -187,6 +199,13 @@ pub fn Queue.submit(edit self, rows: [Row], heading: [Row]) -> Size fails EmptyR
   @entries.push_back(:receipt(receipt))
   @size += rows.size
   @last_number
+}
+
+// A feed goes ahead of all but an entry that has begun, which mustn't be shifted or split.
+pub fn Queue.feed(edit self, rows: Int, is_row_begun: Bool) fails FeedOutOfRange {
+  if rows < 1 or rows > max_feed_rows { fail FeedOutOfRange { rows } }
+  @entries.insert(Int(is_row_begun or @fed > 0), :blank(rows))
+  @size += rows
 }
 
 // Records that the paper has moved past the first row.
@@ -282,7 +301,7 @@ fn Queue.break_off(edit self, is_row_begun: Bool, is_spoiled: Bool) {
 
   prove @size == Int(is_row_begun) + gap_rows + receipts.rows_of(@jobs()).size
   spec after_gap = @jobs()
-  @entries.push_front(:gap)
+  @entries.push_front(:blank(gap_rows))
   prove @jobs() == [receipts.gap()] + after_gap
   if is_row_begun { @entries.push_front(:loose(under_head)) }
   prove @jobs() == (old self).ledger().begun(is_row_begun) + [receipts.gap()] + after_gap

@@ -19,7 +19,9 @@ pub spec data Ledger {
 
 pub spec fn loose(rows: [Row]) -> Job { Job { number: 0, rows, heading: [], spoiled: 0 } }
 
-pub spec fn gap() -> Job { loose(range_list(0, 24).map(_ => Row.white())) }
+pub spec fn blank(rows: Int) -> Job { loose(range_list(0, rows).map(_ => Row.white())) }
+
+pub spec fn gap() -> Job { blank(24) }
 
 // The rows of the copy that's to be printed.
 pub spec fn Job.whole(self) -> [Row] {

@@ -33,7 +33,9 @@ pub fn dots_on(board: Simulator) -> List<List<Int>> {
 
 pub fn lines(dots: [Int]) -> List<List<Int>> { dots.map(dot => List.filled(1, dot)) }
 
-pub fn gap() -> List<List<Int>> { List.filled(24, List<Int>()) }
+pub fn white(rows: Size) -> List<List<Int>> { List.filled(rows, List<Int>()) }
+
+pub fn gap() -> List<List<Int>> { white(24) }
 
 pub fn print(edit printer: Printer, edit board: Simulator) -> Status {
   with Mechanism = edit board { printer.print() }
