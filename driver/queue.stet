@@ -272,8 +272,8 @@ fn Queue.is_under_way(self, is_row_begun: Bool) -> Bool {
   @entries.first() is some(:receipt(_)) and (is_row_begun or @fed > 0)
 }
 
-// Replaces the copy that's under way with its begun row, a gap and any fresh copy. If it isn't
-// spoiled, it's cancelled.
+// Replaces the copy that's under way with its begun row and a gap. Any fresh copy goes behind the
+// feeds that were waiting. If the copy isn't spoiled, it's cancelled.
 fn Queue.break_off(edit self, is_row_begun: Bool, is_spoiled: Bool) {
   proved require @is_under_way(is_row_begun)
   claim @ledger()
@@ -294,7 +294,7 @@ fn Queue.break_off(edit self, is_row_begun: Bool, is_spoiled: Bool) {
   receipt = Receipt { ..broken, spoiled_copies: broken.spoiled_copies + Int(is_spoiled) }
   if is_spoiled and receipt.spoiled_copies < max_spoiled_copies {
     @size += receipt.size()
-    @entries.push_front(:receipt(receipt))
+    @entries.insert(leading_blanks(@entries), :receipt(receipt))
   } else {
     @outcomes.push(receipt.outcome(if is_spoiled { :failed } else { :cancelled }))
   }
@@ -306,6 +306,12 @@ fn Queue.break_off(edit self, is_row_begun: Bool, is_spoiled: Bool) {
   if is_row_begun { @entries.push_front(:loose(under_head)) }
   prove @jobs() == (old self).ledger().begun(is_row_begun) + [receipts.gap()] + after_gap
   proof receipts.first_and_rest(@jobs())
+}
+
+fn leading_blanks(entries: Deque<Entry>) -> Size {
+  var count = 0
+  while entries.get(count) is some(:blank(_)) { count += 1 }
+  count
 }
 
 pub fn Queue.abandon(edit self, is_row_begun: Bool) {

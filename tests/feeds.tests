@@ -126,3 +126,36 @@ test "cancelling the copy that a feed waits for leaves both the gap and the feed
   expect printer.cancel(1) and print(edit printer, edit board) == :finished
   expect dots_on(board) == lines([0]) + gap() + white(5) + lines([10, 11])
 }
+
+test "feeds go ahead of a fresh copy, whether they came before or after the paper ran out" {
+  var printer = Printer.new(), board = Simulator.new()
+  _ = (submit_a(edit printer), submit_b(edit printer))
+  print_rows(edit printer, edit board, 1)
+  (before, after) = each((2, 0), (0, 2), (1, 1))
+  for _ in 0..before { printer.feed(5) }
+  is_row_begun = each(true, false)
+  if is_row_begun {
+    interrupt(edit printer, edit board, :paper_missing)
+  } else {
+    run_out(edit printer, edit board)
+  }
+
+  for _ in 0..after { printer.feed(5) }
+  expect print(edit printer, edit board) == :finished
+  spoiled = if is_row_begun { lines([0, 1]) } else { lines([0]) }
+  expect dots_on(board) == spoiled + gap() + white(10) + lines([100, 0, 1, 2, 10, 11])
+  expect printer.collect_outcomes() == [printed(1, spoiled_copies: 1), printed(2)]
+}
+
+test "a feed in a gap goes ahead of the fresh copy, and one in its heading waits for all of it" {
+  var printer = Printer.new(), board = Simulator.new()
+  _ = submit_a(edit printer)
+  print_rows(edit printer, edit board, 1)
+  expect printer.spoil()
+  print_rows(edit printer, edit board, 10)
+  printer.feed(5)
+  print_rows(edit printer, edit board, 14 + 5 + 1)
+  printer.feed(3)
+  expect print(edit printer, edit board) == :finished
+  expect dots_on(board) == lines([0]) + gap() + white(5) + lines([100, 0, 1, 2]) + white(3)
+}
