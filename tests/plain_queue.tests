@@ -1,9 +1,9 @@
-// The README's rules for receipts, on one list of all the rows. This calls none of the driver's
-// code.
+// The README's rules for receipts and feeds, on one list of all the rows. This calls none of the
+// driver's code.
 import ../thermal { Ending, Outcome, Row }
 
 // A row, and the number of the receipt whose copy it's part of.
-data Line { dots: Row, receipt: Int? = none, is_last: Bool = false }
+data Line { dots: Row, receipt: Int? = none, is_last: Bool = false, is_feed: Bool = false }
 
 data Slip { rows: List<Row>, heading: List<Row>, spoiled: Int = 0, has_ended: Bool = false }
 
@@ -35,6 +35,14 @@ pub fn PlainQueue.submit(edit self, rows: [Row], heading: [Row]) -> Int {
   @slips.push(Slip { rows, heading })
   @lines += copy_of(@slips.size, rows)
   @slips.size
+}
+
+pub fn PlainQueue.feed(edit self, rows: Int) -> Bool {
+  if rows < 1 or rows > 800 { return false }
+  var at = @begun
+  while @under_way is some(number) and @lines.get(at)?.receipt == number { at += 1 }
+  for _ in 0..rows { @lines.insert(at, Line { dots: Row.white(), is_feed: true }) }
+  true
 }
 
 // Catches up with the paper, when this many rows have begun and this many have been fed.
@@ -69,12 +77,14 @@ pub fn PlainQueue.abandon(edit self) {
   @lines.truncate(@begun)
 }
 
-// Drops a receipt's rows that haven't begun. If a copy was under way, a gap and these rows follow.
+// Drops a receipt's rows that haven't begun. If a copy was under way, a gap follows, then any
+// feeds, and then these rows.
 fn PlainQueue.replace(edit self, number: Int, fresh: [Row]) {
-  behind = @lines.split_off(@begun).filter(line => line.receipt != number)
+  var behind = @lines.split_off(@begun).filter(line => line.receipt != number)
   if @under_way == number {
     @under_way = none
-    @lines += List.filled(24, Line { dots: Row.white() }) + copy_of(number, fresh)
+    @lines += List.filled(24, Line { dots: Row.white() }) + behind.filter(line => line.is_feed)
+    behind = copy_of(number, fresh) + behind.filter(line => not line.is_feed)
   }
 
   @lines += behind

@@ -254,6 +254,48 @@ test "receipts are heated and paced just as their rows would be if loose" (seed:
   expect board.paper == expected.paper
 }
 
+test "a feed between two receipts is paced just as loose white rows there would be" (seed: u64) {
+  var rng = random.new(seed)
+  profile = if each(true, false) { Profile {} } else { samples.profile(edit rng) }
+  (first, second) = (samples.picture(edit rng, 40), samples.picture(edit rng, 30))
+  (millivolts, feed_rows) = (samples.charged(edit rng, profile), between(edit rng, 1, 40))
+  var loose = Printer.new(profile), expected = Simulator.new(profile)
+  for row in first + List.filled(feed_rows, Row.white()) + second { loose.push(row) }
+  expected.apply(:battery(millivolts))
+  expect (with Mechanism = edit expected { loose.print() }) == :finished
+
+  var printer = Printer.new(profile), board = Simulator.new(profile)
+  _ = (printer.submit(first), printer.submit(second))
+  board.apply(:battery(millivolts))
+  with Mechanism = edit board {
+    // The key is pressed before the driver has looked as far ahead as the second receipt.
+    for _ in 0..between(edit rng, 1, first.size - profile.motor.ramp_rows) {
+      expect printer.advance() == :printing
+    }
+
+    printer.feed(feed_rows)
+    expect printer.print() == :finished
+  }
+
+  expect board.paper == expected.paper
+}
+
+test "whenever the feed key is pressed, the paper doesn't stall or brake hard" (seed: u64) {
+  var rng = random.new(seed), simulator = Simulator.new(), printer = Printer.new()
+  simulator.apply(:battery(u16(6300 + rng.below(2100))))
+  for part in samples.picture(edit rng, 120).chunks(each(1, 15)) { _ = printer.submit(part) }
+  var total = 120
+  while (with Mechanism = edit simulator { printer.advance() }) == :printing {
+    if rng.below(20) == 0 {
+      rows = between(edit rng, 1, 10)
+      printer.feed(rows)
+      total += rows
+    }
+  }
+
+  expect simulator.paper.size == total and simulator.hard_stops == 0
+}
+
 test "a copy that's spoiled or cancelled at full speed doesn't stall the motor" {
   var simulator = Simulator.new(), printer = Printer.new()
   _ = printer.submit(List.filled(60, Row.white()), List.filled(3, Row.black()))

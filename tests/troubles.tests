@@ -343,6 +343,11 @@ fn Till.act(edit self, edit rng: random.Rng) {
   if rng.below(2) == 0 { @collect() }
 }
 
+fn Till.press_feed_key(edit self, edit rng: random.Rng) {
+  rows = [0, 1, 1, 2, 5, 801][rng.below(6)]
+  if @queue.feed(rows) { @printer.feed(rows) } else { expect @printer.feed(rows) fails _ }
+}
+
 fn sparse_rows(edit rng: random.Rng, most: Int) -> List<Row> {
   List.filled_by(rng.below(most + 1), _ => samples.noise(edit rng, [0, 2, 2, 30][rng.below(4)]))
 }
@@ -382,7 +387,12 @@ test "each receipt ends once, and each row has its exact times, whatever is spoi
 
   till.board.apply(:battery(samples.charged(edit rng, profile)))
   for _ in 0..rng.below(20) { add_trouble(edit rng, profile, edit till.board) }
-  for _ in 0..60 { till.act(edit rng) }
+  is_key_used = each(false, true)
+  for _ in 0..60 {
+    while is_key_used and rng.below(4) == 0 { till.press_feed_key(edit rng) }
+    till.act(edit rng)
+  }
+
   while till.printer.rows_left() > 0 { till.advance(edit rng) }
 
   till.collect()
