@@ -65,6 +65,9 @@ pub unique type Printer {
     if @work.has(dot) { @first_row().has(dot) }
   }
 
+  // No receipt or loose row can begin while a feed is waiting.
+  claim @ledger().has_blanks_first(@is_row_begun)
+
   // Apart from printing, a caller can only change the queue, and not a row that has begun. So the
   // claims of one call of `advance` carry over to the next.
   claim every pub method except [advance, print] {
@@ -185,6 +188,16 @@ pub fn Printer.submit(edit self, rows: [Row], heading: [Row] = []) -> Size fails
 // has begun, and a copy that's under way, are finished first.
 pub fn Printer.feed(edit self, rows: Int) fails FeedOutOfRange {
   claim never uses Mechanism
+  claim succeeds == (1 <= rows <= 800)
+
+  spec ahead = (old self).ledger().rows_to_finish(old @is_row_begun)
+  claim if succeeds {
+    @ledger() == (old self).ledger().with_feed(rows, old @is_row_begun)
+      and @queue.rows()
+        == (old @queue).rows()[..ahead] + receipts.white(rows) + (old @queue).rows()[ahead..]
+  } else {
+    identical(self, old self)
+  }
 
   @queue.feed(rows, @is_row_begun)
 }
@@ -198,6 +211,7 @@ pub fn Printer.spoil(edit self) -> Bool {
   claim @ledger() == (old self).ledger().spoiled(old @is_row_begun)
   claim result or identical(self, old self)
 
+  proof receipts.spoiling_keeps_blanks_first(@ledger(), @is_row_begun)
   @queue.spoil(@is_row_begun)
 }
 

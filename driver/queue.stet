@@ -203,6 +203,19 @@ pub fn Queue.submit(edit self, rows: [Row], heading: [Row]) -> Size fails EmptyR
 
 // A feed goes ahead of all but an entry that has begun, which mustn't be shifted or split.
 pub fn Queue.feed(edit self, rows: Int, is_row_begun: Bool) fails FeedOutOfRange {
+  require not is_row_begun or @size > 0
+  claim succeeds == (1 <= rows <= 800)
+
+  spec ahead = (old self).ledger().rows_to_finish(is_row_begun)
+  claim if fails {
+    identical(self, old self)
+  } else {
+    @ledger() == (old self).ledger().with_feed(rows, is_row_begun)
+      and @rows() == (old self).rows()[..ahead] + receipts.white(rows) + (old self).rows()[ahead..]
+  }
+
+  claim @has_kept_begun_row(old self, is_row_begun)
+
   if rows < 1 or rows > max_feed_rows { fail FeedOutOfRange { rows } }
   @entries.insert(Int(is_row_begun or @fed > 0), :blank(rows))
   @size += rows
@@ -287,6 +300,12 @@ fn Queue.break_off(edit self, is_row_begun: Bool, is_spoiled: Bool) {
 
   proof receipts.first_and_rest(@jobs())
   :receipt(broken) = @entries.remove(0) else panic("only a receipt has copies")
+  prove @jobs() == (old self).jobs()[1..]
+  prove every number: Size {
+    @jobs().count(job => job.number == number) + Int(broken.number == number)
+      == (old self).jobs().count(job => job.number == number)
+  }
+
   under_head = broken.row(@fed)
   @size += Int(is_row_begun) + gap_rows - (broken.size() - @fed)
   @fed = 0
@@ -294,12 +313,18 @@ fn Queue.break_off(edit self, is_row_begun: Bool, is_spoiled: Bool) {
   receipt = Receipt { ..broken, spoiled_copies: broken.spoiled_copies + Int(is_spoiled) }
   if is_spoiled and receipt.spoiled_copies < max_spoiled_copies {
     @size += receipt.size()
-    @entries.insert(leading_blanks(@entries), :receipt(receipt))
+    at = leading_blanks(@entries)
+    spec behind = @jobs()
+    spec fresh = Entry.receipt(receipt).job()
+    @entries.insert(at, :receipt(receipt))
+    prove @jobs() == receipts.inserted(behind, at, fresh)
+    proof receipts.inserting_adds_one(behind, at, fresh)
   } else {
     @outcomes.push(receipt.outcome(if is_spoiled { :failed } else { :cancelled }))
   }
 
   prove @size == Int(is_row_begun) + gap_rows + receipts.rows_of(@jobs()).size
+  prove @ledger().counts_each_once()
   spec after_gap = @jobs()
   @entries.push_front(:blank(gap_rows))
   prove @jobs() == [receipts.gap()] + after_gap
@@ -309,8 +334,15 @@ fn Queue.break_off(edit self, is_row_begun: Bool, is_spoiled: Bool) {
 }
 
 fn leading_blanks(entries: Deque<Entry>) -> Size {
+  claim result == receipts.leading_blanks(entries.items().map(entry => entry.job()))
+
   var count = 0
-  while entries.get(count) is some(:blank(_)) { count += 1 }
+  while entries.get(count) is some(:blank(_)) {
+    invariant count <= entries.size and every at in 0..count { entries[at] is :blank(_) }
+
+    count += 1
+  }
+
   count
 }
 

@@ -3,8 +3,14 @@
 import ../row { Row }
 import ./queue { Ending, Outcome, Queue }
 
-// A receipt, or with the number 0, rows that belong to no copy.
-pub spec data Job { number: Size, rows: List<Row>, heading: List<Row>, spoiled: Size }
+// A receipt, or with the number 0, rows that belong to no copy. A blank is a feed or a gap.
+pub spec data Job {
+  number: Size,
+  rows: List<Row>,
+  heading: List<Row>,
+  spoiled: Size,
+  is_blank: Bool = false,
+}
 
 pub spec data Ledger {
   jobs: List<Job>,
@@ -19,7 +25,9 @@ pub spec data Ledger {
 
 pub spec fn loose(rows: [Row]) -> Job { Job { number: 0, rows, heading: [], spoiled: 0 } }
 
-pub spec fn blank(rows: Int) -> Job { loose(range_list(0, rows).map(_ => Row.white())) }
+pub spec fn white(rows: Int) -> [Row] { range_list(0, rows).map(_ => Row.white()) }
+
+pub spec fn blank(rows: Int) -> Job { Job { ..loose(white(rows)), is_blank: true } }
 
 pub spec fn gap() -> Job { blank(24) }
 
@@ -34,6 +42,12 @@ pub spec fn Job.outcome(self, ending: Ending) -> Outcome {
 
 pub spec fn rows_of(jobs: [Job]) -> [Row] { jobs.flat_map(job => job.whole()) }
 
+pub spec fn leading_blanks(jobs: [Job]) -> Int {
+  jobs.find_where(job => not job.is_blank) else jobs.size
+}
+
+pub spec fn inserted(jobs: [Job], at: Int, job: Job) -> [Job] { jobs[..at] + [job] + jobs[at..] }
+
 pub spec fn cancellations(jobs: [Job]) -> [Outcome] {
   jobs.filter(job => job.number > 0).map(job => job.outcome(:cancelled))
 }
@@ -44,6 +58,16 @@ pub spec fn Ledger.has(self, number: Int) -> Bool {
 
 pub spec fn Ledger.is_under_way(self, is_row_begun: Bool) -> Bool {
   @jobs.size > 0 and @jobs[0].number > 0 and (is_row_begun or @fed > 0)
+}
+
+// Where the jobs that haven't begun start.
+pub spec fn Ledger.first_waiting(self, is_row_begun: Bool) -> Int {
+  Int(@jobs.size > 0 and (is_row_begun or @fed > 0))
+}
+
+// The rows that are left of a job that has begun.
+pub spec fn Ledger.rows_to_finish(self, is_row_begun: Bool) -> Int {
+  if @first_waiting(is_row_begun) > 0 { @jobs[0].whole().size - @fed } else { 0 }
 }
 
 // The row that has begun, if one has, as a job of its own.
@@ -58,6 +82,10 @@ pub spec fn Ledger.pushed(self, row: Row) -> Ledger {
 pub spec fn Ledger.submitted(self, rows: [Row], heading: [Row]) -> Ledger {
   number = Size.of(@last_number + 1) else return self
   Ledger { ..self, jobs: @jobs + [Job { number, rows, heading, spoiled: 0 }], last_number: number }
+}
+
+pub spec fn Ledger.with_feed(self, rows: Int, is_row_begun: Bool) -> Ledger {
+  Ledger { ..self, jobs: inserted(@jobs, @first_waiting(is_row_begun), blank(rows)) }
 }
 
 // The paper has moved past the first row.
@@ -79,7 +107,8 @@ pub spec fn Ledger.spoiled(self, is_row_begun: Bool) -> Ledger {
   job = @jobs[0]
   left = @begun(is_row_begun) + [gap()]
   if job.spoiled < 2 {
-    Ledger { ..self, jobs: left + [Job { ..job, spoiled: job.spoiled + 1 }] + @jobs[1..], fed: 0 }
+    fresh = Job { ..job, spoiled: job.spoiled + 1 }
+    Ledger { ..self, jobs: left + inserted(@jobs[1..], leading_blanks(@jobs[1..]), fresh), fed: 0 }
   } else {
     failure = Outcome { number: job.number, ending: :failed, spoiled_copies: 3 }
     Ledger { ..self, jobs: left + @jobs[1..], fed: 0, outcomes: @outcomes + [failure] }
@@ -122,6 +151,17 @@ pub spec fn Ledger.is_unbroken(self) -> Bool {
     or (@jobs.size > 0
       and 0 < @fed < @jobs[0].whole().size
       and ends_with(@paper, @jobs[0].whole()[..@fed]))
+}
+
+// No receipt or loose row that's waiting is ahead of a feed, so none can begin before it.
+pub spec fn Ledger.has_blanks_first(self, is_row_begun: Bool) -> Bool {
+  opaque
+
+  every at in @first_waiting(is_row_begun)..@jobs.size {
+    every later in at..@jobs.size {
+      if @jobs[later].is_blank { @jobs[at].is_blank }
+    }
+  }
 }
 
 pub spec fn ends_with(paper: [Row], rows: [Row]) -> Bool {
@@ -189,6 +229,17 @@ pub proof fn cancelling_spares_the_rest(ledger: Ledger, number: Int, is_row_begu
   }
 }
 
+// A fresh copy doesn't overtake a feed.
+pub proof fn spoiling_keeps_blanks_first(ledger: Ledger, is_row_begun: Bool) {
+  require ledger.has_blanks_first(is_row_begun)
+  claim ledger.spoiled(is_row_begun).has_blanks_first(is_row_begun)
+
+  if ledger.is_under_way(is_row_begun) {
+    spec behind = ledger.jobs[1..]
+    prove every at in 0..behind.size { behind[at].is_blank == (at < leading_blanks(behind)) }
+  }
+}
+
 // The rest are steps for the queue's proofs.
 pub proof fn first_and_rest(jobs: [Job]) {
   require jobs.size > 0
@@ -206,4 +257,13 @@ pub proof fn cancels_each_once(jobs: [Job]) {
 pub proof fn size_without(jobs: [Job], at: Int) {
   require 0 <= at < jobs.size
   claim rows_of(jobs.without(at)).size == rows_of(jobs).size - jobs[at].whole().size
+}
+
+pub proof fn inserting_adds_one(jobs: [Job], at: Int, added: Job) {
+  require 0 <= at <= jobs.size
+  claim rows_of(inserted(jobs, at, added)).size == rows_of(jobs).size + added.whole().size
+  claim every number: Size {
+    inserted(jobs, at, added).count(job => job.number == number)
+      == jobs.count(job => job.number == number) + Int(added.number == number)
+  }
 }
