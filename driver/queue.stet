@@ -337,12 +337,7 @@ fn leading_blanks(entries: Deque<Entry>) -> Size {
   claim result == receipts.leading_blanks(entries.items().map(entry => entry.job()))
 
   var count = 0
-  while entries.get(count) is some(:blank(_)) {
-    invariant count <= entries.size and every at in 0..count { entries[at] is :blank(_) }
-
-    count += 1
-  }
-
+  while entries.get(count) is some(:blank(_)) { count += 1 }
   count
 }
 

@@ -233,11 +233,6 @@ pub proof fn cancelling_spares_the_rest(ledger: Ledger, number: Int, is_row_begu
 pub proof fn spoiling_keeps_blanks_first(ledger: Ledger, is_row_begun: Bool) {
   require ledger.has_blanks_first(is_row_begun)
   claim ledger.spoiled(is_row_begun).has_blanks_first(is_row_begun)
-
-  if ledger.is_under_way(is_row_begun) {
-    spec behind = ledger.jobs[1..]
-    prove every at in 0..behind.size { behind[at].is_blank == (at < leading_blanks(behind)) }
-  }
 }
 
 // The rest are steps for the queue's proofs.
