@@ -23,8 +23,6 @@
 - Only a pause that's reported as `paper_missing` spoils a copy. The board reports one alarm at a time, so if the paper is gone and back while it reports `lid_open`, or between calls, the application has to call `spoil`.
 - A copy that the application spoils counts toward the three, like one that ran out of paper.
 - Every fresh copy has the heading once. Without a heading, it's the same as the first copy.
-- A feed waits for a row that has begun, and for the rest of a copy that's under way, even through a pause. Going sooner would shift the row or split the slip (rules 5 and 8).
-- A fresh copy that hasn't begun is waiting like any other receipt. So a feed goes ahead of it, even one that was asked for before the old copy was spoiled. The gap is fed as well.
 - A receipt that's cancelled or abandoned reports the copies that were spoiled before that.
 - Abandoning drops a gap or a feed that's due or partly fed, apart from a row that has begun. It keeps the outcomes that haven't been collected. Numbers carry on after it.
 - A new Printer, as after a restart, knows nothing of an old one's receipts, rest or half-printed row. It prints at 69 °C, and doesn't feed first.

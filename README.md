@@ -36,12 +36,13 @@ fn main() {
 | `Row.from_bytes(bytes)` | Reads up to 48 bytes, with the leftmost dot in the first byte's highest bit. A white row feeds the paper. |
 | `Printer.new(profile)` | Makes a driver. Keep the same one for every receipt. profile.stet has the head's, battery's and motor's numbers, with their defaults. |
 | `submit(rows, heading)` | Queues a receipt, and returns its number, counted from 1. The heading is optional. With no rows, it fails with `EmptyReceipt`. |
-| `push(row)`, `rows_left()` | Queue a loose row, and count the rows that aren't finished, including gaps and headings that are due. Keep more than 16 queued for full speed. |
+| `push(row)`, `rows_left()` | Queue a loose row, and count the rows that aren't finished, including gaps, headings and feeds that are due. Keep more than 16 queued for full speed. |
+| `feed(rows)` | Asks for 1 to 800 white rows, ahead of what's waiting. With any other number, it fails with `FeedOutOfRange` and changes nothing. |
 | `print()` | Prints until it's `:finished` or `:paused(reason)`. Call it again to carry on. |
 | `advance()` | The same for one row, and returns `:printing` if there are more. Call it again promptly, since the paper is moving. |
 | `spoil()` | Spoils the copy that's under way, as when the roll was changed with the lid open. Returns false if there's none. |
 | `cancel(number)` | Cancels a receipt. Returns false if it has ended, or the number is unknown. |
-| `abandon()` | Cancels every receipt and drops the loose rows, with no gap. A row that has begun stays queued, so that the next receipt isn't printed over it. |
+| `abandon()` | Cancels every receipt and drops the loose rows and feeds, with no gap. A row that has begun stays queued, so that the next receipt isn't printed over it. |
 | `collect_outcomes()` | Returns each new `Outcome` once, in the order that they ended. It has the receipt's `number`, its `ending` (`printed`, `cancelled` or `failed`) and its `spoiled_copies`. |
 
 It pauses for `lid_open`, `paper_missing`, `motor_fault`, `overheated`, `battery_low` and `too_cold`, with the heaters off and the motor released.
@@ -60,11 +61,19 @@ The demo prints a payment slip while the lid is opened, the battery tires and th
 Receipts and loose rows share one queue, and are heated and paced alike. Only `print` and `advance` touch the board.
 
 - **Copies.** A copy is under way from when its first row begins until the paper moves past its last, and the receipt then ends as printed. A fresh copy's heading is part of it.
-- **Spoiling.** A pause for `paper_missing`, or a call of `spoil`, spoils the copy that's under way. A row that has begun is finished, even if it's the last, and the copy's other rows are dropped. Then come a gap of 24 white rows, the heading and the whole receipt. A gap, and the begun row before it, belong to no copy.
+- **Spoiling.** A pause for `paper_missing`, or a call of `spoil`, spoils the copy that's under way. A row that has begun is finished, even if it's the last, and the copy's other rows are dropped. Then come a gap of 24 white rows, any feeds that are waiting, the heading and the whole receipt. A gap, and the begun row before it, belong to no copy.
 - **Failing.** At its third spoiled copy a receipt fails. The gap follows, and the queue goes on.
 - **Cancelling.** If a copy of the receipt is under way, a begun row is finished and a gap follows. That copy doesn't count as spoiled. Otherwise its rows just leave the queue, and a gap that's already due stays.
 
 Cancelling, spoiling or abandoning may slow the paper without a ramp. An ended receipt's rows aren't kept. `cancel` searches the queue from its front, which takes under a microsecond for each hundred receipts or loose rows on a desktop processor.
+
+## The feed key
+`feed(rows)` moves the paper on by up to 800 white rows, which is 100 mm. Call it between any two other calls. Feeds add up, and the limit is for each request. `rows_left()` counts a feed at once, but the paper only moves at the next `print` or `advance`, paced and paused as for any white rows.
+
+- **It goes ahead of the receipts and loose rows that are waiting,** and they follow in their own order.
+- **It never splits a slip.** A row that has begun, and a copy that's under way, are finished first, even if printing has paused in them.
+- **It goes ahead of a fresh copy that hasn't begun,** even if it was asked for before the old copy was spoiled. So a new roll can be straightened before the slip is printed again. The gap is fed as well.
+- **It isn't a receipt.** It has no number and no outcome, and running out of paper in it spoils nothing. Cancelling leaves it as it is, and abandoning drops it.
 
 ## How it prints
 The numbers here are the default profile's.
@@ -84,17 +93,21 @@ bench/main.stet prints a 20 m roll. On a desktop processor the driver takes abou
 These hold for any profile, any rows and any answers from the board. The claims on `Printer.advance` in thermal.stet are the place to start reading.
 
 - **The battery.** No burst draws more current than the profile allows, or pulls the battery below its floor, by Ohm's law at the voltage that was measured for that burst.
-- **Heating times.** The paper is only stepped once each black dot of the row has had exactly one whole heating, by the rules above for shares and rounding (driver/shares.stet), over all its bursts and through any pauses. No burst is asked to last longer than any of its dots still needs, so a finished dot is never heated again. Each full time follows the rules above for batch size, energy, warmth and fading (driver/timing.stet), from the voltage that was read for that burst, and the temperature and clock that were read as the row was begun or last resumed. Adding to the queue, spoiling, cancelling, abandoning, or letting the queue run empty, changes no time and forgets no warmth.
+- **Heating times.** The paper is only stepped once each black dot of the row has had exactly one whole heating, by the rules above for shares and rounding (driver/shares.stet), over all its bursts and through any pauses. No burst is asked to last longer than any of its dots still needs, so a finished dot is never heated again. Each full time follows the rules above for batch size, energy, warmth and fading (driver/timing.stet), from the voltage that was read for that burst, and the temperature and clock that were read as the row was begun or last resumed. Adding to the queue, asking for a feed, spoiling, cancelling, abandoning, or letting the queue run empty, changes no time and forgets no warmth.
 - **Rounding.** However many bursts a dot has, its true shares add up to at least one whole. They're over by no more than one part in 999, plus a microsecond of its shortest full time. If its full time never changes, it gets exactly that (driver/rounding.stet).
 - **White dots.** Only the black dots of the row that's being printed are ever latched, so white dots get no heat.
 - **Alarms.** The heaters are only switched on if no alarm was found after the dots were latched. They then stay on for a single `wait`, and are switched off before the board is asked anything else. The motor is only stepped if the latest look found no alarm, with no `wait` since.
 - **Overheating.** Once the head has read its pause temperature, that Printer heats and feeds nothing until it reads the resume temperature or lower. No alarm, change to the queue or reading below -40 °C ends the rest. The temperature is read before each row is begun or resumed, and again whenever printing pauses or finishes. A row that's under way isn't stopped for it.
-- **Rows.** `Row.from_bytes` puts each bit at its own dot. Rows are printed in the order that they were queued, and one leaves the queue exactly when the motor has moved the paper past it, unless it's spoiled, cancelled or abandoned before it has begun. `:finished` means that the queue is empty, and the motor is released at each pause and at the end.
-- **Receipts.** Each call changes the queue and the outcomes just as the rules above say (driver/receipts.stet), and a pause for missing paper is the only one that spoils a copy. Everything else in this list covers gaps and headings too.
+- **Rows.** `Row.from_bytes` puts each bit at its own dot. Rows are printed in the order that they were queued, apart from feeds, and one leaves the queue exactly when the motor has moved the paper past it, unless it's spoiled, cancelled or abandoned before it has begun. `:finished` means that the queue is empty, and the motor is released at each pause and at the end.
+- **Receipts.** Each call changes the queue and the outcomes just as the rules above say (driver/receipts.stet), and a pause for missing paper is the only one that spoils a copy. Everything else in this list covers gaps, headings and feeds too.
   - No receipt ends twice, and all have ended once printing finishes. Each outcome is collected once, in order.
   - A receipt is reported printed exactly when the paper moves past the last row of a copy that wasn't spoiled or cancelled. The last rows that were fed are then that whole copy, in order.
   - Cancelling or spoiling a receipt leaves everything else in the queue, once and in order.
   - Submitting, cancelling, spoiling and collecting never touch the board.
+- **Feeds.** A feed is accepted exactly when it has 1 to 800 rows, and otherwise nothing changes. Asking never touches the board.
+  - It adds just that many white rows to the queue, behind any begun row or copy that's under way, and changes no other row, number or outcome.
+  - Cancelling and spoiling leave it there, once, so only the paper's moving or `abandon` takes its rows away.
+  - No receipt, fresh copy or loose row begins while a feed is waiting.
 
 Where the proofs stop:
 - **They take the board at its word.** A burst counts for as long as `wait` says that it lasted. Ending that `wait` at an alarm, and switching the heaters without delay, are up to the board. So is noticing that the paper is missing: a roll that's changed without a pause for `paper_missing` needs a call of `spoil`.
@@ -105,7 +118,7 @@ The driver panics, with the heaters off, if `wait` reports a longer burst than w
 
 ## What's only tested
 - **That printing finishes, and pauses only when it has to and for the right reason.** The tests print generated pictures on the default printer and on generated ones, through alarms, jams, swings of voltage and temperature, and rows that arrive late. They compare each pause, each burst's length and each dot's shares with a plain model (tests/). They also raise each alarm at each microsecond of a row's heating.
-- **That receipts are paced just as loose rows are.** Generated mixes of the two have to give the same paper, to the microsecond. Another test submits, spoils, cancels and abandons at random through those troubles, and compares each row's heat and each outcome with a plain model.
+- **That receipts and feeds are paced just as loose rows are.** Generated mixes have to give the same paper as loose rows alone, to the microsecond. Another test submits, feeds, spoils, cancels and abandons at random through those troubles, and compares each row's heat and each outcome with a plain model.
 - **That bursts are as large as their batch,** and that the coldest dots go first.
 - **The paper's speed.** With nothing wrong, each step's time is compared with a plain model, on a board that's as slow as its profile allows. In every test the simulator panics if the motor would stall. That includes boards that lose up to 50 ms at random, outside their bursts.
 
