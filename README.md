@@ -90,18 +90,21 @@ The numbers here are the default profile's.
 bench/main.stet prints a 20 m roll. On a desktop processor the driver takes about 0.4 to 0.8 µs a row, where the paper takes at least 1,563. With a full battery, the simulated paper averages 79 mm/s at 10% black, and 16 mm/s when it's all black.
 
 ## What's proved
-These hold for any profile, any rows and any answers from the board. The claims on `Printer.advance` in thermal.stet are the place to start reading.
+These hold for any profile, any answers from the board and any rows, including gaps, headings and feeds. The claims on `Printer.advance` in thermal.stet are the place to start reading.
 
-- **The battery.** No burst draws more current than the profile allows, or pulls the battery below its floor, by Ohm's law at the voltage that was measured for that burst.
-- **Heating times.** The paper is only stepped once each black dot of the row has had exactly one whole heating, by the rules above for shares and rounding (driver/shares.stet), over all its bursts and through any pauses. No burst is asked to last longer than any of its dots still needs, so a finished dot is never heated again. Each full time follows the rules above for batch size, energy, warmth and fading (driver/timing.stet), from the voltage that was read for that burst, and the temperature and clock that were read as the row was begun or last resumed. Adding to the queue, asking for a feed, spoiling, cancelling, abandoning, or letting the queue run empty, changes no time and forgets no warmth.
+- **The battery.** No burst draws more current than the profile allows, or pulls the battery below its floor, by Ohm's law at the voltage that was measured for that burst. The pack's resistance comes from the profile and isn't measured, so a pack that has aged beyond it can still sag too far.
+- **Heating times.** The paper only moves on once each black dot of the row has had exactly one whole heating, through any pauses, by the rules above for shares and rounding (driver/shares.stet).
+  - No burst is asked to last longer than any of its dots still needs, so a finished dot is never heated again.
+  - Each full time follows the rules above for full time and warmth (driver/timing.stet).
+  - Changing the queue, or letting it run empty, never makes the driver forget the heat that a begun row has had, or the warmth of the rows before it.
 - **Rounding.** However many bursts a dot has, its true shares add up to at least one whole. They're over by no more than one part in 999, plus a microsecond of its shortest full time. If its full time never changes, it gets exactly that (driver/rounding.stet).
 - **White dots.** Only the black dots of the row that's being printed are ever latched, so white dots get no heat.
-- **Alarms.** The heaters are only switched on if no alarm was found after the dots were latched. They then stay on for a single `wait`, and are switched off before the board is asked anything else. The motor is only stepped if the latest look found no alarm, with no `wait` since.
-- **Overheating.** Once the head has read its pause temperature, that Printer heats and feeds nothing until it reads the resume temperature or lower. No alarm, change to the queue or reading below -40 °C ends the rest. The temperature is read before each row is begun or resumed, and again whenever printing pauses or finishes. A row that's under way isn't stopped for it.
-- **Rows.** `Row.from_bytes` puts each bit at its own dot. Rows are printed in the order that they were queued, apart from feeds, and one leaves the queue exactly when the motor has moved the paper past it, unless it's spoiled, cancelled or abandoned before it has begun. `:finished` means that the queue is empty, and the motor is released at each pause and at the end.
-- **Receipts.** Each call changes the queue and the outcomes just as the rules above say (driver/receipts.stet), and a pause for missing paper is the only one that spoils a copy. Everything else in this list covers gaps, headings and feeds too.
+- **Alarms.** The heaters are only switched on if no alarm was found after the dots were latched. They then stay on for a single `wait`, and are switched off before the board is asked anything else. The paper only moves if no alarm was found after the last `wait`.
+- **Overheating.** Once the head has read its pause temperature, no dot is heated and the paper doesn't move until it reads the resume temperature or lower. No alarm, change to the queue or reading below -40 °C ends the rest. The temperature is read before each row is begun or resumed, at each pause, and after the last row is printed. It isn't read during a row, or by a call that finds the queue empty. So if you empty the queue between rows by cancelling or abandoning, a head that has just overheated may get no rest.
+- **Rows.** `Row.from_bytes` puts each bit at its own dot. Rows are printed in the order that they were queued, apart from feeds, gaps and fresh copies. A row leaves the queue exactly when the paper has moved past it, unless it's spoiled, cancelled or abandoned before it has begun. `:finished` means that the queue is empty, and the motor is released at each pause and at the end.
+- **Receipts.** Each call changes the queue and the outcomes just as the rules above say (driver/receipts.stet). A pause spoils the copy that's under way exactly when its reason is `paper_missing`.
   - No receipt ends twice, and all have ended once printing finishes. Each outcome is collected once, in order.
-  - A receipt is reported printed exactly when the paper moves past the last row of a copy that wasn't spoiled or cancelled. The last rows that were fed are then that whole copy, in order.
+  - A receipt is reported printed exactly when the paper moves past the last row of a copy that wasn't spoiled or cancelled. The paper then ends with that whole copy, in order.
   - Cancelling or spoiling a receipt leaves everything else in the queue, once and in order.
   - Submitting, cancelling, spoiling and collecting never touch the board.
 - **Feeds.** A feed is accepted exactly when it has 1 to 800 rows, and otherwise nothing changes. Asking never touches the board.
@@ -110,7 +113,9 @@ These hold for any profile, any rows and any answers from the board. The claims 
   - No receipt, fresh copy or loose row begins while a feed is waiting.
 
 Where the proofs stop:
-- **They take the board at its word.** A burst counts for as long as `wait` says that it lasted. Ending that `wait` at an alarm, and switching the heaters without delay, are up to the board. So is noticing that the paper is missing: a roll that's changed without a pause for `paper_missing` needs a call of `spoil`.
+- **They take the board at its word.** A burst counts for as long as `wait` says that it lasted. Noticing an alarm, ending that `wait` for it, and switching the heaters without delay, are up to the board.
+- **They don't show that a printed receipt is all on one roll.** That missing paper makes the driver pause as `paper_missing` is only tested, and another reason, such as `lid_open` or `battery_low`, can come first. If the roll is changed without a pause for `paper_missing`, call `spoil`, or the split slip is reported printed.
+- **They're about one Printer.** A new one, as after a restart, knows nothing of a half-printed row or a rest, so it may heat the same dots again.
 - **They say what's true of a call that returns, and of whatever is done to the board.** They don't show that printing gets anywhere, or that it never panics.
 
 ## What's checked at run time
