@@ -15,7 +15,14 @@ pub type Positive = Int where 1 <= it <= 65_535
 // Seven levels of any more would leave the warmest dots with no pulse at all.
 pub type LevelPercent = Int where 0 <= it <= 14
 
-pub data Profile { head: Head = Head {}, battery: Battery = Battery {}, motor: Motor = Motor {} }
+pub data Profile {
+  head: Head = Head {},
+  battery: Battery = Battery {},
+  motor: Motor = Motor {},
+  // A reading of the board's clock is less than this far behind the true time. The motor may stall
+  // if this is too small, and a larger one prints more slowly.
+  clock_tick_micros: Positive = 1,
+}
 
 pub data Head {
   // The resistance of one dot's heater.

@@ -4,9 +4,10 @@ import random
 import ../mechanism { Alarm, Mechanism }
 import ../profile { Micros, Motor, Profile }
 import ../simulator { Simulator }
-import ../thermal { Printer, Row }
+import ../thermal { Printer, Row, Status }
 import ./plain
 import ./samples { between }
+import ./slips
 
 // Wraps the simulator, whose own latch takes 48 µs, to be as slow between bursts as a profile
 // allows.
@@ -310,4 +311,36 @@ test "a copy that's spoiled or cancelled at full speed doesn't stall the motor" 
 
   // A gap is long enough to slow down in. Black rows that suddenly come next aren't.
   expect simulator.paper.size == total and (simulator.hard_stops > 0) == (number == 2)
+}
+
+// Wraps a board with a clock that counts whole ticks.
+type CoarseBoard { tick: Micros }
+
+CoarseBoard is Mechanism {
+  forward battery, temperature, alarm, latch, heaters_on, heaters_off, wait, step, release_motor
+
+  fn now(self) -> Micros { Mechanism.now() / @tick * @tick }
+}
+
+fn print_with_tick(edit printer: Printer, edit simulator: Simulator, tick: Micros) -> Status {
+  with Mechanism = edit simulator {
+    with Mechanism = CoarseBoard { tick } { printer.print() }
+  }
+}
+
+test "a coarse clock doesn't stall the motor" {
+  tick = each(1000, 2, 10, 30)
+  var simulator = Simulator.new(), printer = Printer.new(Profile { clock_tick_micros: tick })
+  dots = List.filled(60, 0)
+  _ = printer.submit(slips.rows_at(dots))
+  expect print_with_tick(edit printer, edit simulator, tick) == :finished
+  expect slips.dots_on(simulator) == slips.lines(dots)
+  expect printer.collect_outcomes() == [slips.printed(1)]
+}
+
+test "the longest feed takes under 2.5 s with a watch crystal's tick" {
+  var simulator = Simulator.new(), printer = Printer.new(Profile { clock_tick_micros: 30 })
+  printer.feed(800)
+  expect print_with_tick(edit printer, edit simulator, 30) == :finished
+  expect simulator.paper.size == 800 and simulator.clock < 2_500_000
 }
