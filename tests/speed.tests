@@ -3,7 +3,7 @@
 import random
 import ../mechanism { Alarm, Mechanism }
 import ../profile { Micros, Motor, Profile }
-import ../simulator { Simulator }
+import ../simulator { Event, Simulator }
 import ../thermal { Printer, Row, Status }
 import ./plain
 import ./samples { between }
@@ -343,4 +343,38 @@ test "the longest feed takes under 2.5 s with a watch crystal's tick" {
   printer.feed(800)
   expect print_with_tick(edit printer, edit simulator, 30) == :finished
   expect simulator.paper.size == 800 and simulator.clock < 2_500_000
+}
+
+test "the motor never stalls on any clock that its profile allows, however printing goes" (
+  seed: u64,
+) {
+  var rng = random.new(seed)
+  exact = if each(true, false) { Profile {} } else { samples.profile(edit rng) }
+  clock_tick_micros = between(edit rng, 1, [4, 50, 2000, 65_535][rng.below(4)])
+  profile = Profile { ..exact, clock_tick_micros }
+  tick = [clock_tick_micros, between(edit rng, 1, clock_tick_micros)][rng.below(2)]
+  var simulator = Simulator.new(profile), printer = Printer.new(profile)
+  var board = DistractedBoard { rng, longest_delay: each(0, 40, 5000) }
+  simulator.apply(:battery(samples.charged(edit rng, profile)))
+  while simulator.paper.size < 150 {
+    // The next picture comes at any point in a tick, and sometimes after a restart.
+    if printer.rows_left() == 0 {
+      simulator.idle(rng.below(tick))
+      if rng.below(2) == 0 { printer = Printer.new(profile) }
+      for row in samples.picture(edit rng, rng.below(20)) { printer.push(row) }
+      printer.feed(between(edit rng, 1, 50))
+    }
+
+    if rng.below(40) == 0 {
+      simulator.schedule(rng.below(5000), [Event.jam, :raise(:lid_open)][rng.below(2)])
+    }
+
+    status = with Mechanism = edit simulator {
+      with Mechanism = edit board {
+        with Mechanism = CoarseBoard { tick } { printer.advance() }
+      }
+    }
+
+    if status is :paused(reason) { simulator.apply(:clear(try Alarm.from_name(reason.name))) }
+  }
 }
