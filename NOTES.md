@@ -6,7 +6,7 @@
 3. A white dot gets no heat.
 4. The heaters are off whenever the paper is missing, the motor has faulted or the lid is open.
 5. A pause never loses, repeats or shifts a row, and an overheated head rests until it has cooled. The one exception is a spoiled copy, whose rows that haven't begun are dropped, and whose receipt starts again.
-6. The motor is never asked to speed up faster than it can, and slows down ahead of heavy rows.
+6. The motor is never asked to speed up faster than it can, on any clock that the profile allows, and slows down ahead of heavy rows.
 7. Every receipt ends at most once, and all have ended when printing finishes.
 8. A receipt is reported printed exactly when an unspoiled, uncancelled copy has come out whole, in order, with nothing between its rows.
 9. Cancelling or spoiling one receipt never drops, repeats or reorders anything else in the queue.
@@ -28,6 +28,7 @@
 - A new Printer, as after a restart, knows nothing of an old one's receipts, rest or half-printed row. It prints at 69 °C, and doesn't feed first.
 - An alarm, `battery_low`, `too_cold` or an abandoned receipt stops the paper without a ramp. It starts again from its lowest speed. Cancelling or spoiling may slow it without a ramp too.
 - A board that's late at every step prints more slowly, since its next step might be on time. With the default motor, a `step` that takes 20 µs allows 79 mm/s, and one that takes 100 µs allows 49. A motor with a longer ramp loses more.
+- On a coarse clock a step can come up to three ticks late. The paper still slows down ahead of heavy rows and stops, but less evenly, and the simulator may count that among its hard stops.
 - A new Printer's first row goes at the lowest speed, since the motor may just have been stepped.
 - Braking begins 3 °C below the pause temperature for any motor. A ramp of some hundreds of rows may not be over in time, and the paper then stops without the rest of it.
 - The board clears its own alarms, including a motor fault. A step that faulted is tried again, and its row isn't heated again.

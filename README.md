@@ -53,6 +53,8 @@ For real hardware, provide the `Mechanism` port in mechanism.stet. The board has
 - **Wake the driver at an alarm.** `wait` has to return as soon as one is raised, since that's how the driver learns to cut a burst short. The heaters stay on for that wake-up time, unless the board also gates the strobe.
 - **Time each burst exactly.** The driver takes `wait` at its word, so a timer that's 20 µs late adds that to each burst unnoticed. End the strobe in hardware if the timer can be late.
 
+**The profile's `clock_tick_micros` must be at least the board's tick,** or the motor may stall. It's from 1 to 65,535, and 1 by default. A reading of `now` must never be ahead of the true time, and must be less than that far behind it. A coarser clock prints more slowly, since the driver is less sure of the motor's speed. On the simulator, a feed of 100 mm averages 77 mm/s with a tick of 1 µs, 62 mm/s with 30 µs, and 17 mm/s with 1,000 µs.
+
 The demo prints a payment slip while the lid is opened, the battery tires and the paper runs out. It shows the slip's outcome, and saves the paper as receipt.pgm:
 
     stet build demo/main.stet -o tmp/demo && tmp/demo
@@ -83,7 +85,7 @@ The numbers here are the default profile's.
 - **A limit on even energy.** A burst that's smaller than its batch keeps the batch's time. It sags the battery less, so its dots get more energy than they're due. On a slip with a noisy battery reading, only 3 dots in 55,020 got over a fifth too much. That's a measurement and not a bound: a row of 58 cold dots that begins at 7.5 V and resumes at 7.4 V goes as 57 and then 1, and the last gets 188 µJ in place of 140.
 - **Shares.** A burst gives each of its dots a share: the time that it really lasted, over the dot's full time. A dot is done when its shares make one whole.
 - **Rounding.** A full time is rounded up to a microsecond. What a dot has left of it is kept in nanoseconds. When the dot is next heated at another full time, that's scaled in proportion and rounded up to a nanosecond. The burst that finishes it lasts for what's left, rounded up to a microsecond. So a dot is never short, and gets exactly its full time if that never changes.
-- **Warmth.** A row loses a quarter of its heat every 2.5 ms, counted from when it first began, and is never warmed by its own earlier bursts. A dot gains a level for each black dot beside it, and a level for each quarter that's left in a black dot above it, up to three. It gains one for a black dot diagonally above that has all its heat, and one for a black dot two rows up that has at least half. This is added up for 64 dots at a time.
+- **Warmth.** A row loses a quarter of its heat every 2.5 ms, counted from when it first began by the clock as it reads, and is never warmed by its own earlier bursts. A dot gains a level for each black dot beside it, and a level for each quarter that's left in a black dot above it, up to three. It gains one for a black dot diagonally above that has all its heat, and one for a black dot two rows up that has at least half. This is added up for 64 dots at a time.
 - **Speed.** The paper ramps between 20 and 80 mm/s over 16 rows. The driver looks that far ahead, to slow down for heavy rows and for the end of the queue. It allows each batch a cold dot's time and the profile's gap between bursts, and each row seven more gaps for its changes of level. A row that needs longer gets it. After a late row or a late step, the paper speeds up from the speed that it really had.
 - **Overheating.** The paper slows down at 67 °C, and pauses between rows from 70 °C until the head is back to 55 °C.
 
@@ -125,6 +127,6 @@ The driver panics, with the heaters off, if `wait` reports a longer burst than w
 - **That printing finishes, and pauses only when it has to and for the right reason.** The tests print generated pictures on the default printer and on generated ones, through alarms, jams, swings of voltage and temperature, and rows that arrive late. They compare each pause, each burst's length and each dot's shares with a plain model (tests/). They also raise each alarm at each microsecond of a row's heating.
 - **That receipts and feeds are paced just as loose rows are.** Generated mixes have to give the same paper as loose rows alone, to the microsecond. Another test submits, feeds, spoils, cancels and abandons at random through those troubles, and compares each row's heat and each outcome with a plain model.
 - **That bursts are as large as their batch,** and that the coldest dots go first.
-- **The paper's speed.** With nothing wrong, each step's time is compared with a plain model, on a board that's as slow as its profile allows. In every test the simulator panics if the motor would stall. That includes boards that lose up to 50 ms at random, outside their bursts.
+- **The paper's speed.** With nothing wrong, each step's time is compared with a plain model, on a board that's as slow as its profile allows. In every test the simulator panics if the motor would stall. That includes boards that lose up to 50 ms at random, outside their bursts, and clocks with any tick that the profile allows.
 
 It has never driven real hardware. The simulator records heating times, and doesn't model how dark the paper turns.

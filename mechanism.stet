@@ -9,7 +9,8 @@ import ./row { Row }
 pub type Alarm = lid_open | paper_missing | motor_fault
 
 pub port Mechanism {
-  // A clock that never goes backward or wraps.
+  // A clock that never goes backward or wraps. It's never ahead of the true time, and is less than
+  // the profile's `clock_tick_micros` behind it.
   now() readonly -> Micros
 
   // The driver only reads these while the heaters are off. The voltage doesn't include the sag from

@@ -156,7 +156,7 @@ pub fn Printer.new(profile: Profile = Profile {}) -> Printer {
   claim not result.is_row_begun
   claim result.ledger().last_number == 0 and result.ledger().outcomes.is_empty()
 
-  Printer { profile, pace: Pace.new(profile.motor) }
+  Printer { profile, pace: Pace.new(profile.motor, profile.clock_tick_micros) }
 }
 
 // Adds a row to the end of the queue. The paper only goes as fast as it can stop within the rows

@@ -3,11 +3,13 @@
 // The motor's speeds are numbered as gears. It can start in gear 0 and stop from it, and can change
 // by one gear in each row. Heating is never cut short to keep up: a row that takes longer than was
 // planned delays its step, and the motor then speeds up again from the speed that it really had.
-// So it does after a step that the board made late.
-import ../profile { Micros, Motor }
+// So it does after a step that the board made late. Where the clock leaves a step's time in doubt,
+// the motor is taken to have been as slow as it may have been, and the step as recent.
+import ../profile { Micros, Motor, Positive }
 
 pub type Pace {
   motor: Motor,
+  clock_tick: Positive,
   // The time between steps in each gear.
   periods: List<Micros>,
   // The gear of the last row, or none if that was slower than gear 0.
@@ -16,21 +18,21 @@ pub type Pace {
   gear: Size = 0,
   has_begun: Bool = false,
   is_running: Bool = false,
-  // The last step was made somewhere between these two times.
+  // The last step was made somewhere between these two true times.
   asked_at: Micros = 0,
   stepped_at: Micros = 0,
   // The most time that can have passed between the last two steps, if the motor ran through both.
   interval: Micros? = none,
 }
 
-pub fn Pace.new(motor: Motor) -> Pace {
+pub fn Pace.new(motor: Motor, clock_tick: Positive) -> Pace {
   // At a steady acceleration, each row adds the same to the square of the speed.
   start = motor.start_speed * motor.start_speed
   periods = List.filled_by(motor.ramp_rows + 1, gear => {
     period_at(start * motor.ramp_rows + ramp_gain(motor) * gear, motor.ramp_rows)
   })
 
-  Pace { motor, periods }
+  Pace { motor, clock_tick, periods }
 }
 
 // What the whole ramp adds to the square of the speed.
@@ -71,9 +73,13 @@ fn Pace.lowest_gear(self) -> Size {
   if @last_gear is some(last) and last > 0 { last - 1 } else { 0 }
 }
 
+// The latest that the true time can be when the clock has this reading. The earliest is the
+// reading.
+fn Pace.latest_time(self, reading: Micros) -> Micros { reading + @clock_tick - 1 }
+
 // Something else may have stepped the motor just before the very first row.
 pub fn Pace.begin_row(edit self, now: Micros) {
-  if not @has_begun { @stepped_at = now }
+  if not @has_begun { @stepped_at = @latest_time(now) }
   @has_begun = true
 }
 
@@ -99,10 +105,10 @@ pub fn Pace.record_step(edit self, ready_at: Micros, asked_at: Micros, now: Micr
   var gears_kept = if @is_running { @gear + 1 } else { 0 }
   while gears_kept > 0 and ready_at - @stepped_at > @periods[gears_kept - 1] { gears_kept -= 1 }
   @last_gear = if gears_kept > 0 { gears_kept - 1 } else { none }
-  @interval = if @is_running { now - @asked_at } else { none }
+  @stepped_at = @latest_time(now)
+  @interval = if @is_running { @stepped_at - @asked_at } else { none }
   @is_running = true
   @asked_at = asked_at
-  @stepped_at = now
 }
 
 pub fn Pace.stop(edit self) {

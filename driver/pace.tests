@@ -1,7 +1,7 @@
 // The gears that some rows are given. Each is a planned time and the time that it really takes,
 // and each step comes `latency` after it's asked for.
 fn gears_for(rows: [(Int, Int)], latency: Micros = 0) -> List<Int> {
-  var pace = Pace.new(Motor { start_speed: 100, top_speed: 400, ramp_rows: 3 })
+  var pace = Pace.new(Motor { start_speed: 100, top_speed: 400, ramp_rows: 3 }, clock_tick: 1)
   var gears = List<Int>()
   for at, (_, taken) in rows {
     pace.plan(rows.size - at, ahead => rows[at + ahead].0)
@@ -17,7 +17,7 @@ fn gears_for(rows: [(Int, Int)], latency: Micros = 0) -> List<Int> {
 fn light(rows: Size) -> List<(Int, Int)> { List.filled(rows, (100, 100)) }
 
 test "periods are those of a steady acceleration, rounded up" {
-  pace = Pace.new(Motor { start_speed: 100, top_speed: 400, ramp_rows: 3 })
+  pace = Pace.new(Motor { start_speed: 100, top_speed: 400, ramp_rows: 3 }, clock_tick: 1)
   expect pace.periods == [10_000, 4083, 3016, 2500]
 }
 
@@ -38,7 +38,7 @@ test "after a late row, the paper speeds up from the speed that it really had" {
 }
 
 test "when the work grows without warning, the plan still drops only one gear" {
-  var pace = Pace.new(Motor { start_speed: 100, top_speed: 400, ramp_rows: 3 })
+  var pace = Pace.new(Motor { start_speed: 100, top_speed: 400, ramp_rows: 3 }, clock_tick: 1)
   for _ in 0..5 {
     pace.plan(100, _ => 0)
     due = pace.step_due()

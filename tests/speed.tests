@@ -2,7 +2,7 @@
 // than the simulator.
 import random
 import ../mechanism { Alarm, Mechanism }
-import ../profile { Micros, Motor, Profile }
+import ../profile { Micros, Motor, Positive, Profile }
 import ../simulator { Event, Simulator }
 import ../thermal { Printer, Row, Status }
 import ./plain
@@ -184,6 +184,9 @@ DistractedBoard is Mechanism {
 
   fn step(edit self) -> Mechanism.step {
     @dawdle()
+
+    // No driver can know of an alarm that comes while the board is putting off its step.
+    if Mechanism.alarm() is not none { return :faulted }
     stepped = Mechanism.step()
     @dawdle()
     stepped
@@ -375,6 +378,40 @@ test "the motor never stalls on any clock that its profile allows, however print
       }
     }
 
-    if status is :paused(reason) { simulator.apply(:clear(try Alarm.from_name(reason.name))) }
+    if status is :paused(_) {
+      for alarm in Alarm.all { simulator.apply(:clear(alarm)) }
+    }
+
+    expect simulator.clock < 60_000_000
   }
+}
+
+// The average over the longest feed, in mm/s. README.md gives these.
+fn feed_speed(tick: Positive) -> Int {
+  var simulator = Simulator.new(), printer = Printer.new(Profile { clock_tick_micros: tick })
+  printer.feed(800)
+  expect print_with_tick(edit printer, edit simulator, tick) == :finished
+  100 * 1_000_000 / simulator.clock
+}
+
+test feed_speed {
+  1    => 77
+  30   => 62
+  1000 => 17
+}
+
+test "warmth goes by the clock as it reads" {
+  // The second row really begins 2,027 µs after the first, before that has lost any of its heat.
+  // The clock makes it 2,000 or 3,000.
+  (first_at, micros) = each((100_000, 451), (100_990, 479))
+  var simulator = Simulator.new(), printer = Printer.new(Profile { clock_tick_micros: 1000 })
+  printer.feed(1)
+  expect print_with_tick(edit printer, edit simulator, 1000) == :finished
+  for at, row in slips.rows_at([0, 1]) {
+    simulator.idle(first_at + 2027 * at - simulator.clock)
+    printer.push(row)
+    expect print_with_tick(edit printer, edit simulator, 1000) == :finished
+  }
+
+  expect simulator.paper[2].heat[1] == micros
 }
