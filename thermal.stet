@@ -348,6 +348,15 @@ pub fn Printer.advance(edit self) -> Status uses Mechanism {
     after Mechanism.wait(_) returned _ { Mechanism.alarm called }
   }
 
+  // Nothing hides an alarm. The driver looks for one after all its waiting and after it last
+  // measures the battery, and any that it finds is the reason for the pause.
+  claim after Mechanism.wait(_) returned _ { Mechanism.alarm called }
+  claim after Mechanism.battery() returned _ { Mechanism.alarm called }
+  claim (Mechanism.alarm returned some(:lid_open)) == (result is :paused(:lid_open))
+  claim (Mechanism.alarm returned some(:paper_missing)) == (result is :paused(:paper_missing))
+  claim (Mechanism.alarm returned some(:motor_fault) or Mechanism.step returned :faulted)
+    == (result is :paused(:motor_fault))
+
   // A row leaves the queue exactly when the paper has moved past it, unless its copy is spoiled.
   claim Mechanism.step.calls.size <= 1
   claim if Mechanism.step returned :moved {

@@ -178,7 +178,7 @@ fn Model.check_row(
     // Something went wrong partway through the row. The head's temperature can wait for the next.
     with Mechanism = edit simulator {
       expect if reason is :battery_low {
-        plain.dot_limit(@profile, Mechanism.battery()) == 0
+        plain.dot_limit(@profile, Mechanism.battery()) == 0 and Mechanism.alarm() is none
       } else {
         Mechanism.alarm()?.name == reason.name
       }
