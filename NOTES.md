@@ -14,6 +14,7 @@
 11. Submitting, cancelling, spoiling, collecting and asking for a feed never touch the board.
 12. Unless it's abandoned, each feed that's accepted adds exactly its rows to the paper, once, and they get no heat.
 13. No copy or loose row begins while a feed is waiting.
+14. A low battery never hides an alarm.
 
 ## Other rules
 - A resumed row carries on with the batch that was interrupted. Its other dots aren't sorted again, even if they've cooled.

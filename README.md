@@ -45,7 +45,7 @@ fn main() {
 | `abandon()` | Cancels every receipt and drops the loose rows and feeds, with no gap. A row that has begun stays queued, so that the next receipt isn't printed over it. |
 | `collect_outcomes()` | Returns each new `Outcome` once, in the order that they ended. It has the receipt's `number`, its `ending` (`printed`, `cancelled` or `failed`) and its `spoiled_copies`. |
 
-It pauses for `lid_open`, `paper_missing`, `motor_fault`, `overheated`, `battery_low` and `too_cold`, with the heaters off and the motor released.
+It pauses for `lid_open`, `paper_missing`, `motor_fault`, `overheated`, `battery_low` and `too_cold`, with the heaters off and the motor released. If the board is reporting an alarm when the battery is found too low, the pause has the alarm's reason.
 
 It's for the usual handheld mechanism: 58 mm paper, 384 dots, 8 rows to the millimeter and one motor step to a row. The default profile has typical numbers for one.
 
@@ -101,7 +101,7 @@ These hold for any profile, any answers from the board and any rows, including g
   - Changing the queue, or letting it run empty, never makes the driver forget the heat that a begun row has had, or the warmth of the rows before it.
 - **Rounding.** However many bursts a dot has, its true shares add up to at least one whole. They're over by no more than one part in 999, plus a microsecond of its shortest full time. If its full time never changes, it gets exactly that (driver/rounding.stet).
 - **White dots.** Only the black dots of the row that's being printed are ever latched, so white dots get no heat.
-- **Alarms.** The heaters are only switched on if no alarm was found after the dots were latched. They then stay on for a single `wait`, and are switched off before the board is asked anything else. The paper only moves if no alarm was found after the last `wait`.
+- **Alarms.** The heaters are only switched on if no alarm was found after the dots were latched. They then stay on for a single `wait`, and are switched off before the board is asked anything else. The paper only moves if no alarm was found after the last `wait`. Each call looks for an alarm after its last `wait` and its last reading of the battery, and any that it finds is the reason for its pause. So a low battery never hides one.
 - **Overheating.** Once the head has read its pause temperature, no dot is heated and the paper doesn't move until it reads the resume temperature or lower. No alarm, change to the queue or reading below -40 °C ends the rest. The temperature is read before each row is begun or resumed, at each pause, and after the last row is printed. It isn't read during a row, or by a call that finds the queue empty. So if you empty the queue between rows by cancelling or abandoning, a head that has just overheated may get no rest.
 - **Rows.** `Row.from_bytes` puts each bit at its own dot. Rows are printed in the order that they were queued, apart from feeds, gaps and fresh copies. A row leaves the queue exactly when the paper has moved past it, unless it's spoiled, cancelled or abandoned before it has begun. `:finished` means that the queue is empty, and the motor is released at each pause and at the end.
 - **Receipts.** Each call changes the queue and the outcomes just as the rules above say (driver/receipts.stet). A pause spoils the copy that's under way exactly when its reason is `paper_missing`.
@@ -116,7 +116,7 @@ These hold for any profile, any answers from the board and any rows, including g
 
 Where the proofs stop:
 - **They take the board at its word.** A burst counts for as long as `wait` says that it lasted. Noticing an alarm, ending that `wait` for it, and switching the heaters without delay, are up to the board.
-- **They don't show that a printed receipt is all on one roll.** That missing paper makes the driver pause as `paper_missing` is only tested, and another reason, such as `lid_open` or `battery_low`, can come first. If the roll is changed without a pause for `paper_missing`, call `spoil`, or the split slip is reported printed.
+- **They don't show that a printed receipt is all on one roll.** The board chooses between two alarms, and the driver sees none between calls. If the roll is changed without a pause for `paper_missing`, call `spoil`, or the split slip is reported printed.
 - **They're about one Printer.** A new one, as after a restart, knows nothing of a half-printed row or a rest, so it may heat the same dots again.
 - **They say what's true of a call that returns, and of whatever is done to the board.** They don't show that printing gets anywhere, or that it never panics.
 

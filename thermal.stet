@@ -494,12 +494,11 @@ fn Printer.begin_row(edit self, celsius: WorkingCelsius) -> Micros fails Pause {
   // Each black dot is owed one whole heating, and each white dot nothing.
   claim every dot in 0..dots_per_row { @owed(dot) == (old self).owed(dot) }
   claim @is_row_begun == succeeds
-  claim if fails { fails :battery_low }
+  claim if fails {
+    fails :battery_low | :lid_open | :paper_missing | :motor_fault
+  }
 
-  battery = Mechanism.battery()
-  limit = power.dot_limit(@profile, battery)
-  if limit == 0 { fail :battery_low }
-
+  (battery, limit) = check_battery(@profile)
   if celsius >= @profile.head.pause_celsius - braking_degrees {
     @pace.brake()
   } else {
@@ -610,9 +609,7 @@ fn heat_burst(
     }
   }
 
-  battery = Mechanism.battery()
-  limit = power.dot_limit(printer, battery)
-  if limit == 0 { fail :battery_low }
+  (battery, limit) = check_battery(printer)
   cold = power.cold_pulse(printer, battery, celsius, min(work.batch_size, limit))
   burst = work.next_burst(limit, printer.head, cold)
   Mechanism.latch(burst.dots)
@@ -636,6 +633,17 @@ fn wait_until(due: Micros) -> Micros fails Pause {
     if now >= due { return now }
     _ = Mechanism.wait(due - now)
   }
+}
+
+// Returns the voltage, and the most dots that it can heat at once. An alarm outranks a flat
+// battery, since the application may not hear of it otherwise, and missing paper has to spoil the
+// copy.
+fn check_battery(printer: Profile) -> (Millivolts, DotCount) fails Pause {
+  battery = Mechanism.battery()
+  limit = power.dot_limit(printer, battery)
+  if limit > 0 { return (battery, limit) }
+  check_alarms()
+  fail :battery_low
 }
 
 fn check_alarms() fails Pause {
