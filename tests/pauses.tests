@@ -1,7 +1,7 @@
 // Troubles that come together, during a pause, or just as the paper is stopped.
 import ../simulator { Simulator }
 import ../thermal { Printer }
-import ./slips { dots_on, gap, lines, print, printed, submit_a }
+import ./slips { dots_on, gap, lines, print, printed, rows_at, submit_a, white }
 
 test "paper that runs out as the battery dies still spoils the copy" {
   var printer = Printer.new(), board = Simulator.new()
@@ -28,4 +28,53 @@ test "a lid that opens as the battery dies is the reason for the pause" {
   board.apply(:battery(7400))
   expect print(edit printer, edit board) == :finished and dots_on(board) == lines([0, 1, 2])
   expect printer.collect_outcomes() == [printed(1)]
+}
+
+test "a feed that's resumed on a flat battery doesn't move the paper" {
+  var printer = Printer.new(), board = Simulator.new()
+  printer.feed(10)
+  board.schedule(1000, :raise(:lid_open))
+  expect print(edit printer, edit board) == :paused(:lid_open)
+
+  board.apply(:battery(5000))
+  board.idle(60_000_000)
+  board.apply(:clear(:lid_open))
+  expect print(edit printer, edit board) == :paused(:battery_low)
+  expect printer.rows_left() == 10 and board.paper.is_empty()
+
+  board.apply(:battery(7400))
+  expect print(edit printer, edit board) == :finished and dots_on(board) == white(10)
+}
+
+test "a row that has had all its heat waits for the battery too" {
+  var printer = Printer.new(), board = Simulator.new()
+  _ = printer.submit(rows_at([0]))
+  board.schedule(1000, :raise(:lid_open))
+  expect print(edit printer, edit board) == :paused(:lid_open)
+
+  board.apply(:battery(6100))
+  board.apply(:clear(:lid_open))
+  expect print(edit printer, edit board) == :paused(:battery_low)
+  expect printer.rows_left() == 1 and printer.collect_outcomes().is_empty()
+
+  board.apply(:battery(7400))
+  expect print(edit printer, edit board) == :finished and board.paper[0].heat[0] == 479
+  expect printer.collect_outcomes() == [printed(1)]
+}
+
+test "a resumed row reports an alarm, then the head's temperature, and then the battery" {
+  var printer = Printer.new(), board = Simulator.new()
+  printer.feed(1)
+  board.apply(:jam)
+  expect print(edit printer, edit board) == :paused(:motor_fault)
+
+  board.apply(:battery(5000))
+  board.apply(:temperature(70))
+  expect print(edit printer, edit board) == :paused(:motor_fault)
+  board.apply(:clear(:motor_fault))
+  expect print(edit printer, edit board) == :paused(:overheated)
+  board.apply(:temperature(-41))
+  expect print(edit printer, edit board) == :paused(:too_cold)
+  board.apply(:temperature(25))
+  expect print(edit printer, edit board) == :paused(:battery_low) and board.paper.is_empty()
 }
