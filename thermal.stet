@@ -348,6 +348,11 @@ pub fn Printer.advance(edit self) -> Status uses Mechanism {
     after Mechanism.wait(_) returned _ { Mechanism.alarm called }
   }
 
+  // It only moves on a battery that this call has measured, and last found able to supply a dot.
+  claim before Mechanism.step() {
+    last Mechanism.battery returned battery and power.can_supply(old @profile, battery, 1)
+  }
+
   // Nothing hides an alarm. The driver looks for one after all its waiting and after it last
   // measures the battery, and any that it finds is the reason for the pause.
   claim after Mechanism.wait(_) returned _ { Mechanism.alarm called }

@@ -106,8 +106,8 @@ fn Model.before_advance(edit self, rows: [Row], printed: Int) -> Pause? {
   @is_cooling = celsius >= head.pause_celsius or (@is_cooling and celsius > head.resume_celsius)
   if @is_cooling { return :overheated }
   (@now, @celsius) = (now, celsius)
-  if @began.size > printed { return none }
   if plain.dot_limit(@profile, millivolts) == 0 { return :battery_low }
+  if @began.size > printed { return none }
 
   @began.push(now)
   @heat.push(List.filled(384, 0))
