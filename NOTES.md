@@ -14,7 +14,7 @@
 11. Submitting, cancelling, spoiling, collecting and asking for a feed never touch the board.
 12. Unless it's abandoned, each feed that's accepted adds exactly its rows to the paper, once, and they get no heat.
 13. No copy or loose row begins while a feed is waiting.
-14. A low battery never hides an alarm.
+14. A low battery never hides an alarm, and the paper never restarts on a battery that reads too low for one dot.
 
 ## Other rules
 - A resumed row carries on with the batch that was interrupted. Its other dots aren't sorted again, even if they've cooled.
@@ -33,7 +33,7 @@
 - A new Printer's first row goes at the lowest speed, since the motor may just have been stepped.
 - Braking begins 3 °C below the pause temperature for any motor. A ramp of some hundreds of rows may not be over in time, and the paper then stops without the rest of it.
 - The board clears its own alarms, including a motor fault. A step that faulted is tried again, and its row isn't heated again.
-- A battery that can't supply one dot also pauses white rows, since the motor needs it too.
+- A battery that can't supply one dot also pauses white rows, and resumed rows that have had all their heat, since the motor needs it too. Alarms and the head's temperature are reported first.
 - A head that reads below -40 °C pauses as `too_cold`, since a loose thermistor reads that way and would hide overheating.
 - A head that's too hot when printing stops, for any reason, begins a rest. The alarm or `:finished` is reported first, and `overheated` when there's next a row to print.
 - With nothing queued, `print` returns `:finished` without reading the sensors. So if cancelling or abandoning empties the queue between two rows, the head isn't read again until there's a row to print.

@@ -94,7 +94,7 @@ bench/main.stet prints a 20 m roll. On a desktop processor the driver takes abou
 ## What's proved
 These hold for any profile, any answers from the board and any rows, including gaps, headings and feeds. The claims on `Printer.advance` in thermal.stet are the place to start reading.
 
-- **The battery.** No burst draws more current than the profile allows, or pulls the battery below its floor, by Ohm's law at the voltage that was measured for that burst. The pack's resistance comes from the profile and isn't measured, so a pack that has aged beyond it can still sag too far.
+- **The battery.** No burst draws more current than the profile allows, or pulls the battery below its floor, by Ohm's law at the voltage that was measured for that burst. The pack's resistance comes from the profile and isn't measured, so a pack that has aged beyond it can still sag too far. The paper only moves if the battery has been measured since its row was begun or last resumed, and could supply a dot at the latest reading. It isn't measured again while a row waits for its step.
 - **Heating times.** The paper only moves on once each black dot of the row has had exactly one whole heating, through any pauses, by the rules above for shares and rounding (driver/shares.stet).
   - No burst is asked to last longer than any of its dots still needs, so a finished dot is never heated again.
   - Each full time follows the rules above for full time and warmth (driver/timing.stet).

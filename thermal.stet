@@ -139,6 +139,11 @@ spec fn Printer.is_head_ready(self) -> Bool {
     and (not @is_cooling or celsius <= @profile.head.resume_celsius)
 }
 
+// Whether this call has measured the battery, and last found that it could supply a dot.
+spec fn is_battery_ready(printer: Profile) -> Bool {
+  last Mechanism.battery returned battery and power.can_supply(printer, battery, 1)
+}
+
 spec fn Printer.has_read_too_hot(self) -> Bool {
   any Mechanism.temperature() returned celsius { celsius >= @profile.head.pause_celsius }
 }
@@ -348,10 +353,8 @@ pub fn Printer.advance(edit self) -> Status uses Mechanism {
     after Mechanism.wait(_) returned _ { Mechanism.alarm called }
   }
 
-  // It only moves on a battery that this call has measured, and last found able to supply a dot.
-  claim before Mechanism.step() {
-    last Mechanism.battery returned battery and power.can_supply(old @profile, battery, 1)
-  }
+  // It never moves on a battery that reads flat, or on a reading from before a pause.
+  claim before Mechanism.step() { is_battery_ready(old @profile) }
 
   // Nothing hides an alarm. The driver looks for one after all its waiting and after it last
   // measures the battery, and any that it finds is the reason for the pause.
@@ -432,7 +435,7 @@ fn Printer.print_row(edit self) fails Pause {
   dots = @queue.first()
 
   // A row that has begun is being resumed, and the rows above it have cooled meanwhile.
-  now = if @is_row_begun { Mechanism.now() } else { @begin_row(celsius) }
+  now = if @is_row_begun { @resume_row() } else { @begin_row(celsius) }
   if not @work.is_done() { @work.grade(@history.warmth(@profile.head, dots, now)) }
   spec start = Start {
     profile: @profile,
@@ -450,7 +453,8 @@ fn Printer.print_row(edit self) fails Pause {
   spec owed = @work
   prove every dot in 0..dots_per_row { owed.owed(dot) == (old self).owed(dot) }
   while not @work.is_done() {
-    invariant old @is_row_begun or (Mechanism.battery called and first_battery() == first_reading)
+    invariant Mechanism.battery called and first_battery() == first_reading
+    invariant is_battery_ready(@profile)
     invariant Mechanism.now called and Mechanism.temperature called
     invariant start == (old self).row_start() and @began == (old self).first_began()
     invariant every dot in 0..dots_per_row {
@@ -459,7 +463,22 @@ fn Printer.print_row(edit self) fails Pause {
 
     invariant start.describes(@profile, celsius, @work)
 
-    _ = heat_burst(@profile, proof_only(start), celsius, edit @work)
+    // A burst that fails adds an empty pulse.
+    prove every dot in 0..dots_per_row {
+      @work.owed(dot) == owed.owed(dot).less_all(pulses_given(dot) + [pulse_of(none, dot)])
+    } by {
+      shares.one_more_pulse(owed.owed(dot), pulses_given(dot), pulse_of(none, dot))
+    }
+
+    spec earlier = heat_burst.calls
+    heated = heat_burst(@profile, proof_only(start), celsius, edit @work)
+    prove every dot in 0..dots_per_row {
+      @work.owed(dot) == owed.owed(dot).less_all(pulses_given(dot))
+    } by {
+      pulses = earlier.map(call => pulse_of(call.result, dot))
+      prove pulses_given(dot) == pulses + [pulse_of(heated, dot)]
+      shares.one_more_pulse(owed.owed(dot), pulses, pulse_of(heated, dot))
+    }
   }
 
   prove start == (old self).row_start() and @began == (old self).first_began()
@@ -519,6 +538,12 @@ fn Printer.begin_row(edit self, celsius: WorkingCelsius) -> Micros fails Pause {
   @work.begin_row(@queue.first(), limit)
   @is_row_begun = true
   @began
+}
+
+// Returns the time. The motor needs the battery, even if the row needs no more heat.
+fn Printer.resume_row(self) -> Micros fails Pause {
+  _ = check_battery(@profile)
+  Mechanism.now()
 }
 
 // The time that a row takes if all of its dots are cold. Each batch is one burst, and each change
@@ -598,9 +623,12 @@ fn heat_burst(
   }
 
   // What a dot is owed falls by exactly that share of its full time.
-  claim every dot in 0..dots_per_row {
-    pulse = pulse_of(if succeeds { result } else { none }, dot)
-    work.owed(dot) == (old work).owed(dot).less(pulse)
+  claim if succeeds {
+    every dot in 0..dots_per_row {
+      work.owed(dot) == (old work).owed(dot).less(pulse_of(result, dot))
+    }
+  } else {
+    every dot in 0..dots_per_row { work.owed(dot) == (old work).owed(dot) }
   }
 
   // Only dots that are owed heat are latched.

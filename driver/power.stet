@@ -35,6 +35,7 @@ pub spec fn cold_time(profile: Profile, battery: Int, celsius: Int, together: In
 // The most dots that may be heated at once, given the voltage with the heaters off.
 pub fn dot_limit(profile: Profile, battery: Millivolts) -> DotCount {
   claim result == 0 or can_supply(profile, battery, result)
+  claim result == 0 or can_supply(profile, battery, 1)
 
   // It's exactly as many as the spare current is enough for.
   spec supply = spare_milliamps(profile.battery, battery) * profile.head.ohms

@@ -37,6 +37,10 @@ pub spec fn Owed.less_all(self, pulses: [Pulse]) -> Owed {
   @less_all(pulses[..pulses.size - 1]).less(last)
 }
 
+pub proof fn one_more_pulse(owed: Owed, pulses: [Pulse], pulse: Pulse) {
+  claim owed.less_all(pulses + [pulse]) == owed.less_all(pulses).less(pulse)
+}
+
 // The same share of another full time.
 pub fn rescaled(nanos: Int, from: Micros, to: Micros) -> Int {
   require from > 0
