@@ -1,7 +1,10 @@
 // Troubles that come together, during a pause, or just as the paper is stopped.
 import ../simulator { Simulator }
 import ../thermal { Printer }
-import ./slips { dots_on, gap, lines, print, printed, rows_at, submit_a, white }
+import ./slips {
+  cancelled, dots_on, gap, lines, print, print_rows, printed, rows_at, submit_a, submit_b, submit_c,
+  white,
+}
 
 test "paper that runs out as the battery dies still spoils the copy" {
   var printer = Printer.new(), board = Simulator.new()
@@ -77,4 +80,37 @@ test "a resumed row reports an alarm, then the head's temperature, and then the 
   expect print(edit printer, edit board) == :paused(:too_cold)
   board.apply(:temperature(25))
   expect print(edit printer, edit board) == :paused(:battery_low) and board.paper.is_empty()
+}
+
+test "abandoning a slip between rows doesn't skip an overheated head's rest" {
+  var printer = Printer.new(), board = Simulator.new()
+  _ = submit_a(edit printer)
+  board.schedule(100, :temperature(75))
+  print_rows(edit printer, edit board, 1)
+  printer.abandon()
+  expect print(edit printer, edit board) == :finished
+
+  board.idle(3_000_000)
+  _ = submit_b(edit printer)
+  expect print(edit printer, edit board) == :paused(:overheated) and printer.rows_left() == 2
+  board.apply(:temperature(55))
+  expect print(edit printer, edit board) == :finished and dots_on(board) == lines([0, 10, 11])
+  expect printer.collect_outcomes() == [cancelled(1), printed(2)]
+}
+
+test "cancelling the only waiting receipt begins a rest, if the head is too hot" {
+  (celsius, is_too_hot) = each((72, true), (70, true), (69, false))
+  var printer = Printer.new(), board = Simulator.new()
+  _ = (printer.submit(rows_at([0])), printer.submit(rows_at([10])))
+  board.schedule(100, :temperature(celsius))
+  print_rows(edit printer, edit board, 1)
+  expect printer.cancel(2) and print(edit printer, edit board) == :finished
+
+  board.apply(:temperature(65))
+  _ = submit_c(edit printer)
+  if is_too_hot {
+    expect print(edit printer, edit board) == :paused(:overheated) and printer.rows_left() == 1
+  } else {
+    expect print(edit printer, edit board) == :finished and dots_on(board) == lines([0, 20])
+  }
 }
