@@ -92,6 +92,9 @@ spec fn Printer.ledger(self) -> Ledger { @queue.ledger() }
 
 spec fn Printer.first_row(self) -> Row { @queue.first_row() }
 
+// Whether nothing is queued, and the paper has been stopped.
+spec fn Printer.is_idle(self) -> Bool { @queue.size == 0 and not @pace.is_running }
+
 // What each burst so far in this call has given a dot.
 spec fn pulses_given(dot: Dot) -> [Pulse] {
   heat_burst.calls.map(call => pulse_of(call.result, dot))
@@ -158,7 +161,7 @@ spec fn Printer.has_cooled(self) -> Bool {
 
 pub fn Printer.new(profile: Profile = Profile {}) -> Printer {
   claim result.profile == profile and result.queue.size == 0 and result.history == History.new()
-  claim not result.is_row_begun
+  claim not result.is_row_begun and result.is_idle()
   claim result.ledger().last_number == 0 and result.ledger().outcomes.is_empty()
 
   Printer { profile, pace: Pace.new(profile.motor, profile.clock_tick_micros) }
@@ -330,13 +333,16 @@ pub fn Printer.advance(edit self) -> Status uses Mechanism {
   }
 
   // Printing never stops without a look at the head after its last burst, and a head that's ever
-  // found too hot has to rest.
-  claim if old @queue.size > 0 and result is not :printing {
+  // found too hot has to rest. Only a printer that was idle reads no sensor.
+  claim if not (old self).is_idle() and result is not :printing {
     Mechanism.temperature called
       and after Mechanism.heaters_off() returned _ { Mechanism.temperature called }
   }
 
   claim if @has_read_too_hot() { @is_cooling }
+  claim if (old self).is_idle() {
+    Mechanism.temperature never called and Mechanism.battery never called and Mechanism.alarm never called
+  }
 
   // Nothing else begins a rest, and just a cool reading before a row ends one.
   claim if not @has_read_too_hot() { @is_cooling == (old @is_cooling and not @has_cooled()) }
@@ -389,6 +395,7 @@ pub fn Printer.advance(edit self) -> Status uses Mechanism {
   claim (result is :finished) == @queue.rows().is_empty()
   claim (result is :paused(_)) == (old @queue.size > 0 and not Mechanism.step returned :moved)
   claim (Mechanism.release_motor called) == (result is not :printing)
+  claim @pace.is_running == (result is :printing)
   claim before Mechanism.step() { Mechanism.release_motor never called }
 
   if @queue.size == 0 {

@@ -17,7 +17,8 @@ pub type Pace {
   // The gear of the row that's being printed.
   gear: Size = 0,
   has_begun: Bool = false,
-  is_running: Bool = false,
+  // Whether the motor has stepped since it was last stopped.
+  pub readonly is_running: Bool = false,
   // The last step was made somewhere between these two true times.
   asked_at: Micros = 0,
   stepped_at: Micros = 0,

@@ -164,6 +164,7 @@ fn Model.check_row(
   rows: [Row],
 ) -> Status {
   (printed, bursts) = (simulator.paper.size, simulator.bursts)
+  was_idle = printed == rows.size and not simulator.is_motor_powered
   due = with Mechanism = edit simulator { @before_advance(rows, printed) }
   var recorder = Recorder {}
   status = with Mechanism = edit simulator {
@@ -185,7 +186,7 @@ fn Model.check_row(
     }
   }
 
-  if printed < rows.size and status is not :printing {
+  if not was_idle and status is not :printing {
     celsius = with Mechanism = edit simulator { Mechanism.temperature() }
     if celsius >= @profile.head.pause_celsius { @is_cooling = true }
   }
