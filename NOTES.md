@@ -36,5 +36,5 @@
 - A battery that can't supply one dot also pauses white rows, and resumed rows that have had all their heat, since the motor needs it too. Alarms and the head's temperature are reported first.
 - A head that reads below -40 °C pauses as `too_cold`, since a loose thermistor reads that way and would hide overheating.
 - A head that's too hot when printing stops, for any reason, begins a rest. The alarm or `:finished` is reported first, and `overheated` when there's next a row to print.
-- With nothing queued, `print` returns `:finished` without reading the sensors. So if cancelling or abandoning empties the queue between two rows, the head isn't read again until there's a row to print.
+- If cancelling or abandoning empties the queue between two rows, the head is read by the call that stops the paper. One that has fallen below its pause temperature by then doesn't rest, so make that call promptly.
 - The queue has no limit, and outcomes are kept until they're collected.

@@ -102,7 +102,7 @@ These hold for any profile, any answers from the board and any rows, including g
 - **Rounding.** However many bursts a dot has, its true shares add up to at least one whole. They're over by no more than one part in 999, plus a microsecond of its shortest full time. If its full time never changes, it gets exactly that (driver/rounding.stet).
 - **White dots.** Only the black dots of the row that's being printed are ever latched, so white dots get no heat.
 - **Alarms.** The heaters are only switched on if no alarm was found after the dots were latched. They then stay on for a single `wait`, and are switched off before the board is asked anything else. The paper only moves if no alarm was found after the last `wait`. Each call looks for an alarm after its last `wait` and its last reading of the battery, and any that it finds is the reason for its pause. So a low battery never hides one.
-- **Overheating.** Once the head has read its pause temperature, no dot is heated and the paper doesn't move until it reads the resume temperature or lower. No alarm, change to the queue or reading below -40 °C ends the rest. The temperature is read before each row is begun or resumed, at each pause, and after the last row is printed. It isn't read during a row, or by a call that finds the queue empty. So if you empty the queue between rows by cancelling or abandoning, a head that has just overheated may get no rest.
+- **Overheating.** Once the head has read its pause temperature, no dot is heated and the paper doesn't move until it reads the resume temperature or lower. No alarm, change to the queue or reading below -40 °C ends the rest. The temperature is read before each row is begun or resumed, at each pause, and whenever the paper is stopped, even if that's because cancelling or abandoning emptied the queue. It isn't read during a row. With nothing queued and the paper already stopped, no sensor is read.
 - **Rows.** `Row.from_bytes` puts each bit at its own dot. Rows are printed in the order that they were queued, apart from feeds, gaps and fresh copies. A row leaves the queue exactly when the paper has moved past it, unless it's spoiled, cancelled or abandoned before it has begun. `:finished` means that the queue is empty, and the motor is released at each pause and at the end.
 - **Receipts.** Each call changes the queue and the outcomes just as the rules above say (driver/receipts.stet). A pause spoils the copy that's under way exactly when its reason is `paper_missing`.
   - No receipt ends twice, and all have ended once printing finishes. Each outcome is collected once, in order.

@@ -341,7 +341,9 @@ pub fn Printer.advance(edit self) -> Status uses Mechanism {
 
   claim if @has_read_too_hot() { @is_cooling }
   claim if (old self).is_idle() {
-    Mechanism.temperature never called and Mechanism.battery never called and Mechanism.alarm never called
+    Mechanism.temperature never called
+      and Mechanism.battery never called
+      and Mechanism.alarm never called
   }
 
   // Nothing else begins a rest, and just a cool reading before a row ends one.
@@ -399,7 +401,8 @@ pub fn Printer.advance(edit self) -> Status uses Mechanism {
   claim before Mechanism.step() { Mechanism.release_motor never called }
 
   if @queue.size == 0 {
-    @release_motor()
+    // Cancelling or abandoning can empty the queue while the paper is moving.
+    if @pace.is_running { @stop() } else { @release_motor() }
     return :finished
   }
 
