@@ -3,7 +3,7 @@
 import random
 import ../mechanism { Alarm, Mechanism }
 import ../profile { Micros, Motor, Positive, Profile }
-import ../simulator { Event, Simulator }
+import ../simulator { Event, Line, Simulator }
 import ../thermal { Printer, Row, Status }
 import ./plain
 import ./samples { between }
@@ -150,6 +150,40 @@ test "one late step doesn't stall the motor at the next" {
   }
 
   expect simulator.paper.size == 60
+}
+
+fn intervals_of(paper: [Line]) -> List<Int> {
+  List.filled_by(paper.size - 1, at => paper[at + 1].fed_at - paper[at].fed_at)
+}
+
+// Checks each run of steps against the ramp, with a microsecond off its first interval for
+// rounding.
+fn check_every_run(motor: Motor, intervals: [Int]) {
+  gain = F64(motor.top_speed.pow(2) - motor.start_speed.pow(2)) / F64(motor.ramp_rows)
+  squares = intervals.map(micros => (1e6 / F64(micros)).powi(2))
+  for first, micros in intervals {
+    from = max(1e6 / F64(micros - 1), F64(motor.start_speed)).powi(2)
+    for rows, square in squares[first..] {
+      expect square <= (from + F64(rows) * gain) * (1.0 + 1e-12)
+    }
+  }
+}
+
+test "after one late step, a long ramp takes all of its rows to regain its speed" {
+  profile = Profile { motor: Motor { ramp_rows: 400 } }
+  var simulator = Simulator.new(profile), printer = Printer.new(profile)
+  for _ in 0..5 { printer.feed(800) }
+  slips.print_rows(edit printer, edit simulator, 1100)
+  with Mechanism = edit simulator {
+    late = RestlessBoard { longest_wait: 10_000, step_micros: 5000 }
+    expect (with Mechanism = late { printer.advance() }) == :printing
+    expect printer.print() == :finished
+  }
+
+  expect simulator.paper.size == 4000 and simulator.bursts == 0
+  intervals = intervals_of(simulator.paper[1100..1600])
+  expect intervals.find(1563) is some(at) and 400 <= at + 1 <= 450
+  check_every_run(profile.motor, intervals)
 }
 
 // Wraps the simulator with a processor that's now and then called away, though never in a burst.
