@@ -51,6 +51,8 @@ pub type Simulator {
   fed_at: Micros? = none,
   // The time between the last two steps, if the motor has been powered since the first of them.
   interval: Micros? = none,
+  // The square of the speed that the motor had in that interval, at most.
+  speed_squared: F64 = 0.0,
   // How often the paper slowed down or stopped faster than the motor's ramp, which can smear a row.
   pub readonly hard_stops: Size = 0,
 }
@@ -130,16 +132,20 @@ fn Simulator.check_load(self) {
   }
 }
 
-// Checks the motor's change of speed, from its last interval to the one that ends now.
+// Checks the motor's gain of speed over every run of steps that ends now, and its loss in the last.
 fn Simulator.check_speed(edit self, interval: Micros) {
   motor = @profile.motor
   (start, top) = (F64(motor.start_speed), F64(motor.top_speed))
   gain = (top * top - start * start) / F64(motor.ramp_rows)
 
-  // A driver's times are whole microseconds, so it gets the benefit of one.
-  reachable = if @interval is some(last) { (speed_of(last - 1).powi(2) + gain).sqrt() } else { 0.0 }
-  fastest = reachable.clamp(start, top)
+  reachable = if @interval is none { 0.0 } else { @speed_squared + gain }
+  fastest = reachable.sqrt().clamp(start, top)
   if speed_of(interval) > fastest * (1.0 + 1e-9) { panic("the motor stalled") }
+
+  // A driver's times are whole microseconds, so a run that begins here gets the benefit of one.
+  // Those that began earlier have had theirs, and still count unless the motor could start afresh.
+  rounded = speed_of(interval - 1).powi(2)
+  @speed_squared = if speed_of(interval) > start { min(rounded, reachable) } else { rounded }
 
   slowed_to = max(speed_of(interval - 1), start)
   if @interval is some(last) and speed_of(last).powi(2) - gain > slowed_to * slowed_to {

@@ -165,6 +165,15 @@ test "speeding up by more than the ramp allows stalls the motor" {
   expect tasks.isolated(() => feed([6250, 4480]).clock) fails _
 }
 
+test "a run of steps gets one microsecond of rounding, and not one for each step" {
+  expect feed([6250, 4490, 3686, 3201, 2868, 2621, 2429]).paper.size == 8
+
+  // The motor could reach 2,428 from 2,620, but this run has already had its microsecond.
+  sim.allow_panics(1)
+  expect tasks.isolated(() => feed([6250, 4490, 3686, 3201, 2868, 2621, 2428]).clock) fails _
+  expect runtime.last_stop()?.message == "the motor stalled"
+}
+
 test "releasing the motor doesn't let the paper pass its starting speed" {
   (micros, stalls) = each((0, true), (6249, true), (6250, false))
   sim.allow_panics(1)

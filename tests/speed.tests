@@ -249,6 +249,27 @@ test "however late the board is, the motor doesn't stall, and then regains its s
   expect interval == periods_of(profile.motor)[ramp_rows]
 }
 
+test "no run of steps outpaces a ramp of any length, whichever steps are late" (seed: u64) {
+  var rng = random.new(seed)
+  ramp_rows = between(edit rng, 1, [30, 1000, 65_535][rng.below(3)])
+  motor = Motor { ..samples.profile(edit rng).motor, ramp_rows }
+  tick = each(1, 2)
+  profile = Profile { motor, clock_tick_micros: tick }
+  var simulator = Simulator.new(profile), printer = Printer.new(profile)
+  printer.feed(300)
+  for _ in 0..300 {
+    step_micros = if rng.below(60) == 0 { rng.below([5, 200, 10_000][rng.below(3)]) } else { 0 }
+    with Mechanism = edit simulator {
+      with Mechanism = RestlessBoard { longest_wait: 10_000, step_micros } {
+        _ = with Mechanism = CoarseBoard { tick } { printer.advance() }
+      }
+    }
+  }
+
+  expect simulator.paper.size == 300
+  check_every_run(motor, intervals_of(simulator.paper))
+}
+
 test "after a pause between rows at full speed, the paper starts from its lowest speed" {
   var simulator = Simulator.new(), printer = Printer.new()
   for _ in 0..80 { printer.push(Row.white()) }
