@@ -6,7 +6,7 @@
 3. A white dot gets no heat.
 4. The heaters are off whenever the paper is missing, the motor has faulted or the lid is open.
 5. A pause never loses, repeats or shifts a row, and an overheated head rests until it has cooled. The one exception is a spoiled copy, whose rows that haven't begun are dropped, and whose receipt starts again.
-6. The motor is never asked to speed up faster than it can, on any clock that the profile allows, and slows down ahead of heavy rows.
+6. The motor is never asked to speed up faster than it can, over one row or many, on any clock that the profile allows. It slows down ahead of heavy rows.
 7. Every receipt ends at most once, and all have ended when printing finishes.
 8. A receipt is reported printed exactly when an unspoiled, uncancelled copy has come out whole, in order, with nothing between its rows.
 9. Cancelling or spoiling one receipt never drops, repeats or reorders anything else in the queue.

@@ -86,7 +86,7 @@ The numbers here are the default profile's.
 - **Shares.** A burst gives each of its dots a share: the time that it really lasted, over the dot's full time. A dot is done when its shares make one whole.
 - **Rounding.** A full time is rounded up to a microsecond. What a dot has left of it is kept in nanoseconds. When the dot is next heated at another full time, that's scaled in proportion and rounded up to a nanosecond. The burst that finishes it lasts for what's left, rounded up to a microsecond. So a dot is never short, and gets exactly its full time if that never changes.
 - **Warmth.** A row loses a quarter of its heat every 2.5 ms, counted from when it first began by the clock as it reads, and is never warmed by its own earlier bursts. A dot gains a level for each black dot beside it, and a level for each quarter that's left in a black dot above it, up to three. It gains one for a black dot diagonally above that has all its heat, and one for a black dot two rows up that has at least half. This is added up for 64 dots at a time.
-- **Speed.** The paper ramps between 20 and 80 mm/s over 16 rows. The driver looks that far ahead, to slow down for heavy rows and for the end of the queue. It allows each batch a cold dot's time and the profile's gap between bursts, and each row seven more gaps for its changes of level. A row that needs longer gets it. After a late row or a late step, the paper speeds up from the speed that it really had.
+- **Speed.** The paper ramps between 20 and 80 mm/s over 16 rows. The driver looks that far ahead, to slow down for heavy rows and for the end of the queue. It allows each batch a cold dot's time and the profile's gap between bursts, and each row seven more gaps for its changes of level. A row that needs longer gets it. After a late row or a late step, the paper speeds up from the speed that it really had. Over any run of steps, it gains no more speed than the ramp allows in that many rows, apart from one microsecond of rounding for the whole run.
 - **Overheating.** The paper slows down at 67 °C, and pauses between rows from 70 °C until the head is back to 55 °C.
 
 bench/main.stet prints a 20 m roll. On a desktop processor the driver takes about 0.4 to 0.8 µs a row, where the paper takes at least 1,563. With a full battery, the simulated paper averages 79 mm/s at 10% black, and 16 mm/s when it's all black.
@@ -127,6 +127,6 @@ The driver panics, with the heaters off, if `wait` reports a longer burst than w
 - **That printing finishes, and pauses only when it has to and for the right reason.** The tests print generated pictures on the default printer and on generated ones, through alarms, jams, swings of voltage and temperature, and rows that arrive late. They compare each pause, each burst's length and each dot's shares with a plain model (tests/). They also raise each alarm at each microsecond of a row's heating.
 - **That receipts and feeds are paced just as loose rows are.** Generated mixes have to give the same paper as loose rows alone, to the microsecond. Another test submits, feeds, spoils, cancels and abandons at random through those troubles, and compares each row's heat and each outcome with a plain model.
 - **That bursts are as large as their batch,** and that the coldest dots go first.
-- **The paper's speed.** With nothing wrong, each step's time is compared with a plain model, on a board that's as slow as its profile allows. In every test the simulator panics if the motor would stall. That includes boards that lose up to 50 ms at random, outside their bursts, and clocks with any tick that the profile allows.
+- **The paper's speed.** With nothing wrong, each step's time is compared with a plain model, on a board that's as slow as its profile allows. In every test the simulator panics if the motor would stall, over one row or a run of them. That includes ramps of any length, boards that lose up to 50 ms at random, outside their bursts, and clocks with any tick that the profile allows.
 
 It has never driven real hardware. The simulator records heating times, and doesn't model how dark the paper turns.

@@ -7,6 +7,10 @@
 // the motor is taken to have been as slow as it may have been, and the step as recent.
 import ../profile { Micros, Motor, Positive }
 
+// The square of a speed in rows per second, times `ramp_rows` to keep it whole. At a steady
+// acceleration, each row adds the same to it.
+type Energy = Int
+
 pub type Pace {
   motor: Motor,
   clock_tick: Positive,
@@ -22,28 +26,32 @@ pub type Pace {
   // The last step was made somewhere between these two true times.
   asked_at: Micros = 0,
   stepped_at: Micros = 0,
-  // The most time that can have passed between the last two steps, if the motor ran through both.
-  interval: Micros? = none,
+  // The most that the ramp allows for the next step, from each of the steps before it.
+  energy_limit: Energy,
 }
 
 pub fn Pace.new(motor: Motor, clock_tick: Positive) -> Pace {
-  // At a steady acceleration, each row adds the same to the square of the speed.
-  start = motor.start_speed * motor.start_speed
   periods = List.filled_by(motor.ramp_rows + 1, gear => {
-    period_at(start * motor.ramp_rows + ramp_gain(motor) * gear, motor.ramp_rows)
+    period_at(motor, start_energy(motor) + row_gain(motor) * gear)
   })
 
-  Pace { motor, clock_tick, periods }
+  Pace { motor, clock_tick, periods, energy_limit: start_energy(motor) }
 }
 
-// What the whole ramp adds to the square of the speed.
-fn ramp_gain(motor: Motor) -> Int {
+fn start_energy(motor: Motor) -> Energy { motor.start_speed * motor.start_speed * motor.ramp_rows }
+
+fn row_gain(motor: Motor) -> Energy {
   motor.top_speed * motor.top_speed - motor.start_speed * motor.start_speed
 }
 
-// The shortest whole period for a speed whose square is numerator / denominator.
-fn period_at(numerator: i128, denominator: i128) -> Micros {
-  square = Int((1_000_000_000_000 * denominator + numerator - 1) / numerator)
+// Rounded down.
+fn energy_at(motor: Motor, period: Micros) -> Energy {
+  1_000_000_000_000 * motor.ramp_rows / (period * period)
+}
+
+// The shortest whole period that takes no more than this energy.
+fn period_at(motor: Motor, energy: Energy) -> Micros {
+  square = (1_000_000_000_000 * motor.ramp_rows).ceil_div(energy)
   root = square.isqrt()
   root + Int(root * root < square)
 }
@@ -84,20 +92,19 @@ pub fn Pace.begin_row(edit self, now: Micros) {
   @has_begun = true
 }
 
-pub fn Pace.step_due(self) -> Micros { @stepped_at + max(@periods[@gear], @shortest_period()) }
+pub fn Pace.step_due(self) -> Micros {
+  @stepped_at + max(@periods[@gear], period_at(@motor, @energy_limit))
+}
 
-// The shortest period that the motor can reach in one row, from the speed that it really had.
-fn Pace.shortest_period(self) -> Micros {
-  slowest = @periods[0]
-  interval = @interval else return slowest
-
+// What the motor can reach in one more row, if its last two steps were at most this far apart.
+fn Pace.energy_limit_after(self, interval: Micros) -> Energy {
   // Below half its starting speed, it's as good as stopped.
-  if interval > 2 * slowest { return slowest }
+  if not @is_running or interval > 2 * @periods[0] { return start_energy(@motor) }
 
-  // Periods are rounded up. Without that microsecond back, a punctual board would lag the ramp.
-  square = i128(interval - 1) * (interval - 1)
-  rows = i128(@motor.ramp_rows)
-  min(period_at(1_000_000_000_000 * rows + square * ramp_gain(@motor), square * rows), slowest)
+  // Periods are rounded up. Without that microsecond back, a punctual board would lag the ramp. It
+  // can't lift the motor past the last limit, or it would add up over a run of steps.
+  had = min(energy_at(@motor, interval - 1), @energy_limit)
+  max(had + row_gain(@motor), start_energy(@motor))
 }
 
 // A row loses gears if it wasn't ready when its step was due. That's not judged by `now`, since a
@@ -107,7 +114,7 @@ pub fn Pace.record_step(edit self, ready_at: Micros, asked_at: Micros, now: Micr
   while gears_kept > 0 and ready_at - @stepped_at > @periods[gears_kept - 1] { gears_kept -= 1 }
   @last_gear = if gears_kept > 0 { gears_kept - 1 } else { none }
   @stepped_at = @latest_time(now)
-  @interval = if @is_running { @stepped_at - @asked_at } else { none }
+  @energy_limit = @energy_limit_after(@stepped_at - @asked_at)
   @is_running = true
   @asked_at = asked_at
 }
@@ -116,5 +123,5 @@ pub fn Pace.stop(edit self) {
   @last_gear = none
   @gear = 0
   @is_running = false
-  @interval = none
+  @energy_limit = start_energy(@motor)
 }
