@@ -53,7 +53,7 @@ For real hardware, provide the `Mechanism` port in mechanism.stet. The board has
 - **Wake the driver at an alarm.** `wait` has to return as soon as one is raised, since that's how the driver learns to cut a burst short. The heaters stay on for that wake-up time, unless the board also gates the strobe.
 - **Time each burst exactly.** The driver takes `wait` at its word, so a timer that's 20 µs late adds that to each burst unnoticed. End the strobe in hardware if the timer can be late.
 
-**The profile's `clock_tick_micros` must be at least the board's tick,** or the motor may stall. It's from 1 to 65,535, and 1 by default. A reading of `now` must never be ahead of the true time, and must be less than that far behind it. A coarser clock prints more slowly, since the driver is less sure of the motor's speed. On the simulator, a feed of 100 mm averages 77 mm/s with a tick of 1 µs, 62 mm/s with 30 µs, and 17 mm/s with 1,000 µs.
+**The profile's `clock_tick_micros` must be at least the board's tick,** or the motor may stall. It's from 1 to 65,535, and 1 by default. A reading of `now` must never be ahead of the true time, and must be less than that far behind it. A coarser clock prints more slowly, since the driver is less sure of the motor's speed. On the simulator, a feed of 100 mm averages 77 mm/s with a tick of 1 µs, 62 mm/s with 30 µs, and 17 mm/s with 1,000 µs. A motor with a longer ramp loses more.
 
 The demo prints a payment slip while the lid is opened, the battery tires and the paper runs out. It shows the slip's outcome, and saves the paper as receipt.pgm:
 

@@ -7,8 +7,8 @@
 // the motor is taken to have been as slow as it may have been, and the step as recent.
 import ../profile { Micros, Motor, Positive }
 
-// The square of a speed in rows per second, times `ramp_rows` to keep it whole. At a steady
-// acceleration, each row adds the same to it.
+// The motor's kinetic energy, as the square of its rows per second, times `ramp_rows` to keep it
+// whole. At a steady acceleration, each row adds the same to it.
 type Energy = Int
 
 pub type Pace {
@@ -82,8 +82,7 @@ fn Pace.lowest_gear(self) -> Size {
   if @last_gear is some(last) and last > 0 { last - 1 } else { 0 }
 }
 
-// The latest that the true time can be when the clock has this reading. The earliest is the
-// reading.
+// The true time is somewhere from the clock's reading to this.
 fn Pace.latest_time(self, reading: Micros) -> Micros { reading + @clock_tick - 1 }
 
 // Something else may have stepped the motor just before the very first row.
