@@ -27,8 +27,8 @@ pub fn cancelled(number: Int, spoiled_copies: Size = 0) -> Outcome {
 }
 
 // The dots that were heated in each line of the paper.
-pub fn dots_on(board: Simulator) -> List<List<Int>> {
-  board.paper.map(line => List.filled_by(384, dot => dot).filter(dot => line.heat[dot] > 0))
+pub fn dots_on(simulator: Simulator) -> List<List<Int>> {
+  simulator.paper.map(line => List.filled_by(384, dot => dot).filter(dot => line.heat[dot] > 0))
 }
 
 pub fn lines(dots: [Int]) -> List<List<Int>> { dots.map(dot => List.filled(1, dot)) }
@@ -37,28 +37,28 @@ pub fn white(rows: Size) -> List<List<Int>> { List.filled(rows, List<Int>()) }
 
 pub fn gap() -> List<List<Int>> { white(24) }
 
-pub fn print(edit printer: Printer, edit board: Simulator) -> Status {
-  with Mechanism = edit board { printer.print() }
+pub fn print(edit printer: Printer, edit simulator: Simulator) -> Status {
+  with Mechanism = edit simulator { printer.print() }
 }
 
 // Prints some rows, and stops before the next begins.
-pub fn print_rows(edit printer: Printer, edit board: Simulator, rows: Int) {
+pub fn print_rows(edit printer: Printer, edit simulator: Simulator, rows: Int) {
   for _ in 0..rows {
-    expect (with Mechanism = edit board { printer.advance() }) == :printing
+    expect (with Mechanism = edit simulator { printer.advance() }) == :printing
   }
 }
 
 // Pauses for an alarm after 100 µs of the next row's heat, and then clears it.
-pub fn interrupt(edit printer: Printer, edit board: Simulator, alarm: Alarm) {
-  board.schedule(latch_micros + 100, :raise(alarm))
-  expect print(edit printer, edit board) is :paused(reason) and reason.name == alarm.name
-  expect board.under_head.sum() == 100
-  board.apply(:clear(alarm))
+pub fn interrupt(edit printer: Printer, edit simulator: Simulator, alarm: Alarm) {
+  simulator.schedule(latch_micros + 100, :raise(alarm))
+  expect print(edit printer, edit simulator) is :paused(reason) and reason.name == alarm.name
+  expect simulator.under_head.sum() == 100
+  simulator.apply(:clear(alarm))
 }
 
 // Pauses for missing paper before the next row begins, and then puts in a new roll.
-pub fn run_out(edit printer: Printer, edit board: Simulator) {
-  board.apply(:raise(:paper_missing))
-  expect print(edit printer, edit board) == :paused(:paper_missing)
-  board.apply(:clear(:paper_missing))
+pub fn run_out(edit printer: Printer, edit simulator: Simulator) {
+  simulator.apply(:raise(:paper_missing))
+  expect print(edit printer, edit simulator) == :paused(:paper_missing)
+  simulator.apply(:clear(:paper_missing))
 }

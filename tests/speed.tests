@@ -305,12 +305,12 @@ test "receipts are heated and paced just as their rows would be if loose" (seed:
     at += part.size
   }
 
-  var expected = Simulator.new(profile), board = Simulator.new(profile)
+  var expected = Simulator.new(profile), simulator = Simulator.new(profile)
   expected.apply(:battery(millivolts))
-  board.apply(:battery(millivolts))
+  simulator.apply(:battery(millivolts))
   expect (with Mechanism = edit expected { loose.print() }) == :finished
-  expect (with Mechanism = edit board { mixed.print() }) == :finished
-  expect board.paper == expected.paper
+  expect (with Mechanism = edit simulator { mixed.print() }) == :finished
+  expect simulator.paper == expected.paper
 }
 
 test "a feed between two receipts is paced just as loose white rows there would be" (seed: u64) {
@@ -323,10 +323,10 @@ test "a feed between two receipts is paced just as loose white rows there would 
   expected.apply(:battery(millivolts))
   expect (with Mechanism = edit expected { loose.print() }) == :finished
 
-  var printer = Printer.new(profile), board = Simulator.new(profile)
+  var printer = Printer.new(profile), simulator = Simulator.new(profile)
   _ = (printer.submit(first), printer.submit(second))
-  board.apply(:battery(millivolts))
-  with Mechanism = edit board {
+  simulator.apply(:battery(millivolts))
+  with Mechanism = edit simulator {
     // The key is pressed before the driver has looked as far ahead as the second receipt.
     for _ in 0..between(edit rng, 1, first.size - profile.motor.ramp_rows) {
       expect printer.advance() == :printing
@@ -336,7 +336,7 @@ test "a feed between two receipts is paced just as loose white rows there would 
     expect printer.print() == :finished
   }
 
-  expect board.paper == expected.paper
+  expect simulator.paper == expected.paper
 }
 
 test "whenever the feed key is pressed, the paper doesn't stall or brake hard" (seed: u64) {

@@ -298,7 +298,7 @@ test "whenever a receipt is abandoned, each line of the paper is one row with it
 // An application that does whatever it likes with its receipts, beside the plain rules for them.
 type Till {
   printer: Printer,
-  board: Simulator,
+  simulator: Simulator,
   model: Model,
   queue: PlainQueue = PlainQueue.new(),
   // Each receipt's heading and rows.
@@ -333,14 +333,14 @@ fn Till.act(edit self, edit rng: random.Rng) {
     }
     8 | 9 | 10 | 11 => {
       alarm = [Alarm.paper_missing, Alarm.lid_open][rng.below(2)]
-      @board.schedule([0, 20, 150, 1500][rng.below(4)], :raise(alarm))
-      @board.schedule(2000, :clear(alarm))
+      @simulator.schedule([0, 20, 150, 1500][rng.below(4)], :raise(alarm))
+      @simulator.schedule(2000, :clear(alarm))
       @advance(edit rng)
     }
     else => for _ in 0..[1, 2, 24, 25][rng.below(4)] { @advance(edit rng) }
   }
 
-  expect @printer.rows_left() + @board.paper.size == @queue.rows().size
+  expect @printer.rows_left() + @simulator.paper.size == @queue.rows().size
   if rng.below(2) == 0 { @collect() }
 }
 
@@ -355,16 +355,16 @@ fn sparse_rows(edit rng: random.Rng, most: Int) -> List<Row> {
 
 fn Till.advance(edit self, edit rng: random.Rng) {
   ended = @queue.outcomes.size
-  status = @model.check_row(edit @printer, edit @board, @queue.rows())
-  @queue.follow(@model.began.size, @board.paper.size)
+  status = @model.check_row(edit @printer, edit @simulator, @queue.rows())
+  @queue.follow(@model.began.size, @simulator.paper.size)
   if status is :paused(:paper_missing) { _ = @queue.spoil() }
-  if status is :paused(reason) { wait_out(reason, edit rng, edit @board) }
+  if status is :paused(reason) { wait_out(reason, edit rng, edit @simulator) }
 
   // Whatever the plain rules say, a receipt that has just been printed is the end of the paper.
   if @queue.outcomes.get(ended) is some(outcome) and outcome.ending is :printed {
     (heading, rows) = @submitted[outcome.number - 1]
     whole = if outcome.spoiled_copies > 0 { heading + rows } else { rows }
-    for at, line in @board.paper[@board.paper.size - whole.size..] {
+    for at, line in @simulator.paper[@simulator.paper.size - whole.size..] {
       expect every dot in 0..384 { (line.heat[dot] > 0) == whole[at].has(dot) }
     }
   }
@@ -382,12 +382,12 @@ test "each receipt ends once, and each row has its exact times, whatever is spoi
   profile = if each(true, false) { Profile {} } else { samples.profile(edit rng) }
   var till = Till {
     printer: Printer.new(profile),
-    board: Simulator.new(profile),
+    simulator: Simulator.new(profile),
     model: Model { profile },
   }
 
-  till.board.apply(:battery(samples.charged(edit rng, profile)))
-  for _ in 0..rng.below(20) { add_trouble(edit rng, profile, edit till.board) }
+  till.simulator.apply(:battery(samples.charged(edit rng, profile)))
+  for _ in 0..rng.below(20) { add_trouble(edit rng, profile, edit till.simulator) }
   is_key_used = each(false, true)
   for _ in 0..60 {
     while is_key_used and rng.below(4) == 0 { till.press_feed_key(edit rng) }
@@ -399,8 +399,9 @@ test "each receipt ends once, and each row has its exact times, whatever is spoi
   till.collect()
   expect till.collected.map(outcome => outcome.number).sorted()
     == List.filled_by(till.submitted.size, at => at + 1)
-  expect till.board.paper.size == till.queue.rows().size and till.board.under_head.sum() == 0
-  for at, line in till.board.paper { expect line.heat[..] == till.model.heat[at] }
+  expect till.simulator.paper.size == till.queue.rows().size
+    and till.simulator.under_head.sum() == 0
+  for at, line in till.simulator.paper { expect line.heat[..] == till.model.heat[at] }
 }
 
 // What may happen while an overheated head rests.
