@@ -59,7 +59,7 @@ test "the largest load that the battery can bear is allowed" {
 
 test "the driver's times give cold dots their energy, at the simulated head's voltage" (seed: u64) {
   var rng = random.new(seed)
-  profile = if each(true, false) { Profile {} } else { samples.profile(edit rng) }
+  profile = samples.each_profile(edit rng)
   millivolts = samples.charged(edit rng, profile)
   celsius = samples.between(edit rng, -40, profile.head.pause_celsius - 1)
   var simulator = Simulator.new(profile), printer = Printer.new(profile), spaced = Row.white()

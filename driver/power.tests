@@ -38,7 +38,7 @@ test default_pulse {
 
 test "a pulse delivers the dot's energy" (seed: u64, celsius: WorkingCelsius) {
   var rng = random.new(seed)
-  profile = if each(true, false) { Profile {} } else { samples.profile(edit rng) }
+  profile = samples.each_profile(edit rng)
   battery = u16(samples.flat_millivolts(profile) + rng.below(2200))
   together = rng.below(dot_limit(profile, battery)) + 1
   (ohms, pack_ohms) = (F64(profile.head.ohms), F64(profile.battery.milliohms) / 1000.0)

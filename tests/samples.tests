@@ -6,9 +6,14 @@ import ./plain
 
 pub fn between(edit rng: random.Rng, low: Int, high: Int) -> Int { low + rng.below(high - low + 1) }
 
+// Has the test run twice: on the default printer, and on a random one.
+pub fn each_profile(edit rng: random.Rng) -> Profile {
+  if each(true, false) { Profile {} } else { random_profile(edit rng) }
+}
+
 // A printer that someone might build, with each number on either side of its default. A Profile
 // that's generated from its type has wilder numbers, but can seldom heat a dot.
-pub fn profile(edit rng: random.Rng) -> Profile {
+pub fn random_profile(edit rng: random.Rng) -> Profile {
   resume_celsius = between(edit rng, 30, 80)
   start_speed = between(edit rng, 80, 400)
   Profile {

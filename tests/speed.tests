@@ -53,7 +53,7 @@ fn is_safe(gear: Int, periods: [Int], ahead: [Int]) -> Bool {
 
 test "each row goes as fast as the motor and the work ahead allow, and no faster" (seed: u64) {
   var rng = random.new(seed)
-  profile = if each(true, false) { Profile {} } else { samples.profile(edit rng) }
+  profile = samples.each_profile(edit rng)
   (millivolts, rows) = (samples.charged(edit rng, profile), samples.picture(edit rng, 80))
   periods = periods_of(profile.motor)
   var simulator = Simulator.new(profile), printer = Printer.new(profile)
@@ -229,7 +229,7 @@ DistractedBoard is Mechanism {
 
 test "however late the board is, the motor doesn't stall, and then regains its speed" (seed: u64) {
   var rng = random.new(seed)
-  profile = if each(true, false) { Profile {} } else { samples.profile(edit rng) }
+  profile = samples.each_profile(edit rng)
   var simulator = Simulator.new(profile), printer = Printer.new(profile)
   simulator.apply(:battery(samples.charged(edit rng, profile)))
   (rows, ramp_rows) = (samples.picture(edit rng, 60), profile.motor.ramp_rows)
@@ -252,7 +252,7 @@ test "however late the board is, the motor doesn't stall, and then regains its s
 test "no run of steps outpaces a ramp of any length, whichever steps are late" (seed: u64) {
   var rng = random.new(seed)
   ramp_rows = between(edit rng, 1, [30, 1000, 65_535][rng.below(3)])
-  motor = Motor { ..samples.profile(edit rng).motor, ramp_rows }
+  motor = Motor { ..samples.random_profile(edit rng).motor, ramp_rows }
   tick = each(1, 2)
   profile = Profile { motor, clock_tick_micros: tick }
   var simulator = Simulator.new(profile), printer = Printer.new(profile)
@@ -289,7 +289,7 @@ test "after a pause between rows at full speed, the paper starts from its lowest
 
 test "receipts are heated and paced just as their rows would be if loose" (seed: u64) {
   var rng = random.new(seed)
-  profile = if each(true, false) { Profile {} } else { samples.profile(edit rng) }
+  profile = samples.each_profile(edit rng)
   (millivolts, rows) = (samples.charged(edit rng, profile), samples.picture(edit rng, 80))
   var loose = Printer.new(profile), mixed = Printer.new(profile), at = 0
   for row in rows { loose.push(row) }
@@ -315,7 +315,7 @@ test "receipts are heated and paced just as their rows would be if loose" (seed:
 
 test "a feed between two receipts is paced just as loose white rows there would be" (seed: u64) {
   var rng = random.new(seed)
-  profile = if each(true, false) { Profile {} } else { samples.profile(edit rng) }
+  profile = samples.each_profile(edit rng)
   (first, second) = (samples.picture(edit rng, 40), samples.picture(edit rng, 30))
   (millivolts, feed_rows) = (samples.charged(edit rng, profile), between(edit rng, 1, 40))
   var loose = Printer.new(profile), expected = Simulator.new(profile)
@@ -407,7 +407,7 @@ test "the motor never stalls on any clock that its profile allows, however print
   seed: u64,
 ) {
   var rng = random.new(seed)
-  exact = if each(true, false) { Profile {} } else { samples.profile(edit rng) }
+  exact = samples.each_profile(edit rng)
   clock_tick_micros = between(edit rng, 1, [4, 50, 2000, 65_535][rng.below(4)])
   profile = Profile { ..exact, clock_tick_micros }
   tick = [clock_tick_micros, between(edit rng, 1, clock_tick_micros)][rng.below(2)]

@@ -214,7 +214,7 @@ test "every dot gets its time exactly, whenever its row is pushed and whatever g
   seed: u64,
 ) {
   var rng = random.new(seed)
-  profile = if each(true, false) { Profile {} } else { samples.profile(edit rng) }
+  profile = samples.each_profile(edit rng)
   var simulator = Simulator.new(profile), printer = Printer.new(profile), model = Model { profile }
   simulator.apply(:battery(samples.charged(edit rng, profile)))
   rows = samples.picture(edit rng, 50)
@@ -244,7 +244,7 @@ test "every dot gets one whole heating, however often its row is interrupted and
   seed: u64,
 ) {
   var rng = random.new(seed)
-  profile = if each(true, false) { Profile {} } else { samples.profile(edit rng) }
+  profile = samples.each_profile(edit rng)
   var simulator = Simulator.new(profile), printer = Printer.new(profile), model = Model { profile }
   flat = samples.flat_millivolts(profile)
   rows = List.filled_by(6, _ => samples.noise(edit rng, rng.below(100)))
@@ -269,7 +269,7 @@ test "whenever a receipt is abandoned, each line of the paper is one row with it
   seed: u64,
 ) {
   var rng = random.new(seed)
-  profile = if each(true, false) { Profile {} } else { samples.profile(edit rng) }
+  profile = samples.each_profile(edit rng)
   var simulator = Simulator.new(profile), printer = Printer.new(profile), model = Model { profile }
   simulator.apply(:battery(samples.charged(edit rng, profile)))
   for _ in 0..rng.below(40) { add_trouble(edit rng, profile, edit simulator) }
@@ -379,7 +379,7 @@ test "each receipt ends once, and each row has its exact times, whatever is spoi
   seed: u64,
 ) {
   var rng = random.new(seed)
-  profile = if each(true, false) { Profile {} } else { samples.profile(edit rng) }
+  profile = samples.each_profile(edit rng)
   var till = Till {
     printer: Printer.new(profile),
     simulator: Simulator.new(profile),
@@ -412,7 +412,7 @@ test "an overheated head rests until it has cooled, whatever else happens meanwh
   happenings: List<Meanwhile>,
 ) {
   var rng = random.new(seed)
-  profile = if each(true, false) { Profile {} } else { samples.profile(edit rng) }
+  profile = samples.each_profile(edit rng)
   (hot, cool) = (profile.head.pause_celsius, profile.head.resume_celsius)
   charged = samples.charged(edit rng, profile)
   var simulator = Simulator.new(profile), printer = Printer.new(profile), model = Model { profile }
