@@ -2,8 +2,8 @@ import random
 import runtime
 import sim
 import tasks
-import ./tests/plain
-import ./tests/samples
+import ./tests/support/plain
+import ./tests/support/samples
 import ./thermal { Printer }
 
 with Mechanism = Simulator.new()

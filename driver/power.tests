@@ -1,6 +1,6 @@
 import random
-import ../tests/plain
-import ../tests/samples
+import ../tests/support/plain
+import ../tests/support/samples
 
 fn default_limit(battery: Millivolts) -> Int { dot_limit(Profile {}, battery) }
 

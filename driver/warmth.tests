@@ -1,5 +1,5 @@
 import ../row { dots_per_row }
-import ../tests/plain
+import ../tests/support/plain
 
 fn row_of(dots: [Int]) -> Row {
   var row = Row.white()

@@ -1,7 +1,7 @@
 // The paper feed, and where it goes among receipts and loose rows.
 import ../simulator { Simulator }
 import ../thermal { FeedOutOfRange, Printer, Row }
-import ./slips {
+import ./support/slips {
   cancelled, dots_on, gap, interrupt, lines, print, print_rows, printed, rows_at, run_out, submit_a,
   submit_b, white,
 }

@@ -3,7 +3,7 @@ import ../mechanism { Mechanism }
 import ../profile { Battery, Head, Micros, Millivolts }
 import ../simulator { Simulator }
 import ../thermal { Printer, Profile, Row, Status }
-import ./plain
+import ./support/plain
 
 const latch_micros = 48
 

@@ -1,7 +1,7 @@
 // Troubles that come together, during a pause, or just as the paper is stopped.
 import ../simulator { Simulator }
 import ../thermal { Printer }
-import ./slips {
+import ./support/slips {
   cancelled, dots_on, gap, lines, print, print_rows, printed, rows_at, submit_a, submit_b, submit_c,
   white,
 }

@@ -2,7 +2,7 @@
 import ../mechanism { Mechanism }
 import ../simulator { Simulator }
 import ../thermal { EmptyReceipt, Outcome, Printer }
-import ./slips {
+import ./support/slips {
   cancelled, dots_on, gap, interrupt, lines, print, print_rows, printed, rows_at, run_out, submit_a,
   submit_b, submit_c,
 }

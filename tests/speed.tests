@@ -5,9 +5,9 @@ import ../mechanism { Alarm, Mechanism }
 import ../profile { Micros, Motor, Positive, Profile }
 import ../simulator { Event, Line, Simulator }
 import ../thermal { Printer, Row, Status }
-import ./plain
-import ./samples { between }
-import ./slips
+import ./support/plain
+import ./support/samples { between }
+import ./support/slips
 
 // Wraps the simulator, whose own latch takes 48 µs, to be as slow between bursts as a profile
 // allows.

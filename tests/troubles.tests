@@ -5,9 +5,9 @@ import ../mechanism { Alarm, Mechanism }
 import ../profile { Micros, Millivolts }
 import ../simulator { Event, Simulator }
 import ../thermal { Outcome, Pause, Printer, Profile, Row, Status }
-import ./plain
-import ./plain_queue { PlainQueue }
-import ./samples { between }
+import ./support/plain
+import ./support/plain_queue { PlainQueue }
+import ./support/samples { between }
 
 // Schedules something to go wrong within the next 200 ms, and to be put right within 20 ms of that.
 fn add_trouble(edit rng: random.Rng, profile: Profile, edit simulator: Simulator) {

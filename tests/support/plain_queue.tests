@@ -1,6 +1,6 @@
 // The README's rules for receipts and feeds, on one list of all the rows. This calls none of the
 // driver's code.
-import ../thermal { Ending, Outcome, Row }
+import ../../thermal { Ending, Outcome, Row }
 
 // A row, and the number of the receipt whose copy it's part of.
 data Line { dots: Row, receipt: Int? = none, is_last: Bool = false, is_feed: Bool = false }

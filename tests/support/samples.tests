@@ -1,7 +1,7 @@
 // Printers and pictures for generated tests.
 import random
-import ../profile { Battery, Head, Motor, Profile }
-import ../row { Row }
+import ../../profile { Battery, Head, Motor, Profile }
+import ../../row { Row }
 import ./plain
 
 pub fn between(edit rng: random.Rng, low: Int, high: Int) -> Int { low + rng.below(high - low + 1) }

@@ -1,8 +1,8 @@
 // Small receipts, and ways to print them and read the paper. A row here has one black dot, and is
 // written as that dot's position.
-import ../mechanism { Alarm, Mechanism }
-import ../simulator { Simulator }
-import ../thermal { Outcome, Printer, Row, Status }
+import ../../mechanism { Alarm, Mechanism }
+import ../../simulator { Simulator }
+import ../../thermal { Outcome, Printer, Row, Status }
 
 const latch_micros = 48
 

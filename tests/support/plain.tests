@@ -1,6 +1,6 @@
 // The README's rules for heating times, a dot at a time. This calls none of the driver's code.
-import ../profile { Head, Profile }
-import ../row { Row }
+import ../../profile { Head, Profile }
+import ../../row { Row }
 
 fn black(row: Row, dot: Int) -> Int {
   if dot < 0 or dot >= 384 { return 0 }
