@@ -8,7 +8,7 @@ import ./profile { Celsius, Micros, Millivolts, Profile }
 import ./row { Row, dots_per_row }
 
 // 384 bits at 8 MHz.
-const latch_micros = 48
+internal const latch_micros = 48
 
 const room_celsius = 25.0
 const head_joules_per_degree = 1.5

@@ -3,6 +3,7 @@ import runtime
 import sim
 import tasks
 import ./tests/support/plain
+import ./tests/support/printing { print }
 import ./tests/support/samples
 import ./thermal { Printer }
 
@@ -67,7 +68,7 @@ test "the driver's times give cold dots their energy, at the simulated head's vo
   simulator.apply(:temperature(celsius))
   for at in 0..=rng.below(min(plain.dot_limit(profile, millivolts), 192)) { spaced.set(2 * at) }
   printer.push(spaced)
-  expect (with Mechanism = edit simulator { printer.print() }) == :finished
+  expect print(edit printer, edit simulator) == :finished
   expect simulator.bursts == 1
 
   // The driver rounds the voltage down to a millivolt, and the time up to a microsecond.

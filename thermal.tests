@@ -2,6 +2,7 @@ import runtime
 import sim
 import tasks
 import ./simulator { Simulator }
+import ./tests/support/printing { intervals_of, print }
 
 with Mechanism = Simulator.new()
 
@@ -24,7 +25,7 @@ test "a lone cold dot's time allows for the terminal's own load" {
   handheld = Profile { battery: profile.Battery { milliohms } }
   var simulator = Simulator.new(handheld), printer = Printer.new(handheld)
   printer.push(first_dots(1))
-  expect (with Mechanism = edit simulator { printer.print() }) == :finished
+  expect print(edit printer, edit simulator) == :finished
   expect simulator.paper[0].heat[0] == micros
 }
 
@@ -63,7 +64,7 @@ test "a row is heated in even batches, coldest first" {
 
 test "an alarm at any moment of a row pauses it, and changes no dot's heat" {
   var calm = Simulator.new(), printer = printer_with([first_dots(70)])
-  expect (with Mechanism = edit calm { printer.print() }) == :finished
+  expect print(edit printer, edit calm) == :finished
 
   alarm = each(Alarm.all)
   for delay in 0..1300 {
@@ -78,7 +79,7 @@ test "an alarm at any moment of a row pauses it, and changes no dot's heat" {
 
     expect not troubled.is_heating and not troubled.is_motor_powered and troubled.paper.is_empty()
     troubled.apply(:clear(alarm))
-    expect (with Mechanism = edit troubled { printer.print() }) == :finished
+    expect print(edit printer, edit troubled) == :finished
     expect troubled.paper.size == 1 and troubled.paper[0].heat == calm.paper[0].heat
   }
 }
@@ -197,7 +198,7 @@ test "abandoning a receipt doesn't end an overheated head's rest" {
 fn status_at(celsius: Int) -> Status {
   var simulator = Simulator.new(), printer = printer_with([first_dots(1)])
   simulator.apply(:temperature(celsius))
-  with Mechanism = edit simulator { printer.print() }
+  print(edit printer, edit simulator)
 }
 
 test status_at {
@@ -225,7 +226,7 @@ test "a printer whose pulses last for years still finishes" {
   simulator.apply(:battery(2))
   simulator.apply(:temperature(0))
   for row in [Row.white(), first_dots(1)] { printer.push(row) }
-  expect (with Mechanism = edit simulator { printer.print() }) == :finished
+  expect print(edit printer, edit simulator) == :finished
   expect simulator.paper[1].heat[0] == 165_969_810_000_000 and simulator.hard_stops == 0
 }
 
@@ -257,17 +258,12 @@ test "a wait that claims to have overrun is a panic" {
   expect stop.kind == "Requires" and stop.file == "thermal.stet"
 }
 
-// The time that the paper took to move past each row but the first.
-fn Simulator.intervals(self) -> List<Int> {
-  List.filled_by(@paper.size - 1, at => @paper[at + 1].fed_at - @paper[at].fed_at)
-}
-
 test "the paper is fast over light rows, and slows down smoothly for a black bar" {
   light = List.filled(60, first_dots(40))
   var printer = printer_with(light + List.filled(10, Row.black()) + light)
   expect printer.print() == :finished and Mechanism.hard_stops == 0
 
-  intervals = Mechanism.intervals()
+  intervals = intervals_of(Mechanism.paper)
   expect intervals[0] == 6250 and intervals.last() == 6250
   expect intervals[30] == 1563 and intervals[100] == 1563
   expect intervals[50..60].is_sorted() and intervals[59..69].all(micros => micros > 4000)
@@ -291,7 +287,8 @@ test "the paper slows down as the head nears its limit, and so stops gently" {
   Mechanism.schedule(100_000, :temperature(67))
   Mechanism.schedule(160_000, :temperature(70))
   expect printer.print() == :paused(:overheated) and Mechanism.hard_stops == 0
-  expect Mechanism.intervals().min() == 1563 and Mechanism.intervals().last() == 6250
+  expect intervals_of(Mechanism.paper).min() == 1563
+    and intervals_of(Mechanism.paper).last() == 6250
 }
 
 test "the paper starts slowly again after the lid was opened at full speed" {
@@ -302,7 +299,7 @@ test "the paper starts slowly again after the lid was opened at full speed" {
   printed = Mechanism.paper.size
   Mechanism.apply(:clear(:lid_open))
   expect printer.print() == :finished and Mechanism.paper.size == 80
-  expect Mechanism.intervals()[printed - 2..printed + 2] == [1563, 6250, 6250, 4491]
+  expect intervals_of(Mechanism.paper)[printed - 2..printed + 2] == [1563, 6250, 6250, 4491]
 }
 
 test "a new printer's first step doesn't come on the heels of the last one's" {
@@ -311,5 +308,5 @@ test "a new printer's first step doesn't come on the heels of the last one's" {
     expect printer.print() == :finished
   }
 
-  expect Mechanism.intervals() == [6250, 6250, 6250]
+  expect intervals_of(Mechanism.paper) == [6250, 6250, 6250]
 }

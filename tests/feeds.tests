@@ -1,9 +1,9 @@
 // The paper feed, and where it goes among receipts and loose rows.
 import ../simulator { Simulator }
 import ../thermal { FeedOutOfRange, Printer, Row }
+import ./support/printing { interrupt, print, print_rows, run_out }
 import ./support/slips {
-  cancelled, dots_on, gap, interrupt, lines, print, print_rows, printed, rows_at, run_out, submit_a,
-  submit_b, white,
+  cancelled, dots_on, gap, lines, printed, rows_at, submit_a, submit_b, white,
 }
 
 test "a feed moves the paper at the next print, just as loose white rows do" {

@@ -1,11 +1,10 @@
 // Rows whose voltage, temperature or warmth changes before they're done.
 import ../mechanism { Mechanism }
 import ../profile { Battery, Head, Micros, Millivolts }
-import ../simulator { Simulator }
+import ../simulator { Simulator, latch_micros }
 import ../thermal { Printer, Profile, Row, Status }
 import ./support/plain
-
-const latch_micros = 48
+import ./support/printing { advance, interrupt, print }
 
 // No dot has a black neighbor.
 fn even_dots(count: Int) -> Row {
@@ -14,23 +13,17 @@ fn even_dots(count: Int) -> Row {
   row
 }
 
-fn print(edit printer: Printer, edit simulator: Simulator) -> Status {
-  with Mechanism = edit simulator { printer.print() }
-}
-
-// Opens the lid after 100 µs of the next row's heat, and closes it a minute later.
-fn interrupt(edit printer: Printer, edit simulator: Simulator) {
-  simulator.schedule(latch_micros + 100, :raise(:lid_open))
-  expect print(edit printer, edit simulator) == :paused(:lid_open)
+// The lid opens when dot 0 of the next row has had 100 µs.
+fn pause_for_a_minute(edit printer: Printer, edit simulator: Simulator, dots: Int = 1) {
+  interrupt(edit printer, edit simulator, :lid_open, dots)
   expect simulator.under_head[0] == 100
   simulator.idle(60_000_000)
-  simulator.apply(:clear(:lid_open))
 }
 
 test "a dot whose full time doesn't change gets exactly the rest of it" {
   var simulator = Simulator.new(), printer = Printer.new()
   printer.push(even_dots(1))
-  interrupt(edit printer, edit simulator)
+  pause_for_a_minute(edit printer, edit simulator)
   expect print(edit printer, edit simulator) == :finished
   expect simulator.paper[0].heat[0] == 100 + 379
 }
@@ -54,7 +47,7 @@ test "a dot that's resumed on a colder head gets the rest of a cold head's time"
   var simulator = Simulator.new(), printer = Printer.new()
   printer.push(even_dots(1))
   simulator.apply(:temperature(65))
-  interrupt(edit printer, edit simulator)
+  pause_for_a_minute(edit printer, edit simulator)
   simulator.apply(:temperature(10))
   expect print(edit printer, edit simulator) == :finished
   expect simulator.paper[0].heat[0] == 100 + 359
@@ -64,7 +57,7 @@ test "a batch that's resumed on a weaker battery gets the rest of a smaller batc
   var simulator = Simulator.new(), printer = Printer.new()
   printer.push(even_dots(10))
   simulator.apply(:battery(8400))
-  interrupt(edit printer, edit simulator)
+  pause_for_a_minute(edit printer, edit simulator, dots: 10)
   simulator.apply(:battery(6300))
   expect print(edit printer, edit simulator) == :finished
   expect simulator.bursts == 3
@@ -74,9 +67,9 @@ test "a batch that's resumed on a weaker battery gets the rest of a smaller batc
 test "a resumed dot isn't shortened for a row above that has gone cold" {
   var simulator = Simulator.new(), printer = Printer.new()
   for _ in 0..2 { printer.push(even_dots(1)) }
-  expect (with Mechanism = edit simulator { printer.advance() }) == :printing
+  expect advance(edit printer, edit simulator) == :printing
   expect simulator.clock == 6250
-  interrupt(edit printer, edit simulator)
+  pause_for_a_minute(edit printer, edit simulator)
   expect print(edit printer, edit simulator) == :finished
   expect simulator.paper[1].heat[0] == 100 + 366
 }
@@ -84,14 +77,14 @@ test "a resumed dot isn't shortened for a row above that has gone cold" {
 test "a resumed row's heat still fades from when it first began" {
   var simulator = Simulator.new(), printer = Printer.new()
   for _ in 0..2 { printer.push(even_dots(1)) }
-  interrupt(edit printer, edit simulator)
+  pause_for_a_minute(edit printer, edit simulator)
   expect print(edit printer, edit simulator) == :finished and simulator.paper[1].heat[0] == 479
 }
 
 test "a burst that gives no heat adds no rounding" {
   var simulator = Simulator.new(), printer = Printer.new()
   printer.push(even_dots(1))
-  interrupt(edit printer, edit simulator)
+  pause_for_a_minute(edit printer, edit simulator)
   simulator.apply(:battery(8400))
   simulator.schedule(1, :battery(7400))
   Mechanism.wait.answer_next(:woken(0))
@@ -108,7 +101,7 @@ test "the longest pulse that any profile gives can be resumed at another tempera
   var simulator = Simulator.new(slowest), printer = Printer.new(slowest)
   printer.push(even_dots(1))
   simulator.apply(:battery(2))
-  interrupt(edit printer, edit simulator)
+  pause_for_a_minute(edit printer, edit simulator)
   simulator.apply(:temperature(-40))
   expect print(edit printer, edit simulator) == :finished
 

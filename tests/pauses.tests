@@ -1,9 +1,9 @@
 // Troubles that come together, during a pause, or just as the paper is stopped.
 import ../simulator { Simulator }
 import ../thermal { Printer }
+import ./support/printing { print, print_rows }
 import ./support/slips {
-  cancelled, dots_on, gap, lines, print, print_rows, printed, rows_at, submit_a, submit_b, submit_c,
-  white,
+  cancelled, dots_on, gap, lines, printed, rows_at, submit_a, submit_b, submit_c, white,
 }
 
 test "paper that runs out as the battery dies still spoils the copy" {

@@ -2,9 +2,9 @@
 import ../mechanism { Mechanism }
 import ../simulator { Simulator }
 import ../thermal { EmptyReceipt, Outcome, Printer }
+import ./support/printing { interrupt, print, print_rows, run_out }
 import ./support/slips {
-  cancelled, dots_on, gap, interrupt, lines, print, print_rows, printed, rows_at, run_out, submit_a,
-  submit_b, submit_c,
+  cancelled, dots_on, gap, lines, printed, rows_at, submit_a, submit_b, submit_c,
 }
 
 with Mechanism = Simulator.new()

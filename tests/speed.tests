@@ -3,21 +3,21 @@
 import random
 import ../mechanism { Alarm, Mechanism }
 import ../profile { Micros, Motor, Positive, Profile }
-import ../simulator { Event, Line, Simulator }
+import ../simulator { Event, Simulator, latch_micros }
 import ../thermal { Printer, Row, Status }
 import ./support/plain
+import ./support/printing { advance, intervals_of, print, print_rows }
 import ./support/samples { between }
 import ./support/slips
 
-// Wraps the simulator, whose own latch takes 48 µs, to be as slow between bursts as a profile
-// allows.
+// Wraps the simulator, to be as slow between bursts as a profile allows.
 type SlowBoard { gap_micros: u16 }
 
 SlowBoard is Mechanism {
   forward now, battery, temperature, alarm, heaters_on, heaters_off, wait, step, release_motor
 
   fn latch(self, dots: Row) {
-    _ = Mechanism.wait(Int(@gap_micros) - 48)
+    _ = Mechanism.wait(Int(@gap_micros) - latch_micros)
     Mechanism.latch(dots)
   }
 }
@@ -128,9 +128,8 @@ test "a timer that wakes early, or a step that's a little late, doesn't upset th
 
   periods = periods_of(Motor {})
   var reachable = periods[0]
-  for at in 1..40 {
-    gear = min(min(at - 1, 39 - at), 16)
-    interval = simulator.paper[at].fed_at - simulator.paper[at - 1].fed_at
+  for at, interval in intervals_of(simulator.paper[..40]) {
+    gear = min(min(at, 38 - at), 16)
     expect interval == max(periods[gear], reachable) + board.step_micros
 
     // The driver can't tell when in a call of `step` the motor moved, so it allows for all of it.
@@ -152,10 +151,6 @@ test "one late step doesn't stall the motor at the next" {
   expect simulator.paper.size == 60
 }
 
-fn intervals_of(paper: [Line]) -> List<Int> {
-  List.filled_by(paper.size - 1, at => paper[at + 1].fed_at - paper[at].fed_at)
-}
-
 // Checks each run of steps against the ramp, with a microsecond off its first interval for
 // rounding.
 fn check_every_run(motor: Motor, intervals: [Int]) {
@@ -173,7 +168,7 @@ test "after one late step, a long ramp takes all of its rows to regain its speed
   profile = Profile { motor: Motor { ramp_rows: 400 } }
   var simulator = Simulator.new(profile), printer = Printer.new(profile)
   for _ in 0..5 { printer.feed(800) }
-  slips.print_rows(edit printer, edit simulator, 1100)
+  print_rows(edit printer, edit simulator, 1100)
   with Mechanism = edit simulator {
     late = RestlessBoard { longest_wait: 10_000, step_micros: 5000 }
     expect (with Mechanism = late { printer.advance() }) == :printing
@@ -244,9 +239,8 @@ test "however late the board is, the motor doesn't stall, and then regains its s
     expect printer.print() == :finished
   }
 
-  fastest = rows.size + ramp_rows + 1
-  interval = simulator.paper[fastest].fed_at - simulator.paper[fastest - 1].fed_at
-  expect interval == periods_of(profile.motor)[ramp_rows]
+  shortest = intervals_of(simulator.paper)[rows.size + ramp_rows]
+  expect shortest == periods_of(profile.motor)[ramp_rows]
 }
 
 test "no run of steps outpaces a ramp of any length, whichever steps are late" (seed: u64) {
@@ -273,18 +267,14 @@ test "no run of steps outpaces a ramp of any length, whichever steps are late" (
 test "after a pause between rows at full speed, the paper starts from its lowest speed" {
   var simulator = Simulator.new(), printer = Printer.new()
   for _ in 0..80 { printer.push(Row.white()) }
-  for _ in 0..30 {
-    expect (with Mechanism = edit simulator { printer.advance() }) == :printing
-  }
+  print_rows(edit printer, edit simulator, 30)
 
   simulator.apply(:raise(:paper_missing))
-  expect (with Mechanism = edit simulator { printer.print() }) == :paused(:paper_missing)
+  expect print(edit printer, edit simulator) == :paused(:paper_missing)
 
   simulator.apply(:clear(:paper_missing))
-  expect (with Mechanism = edit simulator { printer.print() }) == :finished
-  intervals =
-    List.filled_by(4, at => simulator.paper[29 + at].fed_at - simulator.paper[28 + at].fed_at)
-  expect intervals == [1563, 6250, 6250, 4491]
+  expect print(edit printer, edit simulator) == :finished
+  expect intervals_of(simulator.paper)[28..32] == [1563, 6250, 6250, 4491]
 }
 
 test "receipts are heated and paced just as their rows would be if loose" (seed: u64) {
@@ -308,8 +298,8 @@ test "receipts are heated and paced just as their rows would be if loose" (seed:
   var expected = Simulator.new(profile), simulator = Simulator.new(profile)
   expected.apply(:battery(millivolts))
   simulator.apply(:battery(millivolts))
-  expect (with Mechanism = edit expected { loose.print() }) == :finished
-  expect (with Mechanism = edit simulator { mixed.print() }) == :finished
+  expect print(edit loose, edit expected) == :finished
+  expect print(edit mixed, edit simulator) == :finished
   expect simulator.paper == expected.paper
 }
 
@@ -321,7 +311,7 @@ test "a feed between two receipts is paced just as loose white rows there would 
   var loose = Printer.new(profile), expected = Simulator.new(profile)
   for row in first + List.filled(feed_rows, Row.white()) + second { loose.push(row) }
   expected.apply(:battery(millivolts))
-  expect (with Mechanism = edit expected { loose.print() }) == :finished
+  expect print(edit loose, edit expected) == :finished
 
   var printer = Printer.new(profile), simulator = Simulator.new(profile)
   _ = (printer.submit(first), printer.submit(second))
@@ -344,7 +334,7 @@ test "whenever the feed key is pressed, the paper doesn't stall or brake hard" (
   simulator.apply(:battery(u16(6300 + rng.below(2100))))
   for part in samples.picture(edit rng, 120).chunks(each(1, 15)) { _ = printer.submit(part) }
   var total = 120
-  while (with Mechanism = edit simulator { printer.advance() }) == :printing {
+  while advance(edit printer, edit simulator) == :printing {
     if rng.below(20) == 0 {
       rows = between(edit rng, 1, 10)
       printer.feed(rows)

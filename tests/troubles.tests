@@ -7,6 +7,7 @@ import ../simulator { Event, Simulator }
 import ../thermal { Outcome, Pause, Printer, Profile, Row, Status }
 import ./support/plain
 import ./support/plain_queue { PlainQueue }
+import ./support/printing { print }
 import ./support/samples { between }
 
 // Schedules something to go wrong within the next 200 ms, and to be put right within 20 ms of that.
@@ -454,7 +455,7 @@ test "an overheated head rests until it has cooled, whatever else happens meanwh
     for alarm in Alarm.all { simulator.apply(:clear(alarm)) }
     simulator.apply(:battery(charged))
     simulator.apply(:temperature(between(edit rng, cool + 1, hot)))
-    expect (with Mechanism = edit simulator { printer.print() }) == :paused(:overheated)
+    expect print(edit printer, edit simulator) == :paused(:overheated)
   }
 
   expect simulator.bursts == bursts and simulator.paper.size == 1
@@ -468,7 +469,7 @@ test "with nothing wrong, the paper never brakes hard" (seed: u64) {
   simulator.apply(:battery(u16(6300 + rng.below(2100))))
   simulator.apply(:temperature(rng.below(100) - 35))
   for row in samples.picture(edit rng, 120) { printer.push(row) }
-  expect (with Mechanism = edit simulator { printer.print() }) == :finished
+  expect print(edit printer, edit simulator) == :finished
   expect simulator.hard_stops == 0
 }
 

@@ -2,6 +2,7 @@
 import random
 import ../../profile { Battery, Head, Motor, Profile }
 import ../../row { Row }
+import ../../simulator { latch_micros }
 import ./plain
 
 pub fn between(edit rng: random.Rng, low: Int, high: Int) -> Int { low + rng.below(high - low + 1) }
@@ -22,7 +23,7 @@ pub fn random_profile(edit rng: random.Rng) -> Profile {
       microjoules: between(edit rng, 50, 300),
       percent_per_level: between(edit rng, 0, 14),
       fade_micros: between(edit rng, 500, 8000),
-      burst_gap_micros: u16(between(edit rng, 48, 400)),
+      burst_gap_micros: u16(between(edit rng, latch_micros, 400)),
       pause_celsius: resume_celsius + between(edit rng, 1, 20),
       resume_celsius,
     },

@@ -1,10 +1,8 @@
-// Small receipts, and ways to print them and read the paper. A row here has one black dot, and is
-// written as that dot's position.
+// Small receipts, and the paper and outcomes to expect of them. A row here has one black dot, and
+// is written as that dot's position.
 import ../../mechanism { Alarm, Mechanism }
 import ../../simulator { Simulator }
 import ../../thermal { Outcome, Printer, Row, Status }
-
-const latch_micros = 48
 
 pub fn rows_at(dots: [Int]) -> List<Row> {
   dots.map(dot => {
@@ -36,29 +34,3 @@ pub fn lines(dots: [Int]) -> List<List<Int>> { dots.map(dot => List.filled(1, do
 pub fn white(rows: Size) -> List<List<Int>> { List.filled(rows, List<Int>()) }
 
 pub fn gap() -> List<List<Int>> { white(24) }
-
-pub fn print(edit printer: Printer, edit simulator: Simulator) -> Status {
-  with Mechanism = edit simulator { printer.print() }
-}
-
-// Prints some rows, and stops before the next begins.
-pub fn print_rows(edit printer: Printer, edit simulator: Simulator, rows: Int) {
-  for _ in 0..rows {
-    expect (with Mechanism = edit simulator { printer.advance() }) == :printing
-  }
-}
-
-// Pauses for an alarm after 100 µs of the next row's heat, and then clears it.
-pub fn interrupt(edit printer: Printer, edit simulator: Simulator, alarm: Alarm) {
-  simulator.schedule(latch_micros + 100, :raise(alarm))
-  expect print(edit printer, edit simulator) is :paused(reason) and reason.name == alarm.name
-  expect simulator.under_head.sum() == 100
-  simulator.apply(:clear(alarm))
-}
-
-// Pauses for missing paper before the next row begins, and then puts in a new roll.
-pub fn run_out(edit printer: Printer, edit simulator: Simulator) {
-  simulator.apply(:raise(:paper_missing))
-  expect print(edit printer, edit simulator) == :paused(:paper_missing)
-  simulator.apply(:clear(:paper_missing))
-}
