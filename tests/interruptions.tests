@@ -2,7 +2,7 @@
 import ../mechanism { Mechanism }
 import ../profile { Battery, Head, Micros, Millivolts }
 import ../simulator { Simulator, latch_micros }
-import ../thermal { Printer, Profile, Row, Status }
+import ../thermal { Printer, Profile, Row }
 import ./support/plain
 import ./support/printing { advance, interrupt, print }
 

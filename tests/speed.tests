@@ -2,54 +2,14 @@
 // than the simulator.
 import random
 import ../mechanism { Alarm, Mechanism }
-import ../profile { Micros, Motor, Positive, Profile }
-import ../simulator { Event, Simulator, latch_micros }
-import ../thermal { Printer, Row, Status }
-import ./support/plain
+import ../profile { Motor, Positive }
+import ../simulator { Event, Simulator }
+import ../thermal { Printer, Profile, Row }
+import ./support/boards { CoarseBoard, DistractedBoard, RestlessBoard, SlowBoard, print_with_tick }
+import ./support/plain_speed { allowances, check_every_run, is_safe, period_after, periods_of }
 import ./support/printing { advance, intervals_of, print, print_rows }
 import ./support/samples { between }
 import ./support/slips
-
-// Wraps the simulator, to be as slow between bursts as a profile allows.
-type SlowBoard { gap_micros: u16 }
-
-SlowBoard is Mechanism {
-  forward now, battery, temperature, alarm, heaters_on, heaters_off, wait, step, release_motor
-
-  fn latch(self, dots: Row) {
-    _ = Mechanism.wait(Int(@gap_micros) - latch_micros)
-    Mechanism.latch(dots)
-  }
-}
-
-// The time between steps in each gear: the shortest that isn't faster than a steady acceleration.
-fn periods_of(motor: Motor) -> List<Int> {
-  List.filled_by(motor.ramp_rows + 1, gear => {
-    squares = motor.start_speed.pow(2) * (motor.ramp_rows - gear) + motor.top_speed.pow(2) * gear
-    var period = 1_000_000 / motor.top_speed
-    while period * period * squares < 1_000_000_000_000 * motor.ramp_rows { period += 1 }
-    period
-  })
-}
-
-// The time to allow for each row: a cold pulse and a gap for each full batch, and seven more gaps
-// for the changes of level.
-fn allowances(profile: Profile, rows: [Row], millivolts: Int, celsius: Int) -> List<Int> {
-  limit = plain.dot_limit(profile, millivolts)
-  pulse = plain.cold_pulse(profile, millivolts, celsius, limit)
-  gap = Int(profile.head.burst_gap_micros)
-  rows.map(row => {
-    batches = row.count().ceil_div(limit)
-    if batches == 0 { 0 } else { batches * pulse + (batches + 7) * gap }
-  })
-}
-
-// Whether the motor could slow down from this gear, by one in each row, with no row late and before
-// the rows run out.
-fn is_safe(gear: Int, periods: [Int], ahead: [Int]) -> Bool {
-  if gear == 0 { return true }
-  ahead.size > gear and ahead[0] <= periods[gear] and is_safe(gear - 1, periods, ahead[1..])
-}
 
 test "each row goes as fast as the motor and the work ahead allow, and no faster" (seed: u64) {
   var rng = random.new(seed)
@@ -93,31 +53,6 @@ test "each row goes as fast as the motor and the work ahead allow, and no faster
   expect simulator.paper.size == rows.size and simulator.hard_stops == 0
 }
 
-// Wraps the simulator with a timer that wakes early for no reason, and a step that's slow to begin.
-type RestlessBoard { longest_wait: Micros, step_micros: Micros }
-
-RestlessBoard is Mechanism {
-  forward now, battery, temperature, alarm, latch, heaters_on, heaters_off, release_motor
-
-  fn wait(self, micros: Micros) -> Mechanism.wait {
-    waited = Mechanism.wait(min(micros, @longest_wait))
-    if waited is :elapsed and micros > @longest_wait { :woken(@longest_wait) } else { waited }
-  }
-
-  fn step(self) -> Mechanism.step {
-    _ = Mechanism.wait(@step_micros)
-    Mechanism.step()
-  }
-}
-
-// The shortest period that the default motor can go on to from this one, found by trying each.
-fn period_after(last: Int) -> Int {
-  speed_squared = (1e6 / F64(last)).powi(2) + (640.0 * 640.0 - 160.0 * 160.0) / 16.0
-  var period = 1
-  while (1e6 / F64(period)).powi(2) > speed_squared { period += 1 }
-  period
-}
-
 test "a timer that wakes early, or a step that's a little late, doesn't upset the ramp" {
   board = RestlessBoard { longest_wait: each(700, 10_000), step_micros: each(0, 5) }
   var simulator = Simulator.new(), printer = Printer.new()
@@ -151,19 +86,6 @@ test "one late step doesn't stall the motor at the next" {
   expect simulator.paper.size == 60
 }
 
-// Checks each run of steps against the ramp, with a microsecond off its first interval for
-// rounding.
-fn check_every_run(motor: Motor, intervals: [Int]) {
-  gain = F64(motor.top_speed.pow(2) - motor.start_speed.pow(2)) / F64(motor.ramp_rows)
-  squares = intervals.map(micros => (1e6 / F64(micros)).powi(2))
-  for first, micros in intervals {
-    from = max(1e6 / F64(micros - 1), F64(motor.start_speed)).powi(2)
-    for rows, square in squares[first..] {
-      expect square <= (from + F64(rows) * gain) * (1.0 + 1e-12)
-    }
-  }
-}
-
 test "after one late step, a long ramp takes all of its rows to regain its speed" {
   profile = Profile { motor: Motor { ramp_rows: 400 } }
   var simulator = Simulator.new(profile), printer = Printer.new(profile)
@@ -179,47 +101,6 @@ test "after one late step, a long ramp takes all of its rows to regain its speed
   intervals = intervals_of(simulator.paper[1100..1600])
   expect intervals.find(1563) is some(at) and 400 <= at + 1 <= 450
   check_every_run(profile.motor, intervals)
-}
-
-// Wraps the simulator with a processor that's now and then called away, though never in a burst.
-type DistractedBoard { rng: random.Rng, longest_delay: Micros, is_heating: Bool = false }
-
-fn DistractedBoard.dawdle(edit self) {
-  if not @is_heating and @rng.below(16) == 0 { _ = Mechanism.wait(@rng.below(@longest_delay + 1)) }
-}
-
-DistractedBoard is Mechanism {
-  forward now, battery, temperature, latch, release_motor
-
-  fn alarm(edit self) -> Alarm? {
-    @dawdle()
-    Mechanism.alarm()
-  }
-
-  fn heaters_on(edit self) {
-    Mechanism.heaters_on()
-    @is_heating = true
-  }
-
-  fn heaters_off(edit self) {
-    Mechanism.heaters_off()
-    @is_heating = false
-  }
-
-  fn wait(edit self, micros: Micros) -> Mechanism.wait {
-    @dawdle()
-    Mechanism.wait(micros)
-  }
-
-  fn step(edit self) -> Mechanism.step {
-    @dawdle()
-
-    // No driver can know of an alarm that comes while the board is putting off its step.
-    if Mechanism.alarm() is not none { return :faulted }
-    stepped = Mechanism.step()
-    @dawdle()
-    stepped
-  }
 }
 
 test "however late the board is, the motor doesn't stall, and then regains its speed" (seed: u64) {
@@ -359,21 +240,6 @@ test "a copy that's spoiled or cancelled at full speed doesn't stall the motor" 
 
   // A gap is long enough to slow down in. Black rows that suddenly come next aren't.
   expect simulator.paper.size == total and (simulator.hard_stops > 0) == (number == 2)
-}
-
-// Wraps a board with a clock that counts whole ticks.
-type CoarseBoard { tick: Micros }
-
-CoarseBoard is Mechanism {
-  forward battery, temperature, alarm, latch, heaters_on, heaters_off, wait, step, release_motor
-
-  fn now(self) -> Micros { Mechanism.now() / @tick * @tick }
-}
-
-fn print_with_tick(edit printer: Printer, edit simulator: Simulator, tick: Micros) -> Status {
-  with Mechanism = edit simulator {
-    with Mechanism = CoarseBoard { tick } { printer.print() }
-  }
 }
 
 test "a coarse clock doesn't stall the motor" {

@@ -1,8 +1,7 @@
 // Small receipts, and the paper and outcomes to expect of them. A row here has one black dot, and
 // is written as that dot's position.
-import ../../mechanism { Alarm, Mechanism }
 import ../../simulator { Simulator }
-import ../../thermal { Outcome, Printer, Row, Status }
+import ../../thermal { Outcome, Printer, Row }
 
 pub fn rows_at(dots: [Int]) -> List<Row> {
   dots.map(dot => {
