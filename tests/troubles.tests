@@ -2,41 +2,14 @@
 // The simulator itself panics on a brownout, a stall, or heat during an alarm.
 import random
 import ../mechanism { Alarm }
-import ../simulator { Event, Simulator }
-import ../thermal { Outcome, Pause, Printer, Profile, Row }
+import ../simulator { Simulator }
+import ../thermal { Printer, Profile, Row }
 import ./support/model { Model }
 import ./support/plain
-import ./support/plain_queue { PlainQueue }
 import ./support/printing { print }
 import ./support/samples { between }
-
-// Schedules something to go wrong within the next 200 ms, and to be put right within 20 ms of that.
-fn add_trouble(edit rng: random.Rng, profile: Profile, edit simulator: Simulator) {
-  alarm = Alarm.all[rng.below(3)]
-  (trouble, cure): (Event, Event) = match rng.below(5) {
-    0 => {
-      weak = u16(samples.flat_millivolts(profile) + between(edit rng, -120, 400))
-      (:battery(weak), :battery(samples.charged(edit rng, profile)))
-    }
-    1 => {
-      extreme = between(edit rng, -60, profile.head.pause_celsius + 20)
-      (:temperature(extreme), :temperature(rng.below(profile.head.resume_celsius)))
-    }
-    2 => (:jam, :clear(:motor_fault))
-    else => (:raise(alarm), :clear(alarm))
-  }
-
-  delay = rng.below(200_000)
-  simulator.schedule(delay, trouble)
-  simulator.schedule(delay + rng.below([100, 20_000][rng.below(2)]), cure)
-}
-
-// What the application does about a pause.
-fn wait_out(reason: Pause, edit rng: random.Rng, edit simulator: Simulator) {
-  expect simulator.clock < 60_000_000
-  simulator.idle(rng.below(5000))
-  if reason is :motor_fault { simulator.apply(:clear(:motor_fault)) }
-}
+import ./support/till { Till }
+import ./support/troubles { add_trouble, wait_out }
 
 test "every dot gets its time exactly, whenever its row is pushed and whatever goes wrong" (
   seed: u64,
@@ -121,86 +94,6 @@ test "whenever a receipt is abandoned, each line of the paper is one row with it
   }
 
   for at, line in simulator.paper { expect line.heat[..] == model.heat[at] }
-}
-
-// An application that does whatever it likes with its receipts, beside the plain rules for them.
-type Till {
-  printer: Printer,
-  simulator: Simulator,
-  model: Model,
-  queue: PlainQueue = PlainQueue.new(),
-  // Each receipt's heading and rows.
-  submitted: List<(List<Row>, List<Row>)> = [],
-  collected: List<Outcome> = [],
-}
-
-fn Till.act(edit self, edit rng: random.Rng) {
-  match rng.below(16) {
-    0 | 1 | 2 => {
-      (heading, rows) = (sparse_rows(edit rng, 2), sparse_rows(edit rng, 5))
-      if rows.is_empty() {
-        expect @printer.submit(rows, heading) fails _
-      } else {
-        expect @printer.submit(rows, heading) == @queue.submit(rows, heading)
-        @submitted.push((heading, rows))
-      }
-    }
-    3 => for row in sparse_rows(edit rng, 2) {
-      @printer.push(row)
-      @queue.push(row)
-    }
-    4 => {
-      // The oldest receipts that haven't ended are the likeliest to be under way.
-      number = [@queue.outcomes.size + rng.below(3), rng.below(@submitted.size + 2)][rng.below(2)]
-      expect @printer.cancel(number) == @queue.cancel(number)
-    }
-    5 | 6 => expect @printer.spoil() == @queue.spoil()
-    7 => if rng.below(4) == 0 {
-      @printer.abandon()
-      @queue.abandon()
-    }
-    8 | 9 | 10 | 11 => {
-      alarm = [Alarm.paper_missing, Alarm.lid_open][rng.below(2)]
-      @simulator.schedule([0, 20, 150, 1500][rng.below(4)], :raise(alarm))
-      @simulator.schedule(2000, :clear(alarm))
-      @advance(edit rng)
-    }
-    else => for _ in 0..[1, 2, 24, 25][rng.below(4)] { @advance(edit rng) }
-  }
-
-  expect @printer.rows_left() + @simulator.paper.size == @queue.rows().size
-  if rng.below(2) == 0 { @collect() }
-}
-
-fn Till.press_feed_key(edit self, edit rng: random.Rng) {
-  rows = [0, 1, 1, 2, 5, 801][rng.below(6)]
-  if @queue.feed(rows) { @printer.feed(rows) } else { expect @printer.feed(rows) fails _ }
-}
-
-fn sparse_rows(edit rng: random.Rng, most: Int) -> List<Row> {
-  List.filled_by(rng.below(most + 1), _ => samples.noise(edit rng, [0, 2, 2, 30][rng.below(4)]))
-}
-
-fn Till.advance(edit self, edit rng: random.Rng) {
-  ended = @queue.outcomes.size
-  status = @model.check_row(edit @printer, edit @simulator, @queue.rows())
-  @queue.follow(@model.began.size, @simulator.paper.size)
-  if status is :paused(:paper_missing) { _ = @queue.spoil() }
-  if status is :paused(reason) { wait_out(reason, edit rng, edit @simulator) }
-
-  // Whatever the plain rules say, a receipt that has just been printed is the end of the paper.
-  if @queue.outcomes.get(ended) is some(outcome) and outcome.ending is :printed {
-    (heading, rows) = @submitted[outcome.number - 1]
-    whole = if outcome.spoiled_copies > 0 { heading + rows } else { rows }
-    for at, line in @simulator.paper[@simulator.paper.size - whole.size..] {
-      expect every dot in 0..384 { (line.heat[dot] > 0) == whole[at].has(dot) }
-    }
-  }
-}
-
-fn Till.collect(edit self) {
-  @collected += @printer.collect_outcomes()
-  expect @collected == @queue.outcomes
 }
 
 test "each receipt ends once, and each row has its exact times, whatever is spoiled or cancelled" (
