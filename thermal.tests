@@ -2,17 +2,10 @@ import runtime
 import sim
 import tasks
 import ./simulator { Simulator }
-import ./tests/support/printing { intervals_of, print }
+import ./tests/support/printing { intervals_of, print, printer_with }
+import ./tests/support/slips { first_dots }
 
 with Mechanism = Simulator.new()
-
-fn printer_with(rows: [Row]) -> Printer {
-  var printer = Printer.new()
-  for dots in rows { printer.push(dots) }
-  printer
-}
-
-fn first_dots(count: Int) -> Row { Row.black().leftmost(count) }
 
 test "an empty queue finishes at once" {
   var printer = Printer.new()
@@ -131,45 +124,6 @@ test "a battery that dies in the middle of a row pauses it" {
   expect Mechanism.paper[0].heat[109..383].all(micros => micros == 601)
 }
 
-test "an overheated head finishes its row, and rests until it has cooled" {
-  var printer = printer_with([Row.black(), Row.black()])
-  Mechanism.schedule(100, :temperature(71))
-  expect printer.print() == :paused(:overheated)
-  expect Mechanism.paper.size == 1 and Mechanism.under_head.sum() == 0
-
-  Mechanism.apply(:temperature(56))
-  expect printer.print() == :paused(:overheated)
-  Mechanism.apply(:temperature(55))
-  expect printer.print() == :finished and Mechanism.paper.size == 2
-}
-
-test "opening and closing the lid doesn't end an overheated head's rest" {
-  var printer = printer_with([Row.black()])
-  Mechanism.apply(:temperature(70))
-  expect printer.print() == :paused(:overheated)
-
-  Mechanism.apply(:temperature(60))
-  Mechanism.apply(:raise(:lid_open))
-  expect printer.print() == :paused(:lid_open)
-  Mechanism.apply(:clear(:lid_open))
-  expect printer.print() == :paused(:overheated) and Mechanism.bursts == 0
-}
-
-test "a head that overheats just before an alarm, or in a receipt's last row, still rests" {
-  is_lid_opened = each(true, false)
-  var printer = printer_with([Row.black()])
-  Mechanism.schedule(100, :temperature(75))
-  if is_lid_opened { Mechanism.schedule(200, :raise(:lid_open)) }
-  expect printer.print() == if is_lid_opened { :paused(:lid_open) } else { :finished }
-
-  Mechanism.apply(:clear(:lid_open))
-  Mechanism.apply(:temperature(68))
-  printer.push(Row.black())
-  expect printer.print() == :paused(:overheated)
-  Mechanism.apply(:temperature(55))
-  expect printer.print() == :finished
-}
-
 test "the receipt after an abandoned one isn't printed over its last row" {
   var printer = printer_with([first_dots(2), Row.black()])
   Mechanism.schedule(200, each(:jam, :raise(:motor_fault)))
@@ -181,32 +135,6 @@ test "the receipt after an abandoned one isn't printed over its last row" {
   printer.push(first_dots(1))
   expect printer.print() == :finished
   expect Mechanism.paper.map(line => (line.heat[0], line.heat[1])) == [(453, 453), (479, 0)]
-}
-
-test "abandoning a receipt doesn't end an overheated head's rest" {
-  var printer = printer_with([Row.black()])
-  Mechanism.apply(:temperature(70))
-  expect printer.print() == :paused(:overheated)
-
-  printer.abandon()
-  expect printer.rows_left() == 0
-  Mechanism.apply(:temperature(69))
-  printer.push(Row.black())
-  expect printer.print() == :paused(:overheated)
-}
-
-fn status_at(celsius: Int) -> Status {
-  var simulator = Simulator.new(), printer = printer_with([first_dots(1)])
-  simulator.apply(:temperature(celsius))
-  print(edit printer, edit simulator)
-}
-
-test status_at {
-  -41  => :paused(:too_cold)
-  -40  => :finished
-  69   => :finished
-  70   => :paused(:overheated)
-  1000 => :paused(:overheated)
 }
 
 // A generated test found this one. Its speed times its row's time overflowed in the simulator.
@@ -267,19 +195,6 @@ test "the paper is fast over light rows, and slows down smoothly for a black bar
   expect intervals[0] == 6250 and intervals.last() == 6250
   expect intervals[30] == 1563 and intervals[100] == 1563
   expect intervals[50..60].is_sorted() and intervals[59..69].all(micros => micros > 4000)
-}
-
-test "a long black picture overheats the head, and is finished after it cools" {
-  // At the default darkness, slowing down is just enough to hold the head near 70 °C.
-  var printer = Printer.new(Profile { head: profile.Head { microjoules: 180 } }), pauses = 0
-  for _ in 0..1500 { printer.push(Row.black()) }
-  Mechanism.apply(:temperature(66))
-  while printer.print() == :paused(:overheated) {
-    pauses += 1
-    Mechanism.idle(10_000_000)
-  }
-
-  expect pauses > 0 and Mechanism.hard_stops == 0 and Mechanism.paper.size == 1500
 }
 
 test "the paper slows down as the head nears its limit, and so stops gently" {

@@ -5,13 +5,7 @@ import ../simulator { Simulator, latch_micros }
 import ../thermal { Printer, Profile, Row }
 import ./support/plain
 import ./support/printing { advance, interrupt, print }
-
-// No dot has a black neighbor.
-fn even_dots(count: Int) -> Row {
-  var row = Row.white()
-  for at in 0..count { row.set(2 * at) }
-  row
-}
+import ./support/slips { even_dots }
 
 // The lid opens when dot 0 of the next row has had 100 µs.
 fn pause_for_a_minute(edit printer: Printer, edit simulator: Simulator, dots: Int = 1) {

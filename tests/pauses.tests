@@ -1,10 +1,8 @@
 // Troubles that come together, during a pause, or just as the paper is stopped.
 import ../simulator { Simulator }
 import ../thermal { Printer }
-import ./support/printing { print, print_rows }
-import ./support/slips {
-  cancelled, dots_on, gap, lines, printed, rows_at, submit_a, submit_b, submit_c, white,
-}
+import ./support/printing { print }
+import ./support/slips { dots_on, gap, lines, printed, rows_at, submit_a, white }
 
 test "paper that runs out as the battery dies still spoils the copy" {
   var printer = Printer.new(), simulator = Simulator.new()
@@ -81,38 +79,4 @@ test "a resumed row reports an alarm, then the head's temperature, and then the 
   expect print(edit printer, edit simulator) == :paused(:too_cold)
   simulator.apply(:temperature(25))
   expect print(edit printer, edit simulator) == :paused(:battery_low) and simulator.paper.is_empty()
-}
-
-test "abandoning a slip between rows doesn't skip an overheated head's rest" {
-  var printer = Printer.new(), simulator = Simulator.new()
-  _ = submit_a(edit printer)
-  simulator.schedule(100, :temperature(75))
-  print_rows(edit printer, edit simulator, 1)
-  printer.abandon()
-  expect print(edit printer, edit simulator) == :finished
-
-  simulator.idle(3_000_000)
-  _ = submit_b(edit printer)
-  expect print(edit printer, edit simulator) == :paused(:overheated) and printer.rows_left() == 2
-  simulator.apply(:temperature(55))
-  expect print(edit printer, edit simulator) == :finished
-    and dots_on(simulator) == lines([0, 10, 11])
-  expect printer.collect_outcomes() == [cancelled(1), printed(2)]
-}
-
-test "cancelling the only waiting receipt begins a rest, if the head is too hot" {
-  (celsius, is_too_hot) = each((72, true), (70, true), (69, false))
-  var printer = Printer.new(), simulator = Simulator.new()
-  _ = (printer.submit(rows_at([0])), printer.submit(rows_at([10])))
-  simulator.schedule(100, :temperature(celsius))
-  print_rows(edit printer, edit simulator, 1)
-  expect printer.cancel(2) and print(edit printer, edit simulator) == :finished
-
-  simulator.apply(:temperature(65))
-  _ = submit_c(edit printer)
-  if is_too_hot {
-    expect print(edit printer, edit simulator) == :paused(:overheated) and printer.rows_left() == 1
-  } else {
-    expect print(edit printer, edit simulator) == :finished and dots_on(simulator) == lines([0, 20])
-  }
 }

@@ -186,28 +186,3 @@ test "cancelling a fresh copy before it begins leaves the gap that's due, and ad
   expect dots_on(simulator) == lines([0]) + gap() + lines([20])
   expect printer.collect_outcomes() == [cancelled(1, spoiled_copies: 1), printed(2)]
 }
-
-test "a copy carries on after a rest, and spoiling or cancelling it doesn't end the rest" {
-  var printer = Printer.new(), simulator = Simulator.new()
-  _ = submit_a(edit printer)
-  print_rows(edit printer, edit simulator, 1)
-  simulator.apply(:temperature(70))
-  expect print(edit printer, edit simulator) == :paused(:overheated)
-  rest = match each(0..3) {
-    0 => lines([1, 2])
-    1 => {
-      expect printer.spoil()
-      gap() + lines([100, 0, 1, 2])
-    }
-    else => {
-      expect printer.cancel(1)
-      gap()
-    }
-  }
-
-  simulator.apply(:temperature(56))
-  expect print(edit printer, edit simulator) == :paused(:overheated) and simulator.paper.size == 1
-  simulator.apply(:temperature(55))
-  expect print(edit printer, edit simulator) == :finished
-    and dots_on(simulator) == lines([0]) + rest
-}

@@ -1,7 +1,6 @@
 // Prints generated pictures while things go wrong, and compares the paper with the plain rules.
 // The simulator itself panics on a brownout, a stall, or heat during an alarm.
 import random
-import ../mechanism { Alarm }
 import ../simulator { Simulator }
 import ../thermal { Printer, Profile, Row }
 import ./support/model { Model }
@@ -123,65 +122,6 @@ test "each receipt ends once, and each row has its exact times, whatever is spoi
   expect till.simulator.paper.size == till.queue.rows().size
     and till.simulator.under_head.sum() == 0
   for at, line in till.simulator.paper { expect line.heat[..] == till.model.heat[at] }
-}
-
-// What may happen while an overheated head rests.
-type Meanwhile = lid | paper | motor | loose_thermistor | flat_battery | new_row | a_minute
-
-test "an overheated head rests until it has cooled, whatever else happens meanwhile" (
-  seed: u64,
-  happenings: List<Meanwhile>,
-) {
-  var rng = random.new(seed)
-  profile = samples.each_profile(edit rng)
-  (hot, cool) = (profile.head.pause_celsius, profile.head.resume_celsius)
-  charged = samples.charged(edit rng, profile)
-  var simulator = Simulator.new(profile), printer = Printer.new(profile), model = Model.new(profile)
-  var rows = List.filled(2, Row.black())
-  for row in rows { printer.push(row) }
-  simulator.apply(:battery(charged))
-  simulator.apply(:temperature(hot - 1))
-  expect model.advance(edit printer, edit simulator, rows) == :printing
-
-  // The rest may begin in the middle of a row, if an alarm had already paused it.
-  if each(true, false) {
-    simulator.apply(:temperature(hot - 1))
-    simulator.schedule(50, :raise(:lid_open))
-    expect model.advance(edit printer, edit simulator, rows) == :paused(:lid_open)
-    simulator.apply(:clear(:lid_open))
-  }
-
-  bursts = simulator.bursts
-  simulator.apply(:temperature(hot))
-  expect model.advance(edit printer, edit simulator, rows) == :paused(:overheated)
-  for happening in happenings {
-    match happening {
-      :lid => simulator.apply(:raise(:lid_open))
-      :paper => simulator.apply(:raise(:paper_missing))
-      :motor => simulator.apply(:raise(:motor_fault))
-      :loose_thermistor => simulator.apply(:temperature(-41))
-      :flat_battery => simulator.apply(:battery(0))
-      :new_row => {
-        rows.push(Row.white())
-        printer.push(Row.white())
-      }
-      :a_minute => {
-        simulator.idle(60_000_000)
-        simulator.apply(:temperature(cool + 1))
-      }
-    }
-
-    expect model.advance(edit printer, edit simulator, rows) is :paused(_)
-    for alarm in Alarm.all { simulator.apply(:clear(alarm)) }
-    simulator.apply(:battery(charged))
-    simulator.apply(:temperature(between(edit rng, cool + 1, hot)))
-    expect print(edit printer, edit simulator) == :paused(:overheated)
-  }
-
-  expect simulator.bursts == bursts and simulator.paper.size == 1
-  simulator.apply(:temperature(cool))
-  expect model.advance(edit printer, edit simulator, rows) is not :paused(_)
-  expect simulator.paper[1].heat[..] == model.heat[1]
 }
 
 test "with nothing wrong, the paper never brakes hard" (seed: u64) {

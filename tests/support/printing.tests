@@ -1,7 +1,13 @@
 // Runs a Printer on the simulator.
 import ../../mechanism { Alarm, Mechanism }
 import ../../simulator { Line, Simulator, latch_micros }
-import ../../thermal { Printer, Status }
+import ../../thermal { Printer, Row, Status }
+
+pub fn printer_with(rows: [Row]) -> Printer {
+  var printer = Printer.new()
+  for dots in rows { printer.push(dots) }
+  printer
+}
 
 pub fn print(edit printer: Printer, edit simulator: Simulator) -> Status {
   with Mechanism = edit simulator { printer.print() }

@@ -1,4 +1,4 @@
-// Small receipts, and the paper and outcomes to expect of them. A row here has one black dot, and
+// Simple rows and receipts, and the paper and outcomes to expect of them. A row with one black dot
 // is written as that dot's position.
 import ../../simulator { Simulator }
 import ../../thermal { Outcome, Printer, Row }
@@ -9,6 +9,15 @@ pub fn rows_at(dots: [Int]) -> List<Row> {
     row.set(dot)
     row
   })
+}
+
+pub fn first_dots(count: Int) -> Row { Row.black().leftmost(count) }
+
+// No dot has a black neighbor.
+pub fn even_dots(count: Int) -> Row {
+  var row = Row.white()
+  for at in 0..count { row.set(2 * at) }
+  row
 }
 
 pub fn submit_a(edit printer: Printer) -> Int { printer.submit(rows_at([0, 1, 2]), rows_at([100])) }
