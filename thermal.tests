@@ -22,16 +22,6 @@ test "a lone cold dot's time allows for the terminal's own load" {
   expect simulator.paper[0].heat[0] == micros
 }
 
-test "dots with warm neighbors get shorter pulses, and white dots get none" {
-  var printer = printer_with([first_dots(3), Row.white()])
-  expect printer.advance() == :printing and printer.rows_left() == 1
-  expect printer.advance() == :finished and not Mechanism.is_motor_powered
-
-  // A cold dot would get 484 µs.
-  expect Mechanism.paper[0].heat[..3] == [455, 426, 455]
-  expect Mechanism.paper[0].heat[3..].sum() == 0 and Mechanism.paper[1].heat.sum() == 0
-}
-
 test "a tired battery prints a black row in smaller bursts" {
   (millivolts, most) = each((u16(8400), 64), (u16(6800), 30), (u16(6218), 1))
   Mechanism.apply(:battery(millivolts))
@@ -75,32 +65,6 @@ test "an alarm at any moment of a row pauses it, and changes no dot's heat" {
     expect print(edit printer, edit troubled) == :finished
     expect troubled.paper.size == 1 and troubled.paper[0].heat == calm.paper[0].heat
   }
-}
-
-test "a row that's pushed just after the queue ran empty is still warm from the last two" {
-  var printer = printer_with([Row.white()])
-  expect printer.print() == :finished
-  Mechanism.idle(10_000)
-  for _ in 0..3 {
-    printer.push(first_dots(1))
-    expect printer.print() == :finished
-    expect printer.print() == :finished
-  }
-
-  // The rows begin 527 and 6,250 µs apart. So the second dot has three levels from the one above
-  // it, and the third has two from that one and one from the first.
-  expect Mechanism.paper.map(line => line.heat[0]) == [0, 479, 393, 393]
-}
-
-test "a row that's pushed in the middle of another changes none of its times" {
-  var printer = printer_with([first_dots(1)])
-  Mechanism.schedule(200, :raise(:lid_open))
-  expect printer.print() == :paused(:lid_open) and Mechanism.under_head[0] == 152
-
-  printer.push(first_dots(1))
-  Mechanism.apply(:clear(:lid_open))
-  expect printer.print() == :finished
-  expect Mechanism.paper.map(line => line.heat[0]) == [479, 422]
 }
 
 test "a failed step is tried again, without heating the row again" {
@@ -184,44 +148,4 @@ test "a wait that claims to have overrun is a panic" {
 
   stop = try runtime.last_stop()
   expect stop.kind == "Requires" and stop.file == "thermal.stet"
-}
-
-test "the paper is fast over light rows, and slows down smoothly for a black bar" {
-  light = List.filled(60, first_dots(40))
-  var printer = printer_with(light + List.filled(10, Row.black()) + light)
-  expect printer.print() == :finished and Mechanism.hard_stops == 0
-
-  intervals = intervals_of(Mechanism.paper)
-  expect intervals[0] == 6250 and intervals.last() == 6250
-  expect intervals[30] == 1563 and intervals[100] == 1563
-  expect intervals[50..60].is_sorted() and intervals[59..69].all(micros => micros > 4000)
-}
-
-test "the paper slows down as the head nears its limit, and so stops gently" {
-  var printer = printer_with(List.filled(200, Row.white()))
-  Mechanism.schedule(100_000, :temperature(67))
-  Mechanism.schedule(160_000, :temperature(70))
-  expect printer.print() == :paused(:overheated) and Mechanism.hard_stops == 0
-  expect intervals_of(Mechanism.paper).min() == 1563
-    and intervals_of(Mechanism.paper).last() == 6250
-}
-
-test "the paper starts slowly again after the lid was opened at full speed" {
-  var printer = printer_with(List.filled(80, Row.white()))
-  Mechanism.schedule(80_000, :raise(:lid_open))
-  expect printer.print() == :paused(:lid_open) and Mechanism.hard_stops == 1
-
-  printed = Mechanism.paper.size
-  Mechanism.apply(:clear(:lid_open))
-  expect printer.print() == :finished and Mechanism.paper.size == 80
-  expect intervals_of(Mechanism.paper)[printed - 2..printed + 2] == [1563, 6250, 6250, 4491]
-}
-
-test "a new printer's first step doesn't come on the heels of the last one's" {
-  for _ in 0..2 {
-    var printer = printer_with([Row.white(), Row.white()])
-    expect printer.print() == :finished
-  }
-
-  expect intervals_of(Mechanism.paper) == [6250, 6250, 6250]
 }

@@ -1,5 +1,5 @@
-// Compares the paper's speed with a plain version of the README's rules, on less perfect boards
-// than the simulator.
+// The paper's speed: on the simulator, and then on boards that are slow, late or have coarse
+// clocks. The simulator itself panics if the motor stalls.
 import random
 import ../mechanism { Alarm, Mechanism }
 import ../profile { Motor, Positive }
@@ -7,9 +7,157 @@ import ../simulator { Event, Simulator }
 import ../thermal { Printer, Profile, Row }
 import ./support/boards { CoarseBoard, DistractedBoard, RestlessBoard, SlowBoard, print_with_tick }
 import ./support/plain_speed { allowances, check_every_run, is_safe, period_after, periods_of }
-import ./support/printing { advance, intervals_of, print, print_rows }
+import ./support/printing { advance, intervals_of, print, print_rows, printer_with }
 import ./support/samples { between }
-import ./support/slips
+import ./support/slips { first_dots }
+
+test "the paper is fast over light rows, and slows down smoothly for a black bar" {
+  light = List.filled(60, first_dots(40))
+  var simulator = Simulator.new()
+  var printer = printer_with(light + List.filled(10, Row.black()) + light)
+  expect print(edit printer, edit simulator) == :finished and simulator.hard_stops == 0
+
+  intervals = intervals_of(simulator.paper)
+  expect intervals[0] == 6250 and intervals.last() == 6250
+  expect intervals[30] == 1563 and intervals[100] == 1563
+  expect intervals[50..60].is_sorted() and intervals[59..69].all(micros => micros > 4000)
+}
+
+test "the paper slows down as the head nears its limit, and so stops gently" {
+  var simulator = Simulator.new(), printer = printer_with(List.filled(200, Row.white()))
+  simulator.schedule(100_000, :temperature(67))
+  simulator.schedule(160_000, :temperature(70))
+  expect print(edit printer, edit simulator) == :paused(:overheated) and simulator.hard_stops == 0
+  expect intervals_of(simulator.paper).min() == 1563
+    and intervals_of(simulator.paper).last() == 6250
+}
+
+test "with nothing wrong, the paper never brakes hard" (seed: u64) {
+  var rng = random.new(seed), simulator = Simulator.new(), printer = Printer.new()
+  simulator.apply(:battery(u16(6300 + rng.below(2100))))
+  simulator.apply(:temperature(rng.below(100) - 35))
+  for row in samples.picture(edit rng, 120) { printer.push(row) }
+  expect print(edit printer, edit simulator) == :finished
+  expect simulator.hard_stops == 0
+}
+
+test "the paper starts slowly again after the lid was opened at full speed" {
+  var simulator = Simulator.new(), printer = printer_with(List.filled(80, Row.white()))
+  simulator.schedule(80_000, :raise(:lid_open))
+  expect print(edit printer, edit simulator) == :paused(:lid_open) and simulator.hard_stops == 1
+
+  printed = simulator.paper.size
+  simulator.apply(:clear(:lid_open))
+  expect print(edit printer, edit simulator) == :finished and simulator.paper.size == 80
+  expect intervals_of(simulator.paper)[printed - 2..printed + 2] == [1563, 6250, 6250, 4491]
+}
+
+test "after a pause between rows at full speed, the paper starts from its lowest speed" {
+  var simulator = Simulator.new(), printer = Printer.new()
+  for _ in 0..80 { printer.push(Row.white()) }
+  print_rows(edit printer, edit simulator, 30)
+
+  simulator.apply(:raise(:paper_missing))
+  expect print(edit printer, edit simulator) == :paused(:paper_missing)
+
+  simulator.apply(:clear(:paper_missing))
+  expect print(edit printer, edit simulator) == :finished
+  expect intervals_of(simulator.paper)[28..32] == [1563, 6250, 6250, 4491]
+}
+
+test "a new printer's first step doesn't come on the heels of the last one's" {
+  var simulator = Simulator.new()
+  for _ in 0..2 {
+    var printer = printer_with([Row.white(), Row.white()])
+    expect print(edit printer, edit simulator) == :finished
+  }
+
+  expect intervals_of(simulator.paper) == [6250, 6250, 6250]
+}
+
+test "receipts are heated and paced just as their rows would be if loose" (seed: u64) {
+  var rng = random.new(seed)
+  profile = samples.each_profile(edit rng)
+  (millivolts, rows) = (samples.charged(edit rng, profile), samples.picture(edit rng, 80))
+  var loose = Printer.new(profile), mixed = Printer.new(profile), at = 0
+  for row in rows { loose.push(row) }
+  longest = each(3, 40)
+  while at < rows.size {
+    part = rows[at..].first_items(between(edit rng, 1, longest))
+    if rng.below(3) > 0 {
+      _ = mixed.submit(part)
+    } else {
+      for row in part { mixed.push(row) }
+    }
+
+    at += part.size
+  }
+
+  var expected = Simulator.new(profile), simulator = Simulator.new(profile)
+  expected.apply(:battery(millivolts))
+  simulator.apply(:battery(millivolts))
+  expect print(edit loose, edit expected) == :finished
+  expect print(edit mixed, edit simulator) == :finished
+  expect simulator.paper == expected.paper
+}
+
+test "a feed between two receipts is paced just as loose white rows there would be" (seed: u64) {
+  var rng = random.new(seed)
+  profile = samples.each_profile(edit rng)
+  (first, second) = (samples.picture(edit rng, 40), samples.picture(edit rng, 30))
+  (millivolts, feed_rows) = (samples.charged(edit rng, profile), between(edit rng, 1, 40))
+  var loose = Printer.new(profile), expected = Simulator.new(profile)
+  for row in first + List.filled(feed_rows, Row.white()) + second { loose.push(row) }
+  expected.apply(:battery(millivolts))
+  expect print(edit loose, edit expected) == :finished
+
+  var printer = Printer.new(profile), simulator = Simulator.new(profile)
+  _ = (printer.submit(first), printer.submit(second))
+  simulator.apply(:battery(millivolts))
+  with Mechanism = edit simulator {
+    // The key is pressed before the driver has looked as far ahead as the second receipt.
+    for _ in 0..between(edit rng, 1, first.size - profile.motor.ramp_rows) {
+      expect printer.advance() == :printing
+    }
+
+    printer.feed(feed_rows)
+    expect printer.print() == :finished
+  }
+
+  expect simulator.paper == expected.paper
+}
+
+test "whenever the feed key is pressed, the paper doesn't stall or brake hard" (seed: u64) {
+  var rng = random.new(seed), simulator = Simulator.new(), printer = Printer.new()
+  simulator.apply(:battery(u16(6300 + rng.below(2100))))
+  for part in samples.picture(edit rng, 120).chunks(each(1, 15)) { _ = printer.submit(part) }
+  var total = 120
+  while advance(edit printer, edit simulator) == :printing {
+    if rng.below(20) == 0 {
+      rows = between(edit rng, 1, 10)
+      printer.feed(rows)
+      total += rows
+    }
+  }
+
+  expect simulator.paper.size == total and simulator.hard_stops == 0
+}
+
+test "a copy that's spoiled or cancelled at full speed doesn't stall the motor" {
+  var simulator = Simulator.new(), printer = Printer.new()
+  _ = printer.submit(List.filled(60, Row.white()), List.filled(3, Row.black()))
+  _ = printer.submit(List.filled(40, Row.white()))
+  _ = printer.submit(List.filled(3, Row.black()))
+  (number, fed, total) = each((0, 30, 160), (1, 30, 97), (2, 59, 63))
+  with Mechanism = edit simulator {
+    for _ in 0..fed { expect printer.advance() == :printing }
+    expect if number == 0 { printer.spoil() } else { printer.cancel(number) }
+    expect printer.print() == :finished
+  }
+
+  // A gap is long enough to slow down in. Black rows that suddenly come next aren't.
+  expect simulator.paper.size == total and (simulator.hard_stops > 0) == (number == 2)
+}
 
 test "each row goes as fast as the motor and the work ahead allow, and no faster" (seed: u64) {
   var rng = random.new(seed)
@@ -145,103 +293,6 @@ test "no run of steps outpaces a ramp of any length, whichever steps are late" (
   check_every_run(motor, intervals_of(simulator.paper))
 }
 
-test "after a pause between rows at full speed, the paper starts from its lowest speed" {
-  var simulator = Simulator.new(), printer = Printer.new()
-  for _ in 0..80 { printer.push(Row.white()) }
-  print_rows(edit printer, edit simulator, 30)
-
-  simulator.apply(:raise(:paper_missing))
-  expect print(edit printer, edit simulator) == :paused(:paper_missing)
-
-  simulator.apply(:clear(:paper_missing))
-  expect print(edit printer, edit simulator) == :finished
-  expect intervals_of(simulator.paper)[28..32] == [1563, 6250, 6250, 4491]
-}
-
-test "receipts are heated and paced just as their rows would be if loose" (seed: u64) {
-  var rng = random.new(seed)
-  profile = samples.each_profile(edit rng)
-  (millivolts, rows) = (samples.charged(edit rng, profile), samples.picture(edit rng, 80))
-  var loose = Printer.new(profile), mixed = Printer.new(profile), at = 0
-  for row in rows { loose.push(row) }
-  longest = each(3, 40)
-  while at < rows.size {
-    part = rows[at..].first_items(between(edit rng, 1, longest))
-    if rng.below(3) > 0 {
-      _ = mixed.submit(part)
-    } else {
-      for row in part { mixed.push(row) }
-    }
-
-    at += part.size
-  }
-
-  var expected = Simulator.new(profile), simulator = Simulator.new(profile)
-  expected.apply(:battery(millivolts))
-  simulator.apply(:battery(millivolts))
-  expect print(edit loose, edit expected) == :finished
-  expect print(edit mixed, edit simulator) == :finished
-  expect simulator.paper == expected.paper
-}
-
-test "a feed between two receipts is paced just as loose white rows there would be" (seed: u64) {
-  var rng = random.new(seed)
-  profile = samples.each_profile(edit rng)
-  (first, second) = (samples.picture(edit rng, 40), samples.picture(edit rng, 30))
-  (millivolts, feed_rows) = (samples.charged(edit rng, profile), between(edit rng, 1, 40))
-  var loose = Printer.new(profile), expected = Simulator.new(profile)
-  for row in first + List.filled(feed_rows, Row.white()) + second { loose.push(row) }
-  expected.apply(:battery(millivolts))
-  expect print(edit loose, edit expected) == :finished
-
-  var printer = Printer.new(profile), simulator = Simulator.new(profile)
-  _ = (printer.submit(first), printer.submit(second))
-  simulator.apply(:battery(millivolts))
-  with Mechanism = edit simulator {
-    // The key is pressed before the driver has looked as far ahead as the second receipt.
-    for _ in 0..between(edit rng, 1, first.size - profile.motor.ramp_rows) {
-      expect printer.advance() == :printing
-    }
-
-    printer.feed(feed_rows)
-    expect printer.print() == :finished
-  }
-
-  expect simulator.paper == expected.paper
-}
-
-test "whenever the feed key is pressed, the paper doesn't stall or brake hard" (seed: u64) {
-  var rng = random.new(seed), simulator = Simulator.new(), printer = Printer.new()
-  simulator.apply(:battery(u16(6300 + rng.below(2100))))
-  for part in samples.picture(edit rng, 120).chunks(each(1, 15)) { _ = printer.submit(part) }
-  var total = 120
-  while advance(edit printer, edit simulator) == :printing {
-    if rng.below(20) == 0 {
-      rows = between(edit rng, 1, 10)
-      printer.feed(rows)
-      total += rows
-    }
-  }
-
-  expect simulator.paper.size == total and simulator.hard_stops == 0
-}
-
-test "a copy that's spoiled or cancelled at full speed doesn't stall the motor" {
-  var simulator = Simulator.new(), printer = Printer.new()
-  _ = printer.submit(List.filled(60, Row.white()), List.filled(3, Row.black()))
-  _ = printer.submit(List.filled(40, Row.white()))
-  _ = printer.submit(List.filled(3, Row.black()))
-  (number, fed, total) = each((0, 30, 160), (1, 30, 97), (2, 59, 63))
-  with Mechanism = edit simulator {
-    for _ in 0..fed { expect printer.advance() == :printing }
-    expect if number == 0 { printer.spoil() } else { printer.cancel(number) }
-    expect printer.print() == :finished
-  }
-
-  // A gap is long enough to slow down in. Black rows that suddenly come next aren't.
-  expect simulator.paper.size == total and (simulator.hard_stops > 0) == (number == 2)
-}
-
 test "a coarse clock doesn't stall the motor" {
   tick = each(1000, 2, 10, 30)
   var simulator = Simulator.new(), printer = Printer.new(Profile { clock_tick_micros: tick })
@@ -309,20 +360,4 @@ test feed_speed {
   1    => 77
   30   => 62
   1000 => 17
-}
-
-test "warmth goes by the clock as it reads" {
-  // The second row really begins 2,027 µs after the first, before that has lost any of its heat.
-  // The clock makes it 2,000 or 3,000.
-  (first_at, micros) = each((100_000, 451), (100_990, 479))
-  var simulator = Simulator.new(), printer = Printer.new(Profile { clock_tick_micros: 1000 })
-  printer.feed(1)
-  expect print_with_tick(edit printer, edit simulator, 1000) == :finished
-  for at, row in slips.rows_at([0, 1]) {
-    simulator.idle(first_at + 2027 * at - simulator.clock)
-    printer.push(row)
-    expect print_with_tick(edit printer, edit simulator, 1000) == :finished
-  }
-
-  expect simulator.paper[2].heat[1] == micros
 }

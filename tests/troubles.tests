@@ -5,7 +5,6 @@ import ../simulator { Simulator }
 import ../thermal { Printer, Profile, Row }
 import ./support/model { Model }
 import ./support/plain
-import ./support/printing { print }
 import ./support/samples { between }
 import ./support/till { Till }
 import ./support/troubles { add_trouble, wait_out }
@@ -122,15 +121,6 @@ test "each receipt ends once, and each row has its exact times, whatever is spoi
   expect till.simulator.paper.size == till.queue.rows().size
     and till.simulator.under_head.sum() == 0
   for at, line in till.simulator.paper { expect line.heat[..] == till.model.heat[at] }
-}
-
-test "with nothing wrong, the paper never brakes hard" (seed: u64) {
-  var rng = random.new(seed), simulator = Simulator.new(), printer = Printer.new()
-  simulator.apply(:battery(u16(6300 + rng.below(2100))))
-  simulator.apply(:temperature(rng.below(100) - 35))
-  for row in samples.picture(edit rng, 120) { printer.push(row) }
-  expect print(edit printer, edit simulator) == :finished
-  expect simulator.hard_stops == 0
 }
 
 test "any printer that can heat a dot gives just the black ones their times" (
