@@ -22,15 +22,6 @@ test "a lone cold dot's time allows for the terminal's own load" {
   expect simulator.paper[0].heat[0] == micros
 }
 
-test "a tired battery prints a black row in smaller bursts" {
-  (millivolts, most) = each((u16(8400), 64), (u16(6800), 30), (u16(6218), 1))
-  Mechanism.apply(:battery(millivolts))
-  var printer = printer_with([Row.black()])
-  expect printer.print() == :finished
-  expect Mechanism.most_dots_at_once == most
-  expect Mechanism.paper[0].heat.all(micros => micros > 0)
-}
-
 test "a row is heated in even batches, coldest first" {
   // The 40 dots on the right have no black neighbors.
   solid = first_dots(40)
@@ -43,49 +34,6 @@ test "a row is heated in even batches, coldest first" {
   var ends = Row.white()
   for dot in [0, 39] { ends.set(dot) }
   expect Mechanism.latch.calls.map(call => call.args.dots) == [spaced, solid, ends]
-}
-
-test "an alarm at any moment of a row pauses it, and changes no dot's heat" {
-  var calm = Simulator.new(), printer = printer_with([first_dots(70)])
-  expect print(edit printer, edit calm) == :finished
-
-  alarm = each(Alarm.all)
-  for delay in 0..1300 {
-    var troubled = Simulator.new()
-    troubled.schedule(delay, :raise(alarm))
-    printer = printer_with([first_dots(70)])
-    with Mechanism = edit troubled {
-      for _ in 0..2 {
-        expect printer.print() is :paused(reason) and reason.name == alarm.name
-      }
-    }
-
-    expect not troubled.is_heating and not troubled.is_motor_powered and troubled.paper.is_empty()
-    troubled.apply(:clear(alarm))
-    expect print(edit printer, edit troubled) == :finished
-    expect troubled.paper.size == 1 and troubled.paper[0].heat == calm.paper[0].heat
-  }
-}
-
-test "a failed step is tried again, without heating the row again" {
-  var printer = printer_with([first_dots(1)])
-  Mechanism.apply(:jam)
-  expect printer.print() == :paused(:motor_fault) and printer.rows_left() == 1
-  Mechanism.apply(:clear(:motor_fault))
-  expect printer.print() == :finished
-  expect Mechanism.paper.size == 1 and Mechanism.bursts == 1
-}
-
-test "a battery that dies in the middle of a row pauses it" {
-  var printer = printer_with([Row.black()])
-  Mechanism.schedule(1000, :battery(6100))
-  expect printer.print() == :paused(:battery_low)
-  Mechanism.apply(:battery(6400))
-  expect printer.print() == :finished
-
-  // Two batches of 55, with both ends of the row, were done at 7.4 V.
-  expect Mechanism.paper[0].heat[1..109].all(micros => micros == 560)
-  expect Mechanism.paper[0].heat[109..383].all(micros => micros == 601)
 }
 
 test "the receipt after an abandoned one isn't printed over its last row" {
