@@ -36,19 +36,6 @@ test "a row is heated in even batches, coldest first" {
   expect Mechanism.latch.calls.map(call => call.args.dots) == [spaced, solid, ends]
 }
 
-test "the receipt after an abandoned one isn't printed over its last row" {
-  var printer = printer_with([first_dots(2), Row.black()])
-  Mechanism.schedule(200, each(:jam, :raise(:motor_fault)))
-  expect printer.print() == :paused(:motor_fault)
-
-  printer.abandon()
-  Mechanism.idle(1_000_000)
-  Mechanism.apply(:clear(:motor_fault))
-  printer.push(first_dots(1))
-  expect printer.print() == :finished
-  expect Mechanism.paper.map(line => (line.heat[0], line.heat[1])) == [(453, 453), (479, 0)]
-}
-
 // A generated test found this one. Its speed times its row's time overflowed in the simulator.
 test "a printer whose pulses last for years still finishes" {
   slow = Profile {

@@ -1,13 +1,15 @@
 // Whole receipts, and what becomes of each.
-import ../mechanism { Mechanism }
+import random
 import ../simulator { Simulator }
-import ../thermal { EmptyReceipt, Outcome, Printer }
-import ./support/printing { interrupt, print, print_rows, run_out }
+import ../thermal { EmptyReceipt, Outcome, Printer, Row }
+import ./support/model { Model }
+import ./support/printing { interrupt, print, print_rows, printer_with, run_out }
+import ./support/samples
 import ./support/slips {
-  cancelled, dots_on, gap, lines, printed, rows_at, submit_a, submit_b, submit_c,
+  cancelled, dots_on, first_dots, gap, lines, printed, rows_at, submit_a, submit_b, submit_c,
 }
-
-with Mechanism = Simulator.new()
+import ./support/till { Till }
+import ./support/troubles { add_trouble, wait_out }
 
 test "receipts and loose rows share one queue, and print just as loose rows do" {
   var printer = Printer.new(), simulator = Simulator.new()
@@ -20,18 +22,20 @@ test "receipts and loose rows share one queue, and print just as loose rows do" 
   expect printer.collect_outcomes() == [printed(1), printed(2)]
   expect printer.collect_outcomes().is_empty()
 
-  var loose = Printer.new()
+  var loose = Printer.new(), expected = Simulator.new()
   for row in rows_at([0, 1, 2, 50, 10, 11]) { loose.push(row) }
-  expect loose.print() == :finished and Mechanism.paper == simulator.paper
+  expect print(edit loose, edit expected) == :finished and simulator.paper == expected.paper
 }
 
 test "a receipt isn't printed until the paper has moved past its last row" {
-  var printer = Printer.new()
+  var simulator = Simulator.new(), printer = Printer.new()
   _ = submit_c(edit printer)
-  Mechanism.apply(:jam)
-  expect printer.print() == :paused(:motor_fault) and printer.collect_outcomes().is_empty()
-  Mechanism.apply(:clear(:motor_fault))
-  expect printer.print() == :finished and printer.collect_outcomes() == [printed(1)]
+  simulator.apply(:jam)
+  expect print(edit printer, edit simulator) == :paused(:motor_fault)
+    and printer.collect_outcomes().is_empty()
+  simulator.apply(:clear(:motor_fault))
+  expect print(edit printer, edit simulator) == :finished
+    and printer.collect_outcomes() == [printed(1)]
 }
 
 test "abandoning cancels every receipt in order, and leaves just a begun row" {
@@ -44,6 +48,19 @@ test "abandoning cancels every receipt in order, and leaves just a begun row" {
   expect print(edit printer, edit simulator) == :finished
   expect dots_on(simulator) == lines([0, 1, 20])
   expect printer.collect_outcomes() == [cancelled(1), cancelled(2), printed(3)]
+}
+
+test "the receipt after an abandoned one isn't printed over its last row" {
+  var simulator = Simulator.new(), printer = printer_with([first_dots(2), Row.black()])
+  simulator.schedule(200, each(:jam, :raise(:motor_fault)))
+  expect print(edit printer, edit simulator) == :paused(:motor_fault)
+
+  printer.abandon()
+  simulator.idle(1_000_000)
+  simulator.apply(:clear(:motor_fault))
+  printer.push(first_dots(1))
+  expect print(edit printer, edit simulator) == :finished
+  expect simulator.paper.map(line => (line.heat[0], line.heat[1])) == [(453, 453), (479, 0)]
 }
 
 test "running out of paper spoils a copy once, however often printing is tried" {
@@ -185,4 +202,63 @@ test "cancelling a fresh copy before it begins leaves the gap that's due, and ad
   expect printer.cancel(1) and print(edit printer, edit simulator) == :finished
   expect dots_on(simulator) == lines([0]) + gap() + lines([20])
   expect printer.collect_outcomes() == [cancelled(1, spoiled_copies: 1), printed(2)]
+}
+
+test "whenever a receipt is abandoned, each line of the paper is one row with its exact times" (
+  seed: u64,
+) {
+  var rng = random.new(seed)
+  profile = samples.each_profile(edit rng)
+  var simulator = Simulator.new(profile), printer = Printer.new(profile), model = Model.new(profile)
+  simulator.apply(:battery(samples.charged(edit rng, profile)))
+  for _ in 0..rng.below(40) { add_trouble(edit rng, profile, edit simulator) }
+
+  var rows = List<Row>()
+  while simulator.paper.size < 40 {
+    for row in samples.picture(edit rng, 20) {
+      printer.push(row)
+      rows.push(row)
+    }
+
+    for _ in 0..rng.below(25) {
+      if model.advance(edit printer, edit simulator, rows) is :paused(reason) {
+        wait_out(reason, edit rng, edit simulator)
+      }
+    }
+
+    // Just the rows that have begun are still printed.
+    printer.abandon()
+    rows.truncate(model.began.size)
+  }
+
+  for at, line in simulator.paper { expect line.heat[..] == model.heat[at] }
+}
+
+test "each receipt ends once, and each row has its exact times, whatever is spoiled or cancelled" (
+  seed: u64,
+) {
+  var rng = random.new(seed)
+  profile = samples.each_profile(edit rng)
+  var till = Till {
+    printer: Printer.new(profile),
+    simulator: Simulator.new(profile),
+    model: Model.new(profile),
+  }
+
+  till.simulator.apply(:battery(samples.charged(edit rng, profile)))
+  for _ in 0..rng.below(20) { add_trouble(edit rng, profile, edit till.simulator) }
+  is_key_used = each(false, true)
+  for _ in 0..60 {
+    while is_key_used and rng.below(4) == 0 { till.press_feed_key(edit rng) }
+    till.act(edit rng)
+  }
+
+  while till.printer.rows_left() > 0 { till.advance(edit rng) }
+
+  till.collect()
+  expect till.collected.map(outcome => outcome.number).sorted()
+    == List.filled_by(till.submitted.size, at => at + 1)
+  expect till.simulator.paper.size == till.queue.rows().size
+    and till.simulator.under_head.sum() == 0
+  for at, line in till.simulator.paper { expect line.heat[..] == till.model.heat[at] }
 }

@@ -6,7 +6,6 @@ import ../thermal { Printer, Profile, Row }
 import ./support/model { Model }
 import ./support/plain
 import ./support/samples { between }
-import ./support/till { Till }
 import ./support/troubles { add_trouble, wait_out }
 
 test "every dot gets its time exactly, whenever its row is pushed and whatever goes wrong" (
@@ -62,65 +61,6 @@ test "every dot gets one whole heating, however often its row is interrupted and
   }
 
   for at, line in simulator.paper { expect line.heat[..] == model.heat[at] }
-}
-
-test "whenever a receipt is abandoned, each line of the paper is one row with its exact times" (
-  seed: u64,
-) {
-  var rng = random.new(seed)
-  profile = samples.each_profile(edit rng)
-  var simulator = Simulator.new(profile), printer = Printer.new(profile), model = Model.new(profile)
-  simulator.apply(:battery(samples.charged(edit rng, profile)))
-  for _ in 0..rng.below(40) { add_trouble(edit rng, profile, edit simulator) }
-
-  var rows = List<Row>()
-  while simulator.paper.size < 40 {
-    for row in samples.picture(edit rng, 20) {
-      printer.push(row)
-      rows.push(row)
-    }
-
-    for _ in 0..rng.below(25) {
-      if model.advance(edit printer, edit simulator, rows) is :paused(reason) {
-        wait_out(reason, edit rng, edit simulator)
-      }
-    }
-
-    // Just the rows that have begun are still printed.
-    printer.abandon()
-    rows.truncate(model.began.size)
-  }
-
-  for at, line in simulator.paper { expect line.heat[..] == model.heat[at] }
-}
-
-test "each receipt ends once, and each row has its exact times, whatever is spoiled or cancelled" (
-  seed: u64,
-) {
-  var rng = random.new(seed)
-  profile = samples.each_profile(edit rng)
-  var till = Till {
-    printer: Printer.new(profile),
-    simulator: Simulator.new(profile),
-    model: Model.new(profile),
-  }
-
-  till.simulator.apply(:battery(samples.charged(edit rng, profile)))
-  for _ in 0..rng.below(20) { add_trouble(edit rng, profile, edit till.simulator) }
-  is_key_used = each(false, true)
-  for _ in 0..60 {
-    while is_key_used and rng.below(4) == 0 { till.press_feed_key(edit rng) }
-    till.act(edit rng)
-  }
-
-  while till.printer.rows_left() > 0 { till.advance(edit rng) }
-
-  till.collect()
-  expect till.collected.map(outcome => outcome.number).sorted()
-    == List.filled_by(till.submitted.size, at => at + 1)
-  expect till.simulator.paper.size == till.queue.rows().size
-    and till.simulator.under_head.sum() == 0
-  for at, line in till.simulator.paper { expect line.heat[..] == till.model.heat[at] }
 }
 
 test "any printer that can heat a dot gives just the black ones their times" (
