@@ -2,8 +2,8 @@
 import ../simulator { Simulator }
 import ../thermal { Printer, Profile, Row }
 import ./support/boards { print_with_tick }
-import ./support/printing { advance, print, printer_with }
-import ./support/slips { first_dots }
+import ./support/printing { advance, pause_for_a_minute, print, printer_with }
+import ./support/slips { even_dots, first_dots }
 
 test "dots with warm neighbors get shorter pulses, and white dots get none" {
   var simulator = Simulator.new(), printer = printer_with([first_dots(3), Row.white()])
@@ -56,4 +56,21 @@ test "warmth goes by the clock as it reads" {
   }
 
   expect simulator.paper[2].heat[1] == micros
+}
+
+test "a resumed dot isn't shortened for a row above that has gone cold" {
+  var simulator = Simulator.new(), printer = Printer.new()
+  for _ in 0..2 { printer.push(even_dots(1)) }
+  expect advance(edit printer, edit simulator) == :printing
+  expect simulator.clock == 6250
+  pause_for_a_minute(edit printer, edit simulator)
+  expect print(edit printer, edit simulator) == :finished
+  expect simulator.paper[1].heat[0] == 100 + 366
+}
+
+test "a resumed row's heat still fades from when it first began" {
+  var simulator = Simulator.new(), printer = Printer.new()
+  for _ in 0..2 { printer.push(even_dots(1)) }
+  pause_for_a_minute(edit printer, edit simulator)
+  expect print(edit printer, edit simulator) == :finished and simulator.paper[1].heat[0] == 479
 }

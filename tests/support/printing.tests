@@ -31,6 +31,13 @@ pub fn interrupt(edit printer: Printer, edit simulator: Simulator, alarm: Alarm,
   simulator.apply(:clear(alarm))
 }
 
+// Interrupts a burst that has dot 0, and lets the rows on the paper go cold.
+pub fn pause_for_a_minute(edit printer: Printer, edit simulator: Simulator, dots: Int = 1) {
+  interrupt(edit printer, edit simulator, :lid_open, dots)
+  expect simulator.under_head[0] == 100
+  simulator.idle(60_000_000)
+}
+
 // Pauses for missing paper before the next row begins, and then puts in a new roll.
 pub fn run_out(edit printer: Printer, edit simulator: Simulator) {
   simulator.apply(:raise(:paper_missing))
