@@ -38,6 +38,15 @@ test "a row is heated in even batches, coldest first" {
   expect Mechanism.latch.calls.map(call => call.args.dots) == [spaced, solid, ends]
 }
 
+test "a row's last batch can be much smaller than the rest, and keeps their time" {
+  var simulator = Simulator.new(), printer = printer_with([even_dots(183)])
+  simulator.apply(:battery(6460))
+  expect print(edit printer, edit simulator) == :finished
+  expect Mechanism.latch.calls.map(call => Int(call.args.dots.count())) == List.filled(13, 14) + [1]
+  expect simulator.bursts == 14
+  for at in 0..183 { expect simulator.paper[0].heat[2 * at] == 680 }
+}
+
 // A generated test found this one. Its speed times its row's time overflowed in the simulator.
 test "a printer whose pulses last for years still finishes" {
   slow = Profile {

@@ -101,6 +101,17 @@ test "cancelling the only waiting receipt begins a rest, if the head is too hot"
   }
 }
 
+test "a head that's only too hot while the printer is idle doesn't rest" {
+  var simulator = Simulator.new(), printer = printer_with(rows_at([0]))
+  expect print(edit printer, edit simulator) == :finished
+  simulator.apply(:temperature(75))
+  expect print(edit printer, edit simulator) == :finished
+
+  simulator.apply(:temperature(65))
+  printer.push(rows_at([10])[0])
+  expect print(edit printer, edit simulator) == :finished and simulator.paper[1].heat[10] == 287
+}
+
 test "opening and closing the lid doesn't end an overheated head's rest" {
   var simulator = Simulator.new(), printer = printer_with([Row.black()])
   simulator.apply(:temperature(70))
@@ -111,6 +122,22 @@ test "opening and closing the lid doesn't end an overheated head's rest" {
   expect print(edit printer, edit simulator) == :paused(:lid_open)
   simulator.apply(:clear(:lid_open))
   expect print(edit printer, edit simulator) == :paused(:overheated) and simulator.bursts == 0
+}
+
+test "a cool reading at a pause for the lid doesn't end the rest" {
+  var simulator = Simulator.new(), printer = printer_with(rows_at([0]))
+  simulator.apply(:temperature(70))
+  expect print(edit printer, edit simulator) == :paused(:overheated)
+
+  simulator.apply(:raise(:lid_open))
+  simulator.apply(:temperature(50))
+  expect print(edit printer, edit simulator) == :paused(:lid_open)
+
+  simulator.apply(:clear(:lid_open))
+  simulator.apply(:temperature(60))
+  expect print(edit printer, edit simulator) == :paused(:overheated)
+  simulator.apply(:temperature(55))
+  expect print(edit printer, edit simulator) == :finished and simulator.paper[0].heat[0] == 335
 }
 
 test "abandoning a receipt doesn't end an overheated head's rest" {

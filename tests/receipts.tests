@@ -97,6 +97,15 @@ test "a begun row is finished when the paper runs out, or the application spoils
   expect printer.collect_outcomes() == [printed(1, spoiled_copies: 1)]
 }
 
+test "a fresh copy of a receipt with no heading is the same as the first" {
+  var printer = Printer.new(), simulator = Simulator.new()
+  _ = printer.submit(rows_at([10, 11]))
+  print_rows(edit printer, edit simulator, 1)
+  expect printer.spoil() and print(edit printer, edit simulator) == :finished
+  expect dots_on(simulator) == lines([10]) + gap() + lines([10, 11])
+  expect printer.collect_outcomes() == [printed(1, spoiled_copies: 1)]
+}
+
 test "a copy that's spoiled in its last row isn't reported printed" {
   var printer = Printer.new(), simulator = Simulator.new()
   _ = submit_a(edit printer)
@@ -161,6 +170,21 @@ test "a receipt fails at its third spoiled copy, and the queue goes on" {
   expect dots_on(simulator)
     == lines([0]) + gap() + lines([100]) + gap() + lines([100]) + gap() + lines([10, 11])
   expect printer.collect_outcomes() == [printed(2)]
+}
+
+test "a receipt can fail though each of its copies came out with all of its ink" {
+  var printer = Printer.new(), simulator = Simulator.new()
+  _ = printer.submit(rows_at([0]) + [Row.white()], heading: rows_at([100]))
+  for (rows, left) in [(1, 27), (26, 27), (26, 24)] {
+    print_rows(edit printer, edit simulator, rows)
+    run_out(edit printer, edit simulator)
+    expect printer.rows_left() == left
+  }
+
+  expect print(edit printer, edit simulator) == :finished
+  fresh_copy = lines([100, 0]) + gap()
+  expect dots_on(simulator) == lines([0]) + gap() + fresh_copy + fresh_copy
+  expect printer.collect_outcomes() == [Outcome { number: 1, ending: :failed, spoiled_copies: 3 }]
 }
 
 test "abandoning drops a gap that's due, and reports the copies that were spoiled" {

@@ -9,7 +9,7 @@ import ./support/boards { CoarseBoard, DistractedBoard, RestlessBoard, SlowBoard
 import ./support/plain_speed { allowances, check_every_run, is_safe, period_after, periods_of }
 import ./support/printing { advance, intervals_of, print, print_rows, printer_with }
 import ./support/samples { between }
-import ./support/slips { first_dots }
+import ./support/slips { dots_on, first_dots, lines, printed, rows_at, white }
 
 test "the paper is fast over light rows, and slows down smoothly for a black bar" {
   light = List.filled(60, first_dots(40))
@@ -62,6 +62,19 @@ test "after a pause between rows at full speed, the paper starts from its lowest
 
   simulator.apply(:clear(:paper_missing))
   expect print(edit printer, edit simulator) == :finished
+  expect intervals_of(simulator.paper)[28..32] == [1563, 6250, 6250, 4491]
+}
+
+test "after a jam at full speed, the paper starts from its lowest speed" {
+  var simulator = Simulator.new(), printer = Printer.new()
+  printer.feed(80)
+  print_rows(edit printer, edit simulator, 30)
+  simulator.apply(:jam)
+  expect print(edit printer, edit simulator) == :paused(:motor_fault) and printer.rows_left() == 50
+
+  simulator.apply(:clear(:motor_fault))
+  expect print(edit printer, edit simulator) == :finished
+  expect dots_on(simulator) == white(80) and simulator.hard_stops == 1
   expect intervals_of(simulator.paper)[28..32] == [1563, 6250, 6250, 4491]
 }
 
@@ -141,6 +154,29 @@ test "whenever the feed key is pressed, the paper doesn't stall or brake hard" (
   }
 
   expect simulator.paper.size == total and simulator.hard_stops == 0
+}
+
+test "a held feed key crawls if only one row is queued at a time" {
+  var simulator = Simulator.new(), printer = Printer.new()
+  for _ in 0..800 {
+    printer.feed(1)
+    expect advance(edit printer, edit simulator) == :finished
+  }
+
+  expect simulator.clock == 5_000_000
+  expect dots_on(simulator) == white(800) and simulator.hard_stops == 0
+}
+
+test "a held feed key goes at full speed if 20 rows are kept queued" {
+  var simulator = Simulator.new(), printer = Printer.new()
+  printer.feed(20)
+  for _ in 0..780 {
+    expect advance(edit printer, edit simulator) == :printing
+    printer.feed(1)
+  }
+
+  expect print(edit printer, edit simulator) == :finished and simulator.clock == 1_290_233
+  expect dots_on(simulator) == white(800) and simulator.hard_stops == 0
 }
 
 test "a copy that's spoiled or cancelled at full speed doesn't stall the motor" {
@@ -297,10 +333,10 @@ test "a coarse clock doesn't stall the motor" {
   tick = each(1000, 2, 10, 30)
   var simulator = Simulator.new(), printer = Printer.new(Profile { clock_tick_micros: tick })
   dots = List.filled(60, 0)
-  _ = printer.submit(slips.rows_at(dots))
+  _ = printer.submit(rows_at(dots))
   expect print_with_tick(edit printer, edit simulator, tick) == :finished
-  expect slips.dots_on(simulator) == slips.lines(dots)
-  expect printer.collect_outcomes() == [slips.printed(1)]
+  expect dots_on(simulator) == lines(dots)
+  expect printer.collect_outcomes() == [printed(1)]
 }
 
 test "the longest feed takes under 2.5 s with a watch crystal's tick" {

@@ -3,7 +3,7 @@ import ../simulator { Simulator }
 import ../thermal { Printer, Profile, Row }
 import ./support/boards { print_with_tick }
 import ./support/printing { advance, pause_for_a_minute, print, printer_with }
-import ./support/slips { even_dots, first_dots }
+import ./support/slips { even_dots, first_dots, rows_at }
 
 test "dots with warm neighbors get shorter pulses, and white dots get none" {
   var simulator = Simulator.new(), printer = printer_with([first_dots(3), Row.white()])
@@ -49,7 +49,7 @@ test "warmth goes by the clock as it reads" {
   var simulator = Simulator.new(), printer = Printer.new(Profile { clock_tick_micros: 1000 })
   printer.feed(1)
   expect print_with_tick(edit printer, edit simulator, 1000) == :finished
-  for at, row in slips.rows_at([0, 1]) {
+  for at, row in rows_at([0, 1]) {
     simulator.idle(first_at + 2027 * at - simulator.clock)
     printer.push(row)
     expect print_with_tick(edit printer, edit simulator, 1000) == :finished
