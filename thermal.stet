@@ -93,7 +93,7 @@ spec fn Printer.ledger(self) -> Ledger { @queue.ledger() }
 spec fn Printer.first_row(self) -> Row { @queue.first_row() }
 
 // Whether nothing is queued, and the paper has been stopped.
-spec fn Printer.is_idle(self) -> Bool { @queue.size == 0 and not @pace.is_running }
+spec fn Printer.is_idle(self) -> Bool { @queue.size == 0 and not @pace.is_paper_moving }
 
 // What each burst so far in this call has given a dot.
 spec fn pulses_given(dot: Dot) -> [Pulse] {
@@ -397,12 +397,12 @@ pub fn Printer.advance(edit self) -> Status uses Mechanism {
   claim (result is :finished) == @queue.rows().is_empty()
   claim (result is :paused(_)) == (old @queue.size > 0 and not Mechanism.step returned :moved)
   claim (Mechanism.release_motor called) == (result is not :printing)
-  claim @pace.is_running == (result is :printing)
+  claim @pace.is_paper_moving == (result is :printing)
   claim before Mechanism.step() { Mechanism.release_motor never called }
 
   if @queue.size == 0 {
     // Cancelling or abandoning can empty the queue while the paper is moving.
-    if @pace.is_running { @stop() } else { @release_motor() }
+    if @pace.is_paper_moving { @stop() } else { @release_motor() }
     return :finished
   }
 

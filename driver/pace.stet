@@ -1,10 +1,16 @@
-// Chooses when the motor steps.
+// Chooses when the motor steps. Each step waits for the slower of two speeds.
 //
-// The motor's speeds are numbered as gears. It can start in gear 0 and stop from it, and can change
-// by one gear in each row. Heating is never cut short to keep up: a row that takes longer than was
-// planned delays its step, and the motor then speeds up again from the speed that it really had.
-// So it does after a step that the board made late. Where the clock leaves a step's time in doubt,
-// the motor is taken to have been as slow as it may have been, and the step as recent.
+// The gear is the plan. The motor can start in gear 0 and stop from it, and can change by one gear
+// in each row, so a gear also says how far ahead to look for a reason to slow down. Heating is
+// never cut short to keep up: a row that takes longer than was planned delays its step, and loses
+// gears.
+//
+// The energy limit keeps the motor from stalling, by following the times that its steps really had.
+// Where the clock leaves one in doubt, the motor is taken to have been as slow as it may have been,
+// and the step as recent.
+//
+// Neither can do the other's job. The limit knows nothing of the rows ahead. And a real board is a
+// little late at every step, so if that cost a whole gear, the motor would never leave gear 0.
 import ../profile { Micros, Motor, Positive }
 
 // The motor's kinetic energy, as the square of its rows per second, times `ramp_rows` to keep it
@@ -20,14 +26,15 @@ pub type Pace {
   last_gear: Size? = none,
   // The gear of the row that's being printed.
   gear: Size = 0,
-  has_begun: Bool = false,
+  // The most that the ramp allows for the next step, from each of the steps before it.
+  energy_limit: Energy,
   // Whether the motor has stepped since it was last stopped.
-  pub readonly is_running: Bool = false,
+  pub readonly is_paper_moving: Bool = false,
   // The last step was made somewhere between these two true times.
   asked_at: Micros = 0,
   stepped_at: Micros = 0,
-  // The most that the ramp allows for the next step, from each of the steps before it.
-  energy_limit: Energy,
+  // This is false until the very first row begins, and `stepped_at` means nothing until then.
+  has_seen_clock: Bool = false,
 }
 
 pub fn Pace.new(motor: Motor, clock_tick: Positive) -> Pace {
@@ -87,8 +94,8 @@ fn Pace.latest_time(self, reading: Micros) -> Micros { reading + @clock_tick - 1
 
 // Something else may have stepped the motor just before the very first row.
 pub fn Pace.begin_row(edit self, now: Micros) {
-  if not @has_begun { @stepped_at = @latest_time(now) }
-  @has_begun = true
+  if not @has_seen_clock { @stepped_at = @latest_time(now) }
+  @has_seen_clock = true
 }
 
 pub fn Pace.step_due(self) -> Micros {
@@ -98,7 +105,7 @@ pub fn Pace.step_due(self) -> Micros {
 // What the motor can reach in one more row, if its last two steps were at most this far apart.
 fn Pace.energy_limit_after(self, interval: Micros) -> Energy {
   // Below half its starting speed, it's as good as stopped.
-  if not @is_running or interval > 2 * @periods[0] { return start_energy(@motor) }
+  if not @is_paper_moving or interval > 2 * @periods[0] { return start_energy(@motor) }
 
   // Periods are rounded up. Without that microsecond back, a punctual board would lag the ramp. It
   // can't lift the motor past the last limit, or it would add up over a run of steps.
@@ -106,21 +113,32 @@ fn Pace.energy_limit_after(self, interval: Micros) -> Energy {
   max(had + row_gain(@motor), start_energy(@motor))
 }
 
-// A row loses gears if it wasn't ready when its step was due. That's not judged by `now`, since a
-// real timer always wakes a little late, and the motor would never leave gear 0.
+// The highest gear, up to the planned one, that leaves time for a row that took this long.
+fn Pace.gear_achieved(self, row_time: Int) -> Size? {
+  if not @is_paper_moving { return none }
+  for gear in reverse 0..=@gear {
+    if row_time <= @periods[gear] { return gear }
+  }
+
+  none
+}
+
+// The times are the clock's readings when the row's heating ended, just before the step and just
+// after it. The gear goes by the first, so a timer that wakes late doesn't lower it.
 pub fn Pace.record_step(edit self, ready_at: Micros, asked_at: Micros, now: Micros) {
-  var gears_kept = if @is_running { @gear + 1 } else { 0 }
-  while gears_kept > 0 and ready_at - @stepped_at > @periods[gears_kept - 1] { gears_kept -= 1 }
-  @last_gear = if gears_kept > 0 { gears_kept - 1 } else { none }
-  @stepped_at = @latest_time(now)
-  @energy_limit = @energy_limit_after(@stepped_at - @asked_at)
-  @is_running = true
-  @asked_at = asked_at
+  stepped_at = @latest_time(now)
+  gear = @gear_achieved(ready_at - @stepped_at)
+  energy_limit = @energy_limit_after(stepped_at - @asked_at)
+
+  // Those were worked out from the step before, which this one now replaces.
+  (@asked_at, @stepped_at) = (asked_at, stepped_at)
+  (@last_gear, @energy_limit) = (gear, energy_limit)
+  @is_paper_moving = true
 }
 
 pub fn Pace.stop(edit self) {
   @last_gear = none
   @gear = 0
-  @is_running = false
+  @is_paper_moving = false
   @energy_limit = start_energy(@motor)
 }
