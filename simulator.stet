@@ -6,6 +6,7 @@ pub module
 import ./mechanism { Alarm, Mechanism }
 import ./profile { Celsius, Micros, Millivolts, Profile }
 import ./row { Row, dots_per_row }
+import ./simulator/stepper { Stepper }
 
 // 384 bits at 8 MHz.
 internal const latch_micros = 48
@@ -33,32 +34,27 @@ pub type Simulator {
   // The soonest is last.
   scheduled: List<Scheduled> = [],
   alarms: List<Alarm> = [],
-  is_jammed: Bool = false,
   millivolts: Millivolts = 7400,
   // What the driver was told, if it has asked since its last burst.
   measured: Millivolts? = none,
   celsius: F64 = room_celsius,
   latched: Row = Row.white(),
   pub readonly is_heating: Bool = false,
-  pub readonly is_motor_powered: Bool = false,
   // The heat that the row under the head has had so far.
   pub readonly under_head: [Micros; dots_per_row] = [0; dots_per_row],
   pub readonly paper: List<Line> = [],
   pub readonly bursts: Size = 0,
   pub readonly most_dots_at_once: Size = 0,
-  stepped_at: Micros = 0,
-  // The time of the last step that moved the paper.
-  fed_at: Micros? = none,
-  // The time between the last two steps, if the motor has been powered since the first of them.
-  interval: Micros? = none,
-  // The square of the speed that the motor had in that interval, at most.
-  speed_squared: F64 = 0.0,
+  stepper: Stepper,
+  pub readonly is_motor_powered: Bool = false,
   // How often the paper slowed down or stopped faster than the motor's ramp, which can smear a row.
   pub readonly hard_stops: Size = 0,
 }
 
 // A printer at 25 °C, with paper, a closed lid and a battery at 7.4 V.
-pub fn Simulator.new(profile: Profile = Profile {}) -> Simulator { Simulator { profile } }
+pub fn Simulator.new(profile: Profile = Profile {}) -> Simulator {
+  Simulator { profile, stepper: Stepper.new(profile.motor) }
+}
 
 pub fn Simulator.apply(edit self, event: Event) {
   match event {
@@ -66,7 +62,7 @@ pub fn Simulator.apply(edit self, event: Event) {
     :clear(alarm) => @alarms.retain(other => other != alarm)
     :battery(millivolts) => @millivolts = millivolts
     :temperature(celsius) => @celsius = F64(celsius)
-    :jam => @is_jammed = true
+    :jam => @stepper.jam()
   }
 }
 
@@ -132,30 +128,6 @@ fn Simulator.check_load(self) {
   }
 }
 
-// Checks the motor's gain of speed over every run of steps that ends now, and its loss in the last.
-fn Simulator.check_speed(edit self, interval: Micros) {
-  motor = @profile.motor
-  (start, top) = (F64(motor.start_speed), F64(motor.top_speed))
-  gain = (top * top - start * start) / F64(motor.ramp_rows)
-
-  reachable = if @interval is none { 0.0 } else { @speed_squared + gain }
-  fastest = reachable.sqrt().clamp(start, top)
-  if speed_of(interval) > fastest * (1.0 + 1e-9) { panic("the motor stalled") }
-
-  // A driver's times are whole microseconds, so a run that begins here gets the benefit of one.
-  // Those that began earlier have had theirs, and still count unless the motor could start afresh.
-  rounded = speed_of(interval - 1).powi(2)
-  @speed_squared = if speed_of(interval) > start { min(rounded, reachable) } else { rounded }
-
-  slowed_to = max(speed_of(interval - 1), start)
-  if @interval is some(last) and speed_of(last).powi(2) - gain > slowed_to * slowed_to {
-    @hard_stops += 1
-  }
-}
-
-// In rows per second.
-fn speed_of(interval: Int) -> F64 { 1e6 / F64(interval) }
-
 pub Simulator is Mechanism {
   fn now(self) -> Micros { @clock }
 
@@ -198,31 +170,22 @@ pub Simulator is Mechanism {
   fn step(edit self) -> Mechanism.step {
     if @is_heating { panic("the paper moved with the heaters on") }
     if not @alarms.is_empty() { panic("the motor was stepped during an alarm") }
-    if @is_motor_powered {
-      @check_speed(@clock - @stepped_at)
-      @interval = @clock - @stepped_at
-    } else if @fed_at is some(fed_at) {
-      @check_speed(@clock - fed_at)
-    }
+    if @stepper.would_stall(@clock) { panic("the motor stalled") }
+    if @stepper.would_brake_hard(@clock) { @hard_stops += 1 }
 
     @is_motor_powered = true
-    @stepped_at = @clock
-    if replace(edit @is_jammed, false) {
+    if not @stepper.step(@clock) {
       @apply(:raise(:motor_fault))
       return :faulted
     }
 
-    @fed_at = @clock
     @paper.push(Line { heat: replace(edit @under_head, [0; dots_per_row]), fed_at: @clock })
     :moved
   }
 
   fn release_motor(edit self) {
-    if @interval is some(last) and speed_of(last) > F64(@profile.motor.start_speed) {
-      @hard_stops += 1
-    }
-
-    @interval = none
+    if @stepper.is_too_fast_to_stop() { @hard_stops += 1 }
+    @stepper.release()
     @is_motor_powered = false
   }
 }
