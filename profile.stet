@@ -7,12 +7,12 @@ pub type Micros = Size
 pub type Millivolts = u16
 pub type Celsius = Int where -273 <= it <= 1000
 
-// No pulse is worked out for a head outside this range.
+// No heating time is worked out for a head outside this range.
 pub type WorkingCelsius = Celsius where -40 <= it <= 100
 
 pub type Positive = Int where 1 <= it <= 65_535
 
-// Seven levels of any more would leave the warmest dots with no pulse at all.
+// Seven levels of any more would leave the warmest dots with no heat at all.
 pub type LevelPercent = Int where 0 <= it <= 14
 
 pub data Profile {
@@ -29,7 +29,7 @@ pub data Head {
   ohms: Positive = 176,
   // The energy that blackens a cold dot when the head is at 25 °C. More prints darker.
   microjoules: Positive = 140,
-  // Each of the seven levels of warmth takes this share off a dot's pulse.
+  // Each of the seven levels of warmth takes this share off a dot's heating time.
   percent_per_level: LevelPercent = 6,
   // A printed row loses a quarter of its heat in this time.
   fade_micros: Positive = 2500,

@@ -536,10 +536,10 @@ fn Printer.begin_row(edit self, celsius: WorkingCelsius) -> Micros fails Pause {
   if celsius >= @profile.head.pause_celsius - braking_degrees {
     @pace.brake()
   } else {
-    longest_pulse = power.cold_pulse(@profile, battery, celsius, limit)
+    cold = power.cold_full_time(@profile, battery, celsius, limit)
     var cursor = @queue.cursor()
     @pace.plan(@queue.size, _ => {
-      longest_row_time(@profile, @queue.next_count(edit cursor), limit, longest_pulse)
+      longest_row_time(@profile, @queue.next_count(edit cursor), limit, cold)
     })
   }
 
@@ -556,12 +556,12 @@ fn Printer.resume_row(self) -> Micros fails Pause {
   Mechanism.now()
 }
 
-// The time that a row takes if all of its dots are cold. Each batch is one burst, and each change
-// of level within a batch adds another.
-fn longest_row_time(printer: Profile, dots: DotCount, limit: DotCount, pulse: Micros) -> Int {
+// The time that a row takes if each of its dots has a cold dot's full time. Each batch is one
+// burst, and each change of level within a batch adds another.
+fn longest_row_time(printer: Profile, dots: DotCount, limit: DotCount, cold: Micros) -> Int {
   if dots == 0 { return 0 }
   gap = Int(printer.head.burst_gap_micros)
-  dots.ceil_div(limit) * (pulse + gap) + (warmth.levels - 1) * gap
+  dots.ceil_div(limit) * (cold + gap) + (warmth.levels - 1) * gap
 }
 
 // Heats the next burst, or as much of it as there's time for before an alarm. `start` is only
@@ -653,7 +653,7 @@ fn heat_burst(
   }
 
   (battery, limit) = check_battery(printer)
-  cold = power.cold_pulse(printer, battery, celsius, min(work.batch_size, limit))
+  cold = power.cold_full_time(printer, battery, celsius, min(work.batch_size, limit))
   burst = work.next_burst(limit, printer.head, cold)
   Mechanism.latch(burst.dots)
 

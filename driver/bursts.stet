@@ -1,7 +1,7 @@
 // Divides the heat that a row still owes into bursts.
 //
-// The dots are heated in batches of about equal size, with the longest pulses first, so that dots
-// with like pulses share a batch. Each burst of a batch lasts until its warmest dots are done, and
+// The dots are heated in batches of about equal size, coldest first, so that dots with like full
+// times share a batch. Each burst of a batch lasts until its warmest dots are done, and
 // the next carries on without them. So a dot gets its heat in one stretch, and not a little in each
 // of several passes over the row.
 import ../profile { Head, Micros }

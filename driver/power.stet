@@ -61,9 +61,9 @@ pub fn dot_limit(profile: Profile, battery: Millivolts) -> DotCount {
   dots
 }
 
-// How long to heat a cold dot, when `together` dots share the battery and pull its voltage down.
+// A cold dot's full time, when `together` dots share the battery and pull its voltage down.
 // That has to be a number that `dot_limit` allows.
-pub fn cold_pulse(
+pub fn cold_full_time(
   profile: Profile,
   battery: Millivolts,
   celsius: WorkingCelsius,

@@ -23,12 +23,12 @@ test "a strong supply heats the whole row at once" {
   expect dot_limit(strong, 8000) == 384
 }
 
-fn default_pulse(battery: Millivolts, celsius: WorkingCelsius, together: DotCount) -> Int {
-  cold_pulse(Profile {}, battery, celsius, together)
+fn default_full_time(battery: Millivolts, celsius: WorkingCelsius, together: DotCount) -> Int {
+  cold_full_time(Profile {}, battery, celsius, together)
 }
 
 // 140 µJ into 176 Ω takes 385 µs at 8 V, which is what the terminal's own load leaves of 8.2 V.
-test default_pulse {
+test default_full_time {
   8200, 25, 0  => 385
   8200, 45, 0  => 308
   8200, -15, 0 => 539
@@ -36,7 +36,7 @@ test default_pulse {
   6600, 25, 11 => 640
 }
 
-test "a pulse delivers the dot's energy" (seed: u64, celsius: WorkingCelsius) {
+test "a full time delivers the dot's energy" (seed: u64, celsius: WorkingCelsius) {
   var rng = random.new(seed)
   profile = samples.each_profile(edit rng)
   battery = u16(samples.flat_millivolts(profile) + rng.below(2200))
@@ -47,17 +47,21 @@ test "a pulse delivers the dot's energy" (seed: u64, celsius: WorkingCelsius) {
   microjoules = F64(profile.head.microjoules) * (1.0 - F64(celsius - 25) / 100.0)
 
   // The voltage is rounded down to a millivolt, and the time up to a microsecond.
-  pulse = F64(cold_pulse(profile, battery, celsius, together))
-  expect microjoules * ohms / volts.powi(2) - 0.001 <= pulse
-  expect pulse <= microjoules * ohms / (volts - 0.001).powi(2) + 1.0
+  micros = F64(cold_full_time(profile, battery, celsius, together))
+  expect microjoules * ohms / volts.powi(2) - 0.001 <= micros
+  expect micros <= microjoules * ohms / (volts - 0.001).powi(2) + 1.0
 }
 
-test "any profile gives a pulse" (profile: Profile, battery: Millivolts, celsius: WorkingCelsius) {
+test "any profile gives a full time" (
+  profile: Profile,
+  battery: Millivolts,
+  celsius: WorkingCelsius,
+) {
   limit = dot_limit(profile, battery)
   expect limit == plain.dot_limit(profile, battery)
   if limit > 0 {
     expect 0
-      < cold_pulse(profile, battery, celsius, limit)
-      == plain.cold_pulse(profile, battery, celsius, limit)
+      < cold_full_time(profile, battery, celsius, limit)
+      == plain.cold_full_time(profile, battery, celsius, limit)
   }
 }

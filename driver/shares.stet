@@ -1,5 +1,8 @@
 // Adds up a dot's heating over bursts whose full times may differ.
 //
+// A dot's full time is how long one burst would have to last to give it a whole heating. A pulse is
+// the part of that which one burst does give it.
+//
 // What a dot is owed is kept in nanoseconds, out of the full time that it was last heated at. If
 // it's next heated at another, that's scaled in proportion and rounded up to a nanosecond. Only its
 // last burst is rounded up to a microsecond, so many small bursts don't add a microsecond each.
@@ -49,5 +52,5 @@ pub fn rescaled(nanos: Int, from: Micros, to: Micros) -> Int {
   // Nearly every call is one of these two, which save a slow division.
   if from == to { return nanos }
   if from == 1 { return nanos * to }
-  nanos.mul_div(to, from, :ceiling) else panic("the longest pulse fits in an Int of nanoseconds")
+  nanos.mul_div(to, from, :ceiling) else panic("any full time fits in an Int of nanoseconds")
 }

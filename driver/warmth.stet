@@ -76,7 +76,7 @@ pub fn History.warmth(self, head: Head, dots: Row, now: Micros) -> Warmth {
   Warmth.of(dots, @last.dots, last_heat, @earlier.dots, earlier_heat)
 }
 
-// Heat fades with time and not with rows, so slow paper or a pause brings back the full pulse.
+// Heat fades with time and not with rows, so slow paper or a pause brings back a cold dot's time.
 fn heat_left(head: Head, age: Int) -> HeatLeft {
   claim result == quarters_left(head, age)
 
@@ -133,13 +133,14 @@ pub fn Warmth.at_level(self, dots: Row, level: Level) -> Row {
   row
 }
 
-// The pulse for a dot at this level. It's rounded up, so that no black dot goes without.
-pub fn shortened(head: Head, cold_pulse: Micros, level: Level) -> Micros {
-  claim result <= cold_pulse and (result > 0) == (cold_pulse > 0)
-  claim (result - 1) * 100 < cold_pulse * (100 - level * head.percent_per_level) <= result * 100
-  claim result == warm_time(head, cold_pulse, level)
+// The full time of a dot at this level, given a cold dot's. It's rounded up, so that no black dot
+// goes without.
+pub fn shortened(head: Head, cold: Micros, level: Level) -> Micros {
+  claim result <= cold and (result > 0) == (cold > 0)
+  claim (result - 1) * 100 < cold * (100 - level * head.percent_per_level) <= result * 100
+  claim result == warm_time(head, cold, level)
 
-  cold_pulse - cold_pulse * level * head.percent_per_level / 100
+  cold - cold * level * head.percent_per_level / 100
 }
 
 fn mask_if(condition: Bool) -> u64 {

@@ -48,7 +48,7 @@ test "a row's last batch can be much smaller than the rest, and keeps their time
 }
 
 // A generated test found this one. Its speed times its row's time overflowed in the simulator.
-test "a printer whose pulses last for years still finishes" {
+test "a printer whose full times last for years still finishes" {
   slow = Profile {
     head: Head { ohms: 3672, microjoules: 36_159 },
     battery: Battery { floor_millivolts: 1, milliohms: 1, max_milliamps: 1, reserved_milliamps: 0 },
@@ -118,7 +118,7 @@ test "a burst that gives no heat adds no rounding" {
   expect simulator.bursts == 3 and simulator.paper[0].heat[0] == 100 + 379
 }
 
-test "the longest pulse that any profile gives can be resumed at another temperature" {
+test "the longest full time that any profile gives can be resumed at another temperature" {
   slowest = Profile {
     head: Head { ohms: 65_535, microjoules: 65_535 },
     battery: Battery { floor_millivolts: 1, milliohms: 1, max_milliamps: 1, reserved_milliamps: 0 },
@@ -161,7 +161,7 @@ FlickeringBoard is Mechanism {
   fn wait(edit self, asked: Micros) -> Mechanism.wait {
     micros = min(asked, @longest_wait)
     _ = Mechanism.wait(micros)
-    cold = plain.cold_pulse(Profile {}, @millivolts, 25, 11)
+    cold = plain.cold_full_time(Profile {}, @millivolts, 25, 11)
     for dot in 0..384 {
       percent = if dot == 0 or dot == 383 { 94 } else { 88 }
       if @latched.has(dot) {

@@ -5,7 +5,7 @@ import ./support/boards { print_with_tick }
 import ./support/printing { advance, pause_for_a_minute, print, printer_with }
 import ./support/slips { even_dots, first_dots, rows_at }
 
-test "dots with warm neighbors get shorter pulses, and white dots get none" {
+test "dots with warm neighbors get shorter full times, and white dots get none" {
   var simulator = Simulator.new(), printer = printer_with([first_dots(3), Row.white()])
   expect advance(edit printer, edit simulator) == :printing and printer.rows_left() == 1
   expect advance(edit printer, edit simulator) == :finished and not simulator.is_motor_powered

@@ -112,7 +112,7 @@ fn Model.check_burst(edit self, rows: [Row], printed: Int, burst: Burst) {
 
   together = min(@batch_size, plain.dot_limit(@profile, burst.millivolts))
   expect burst.dots.count() <= together
-  cold = plain.cold_pulse(@profile, burst.millivolts, @celsius, together)
+  cold = plain.cold_full_time(@profile, burst.millivolts, @celsius, together)
   var shortest = Int.max_value()
   for dot in 0..384 {
     if not burst.dots.has(dot) { continue }

@@ -34,7 +34,7 @@ pub fn dot_limit(profile: Profile, millivolts: Int) -> Int {
   dots
 }
 
-pub fn cold_pulse(profile: Profile, millivolts: Int, celsius: Int, together: Int) -> Int {
+pub fn cold_full_time(profile: Profile, millivolts: Int, celsius: Int, together: Int) -> Int {
   ohms = profile.head.ohms
   sag = Int(profile.battery.reserved_milliamps) * profile.battery.milliohms
   loaded = (millivolts * 1000 - sag) * ohms / (ohms * 1000 + together * profile.battery.milliohms)

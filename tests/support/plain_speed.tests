@@ -13,15 +13,15 @@ pub fn periods_of(motor: Motor) -> List<Int> {
   })
 }
 
-// The time to allow for each row: a cold pulse and a gap for each full batch, and seven more gaps
-// for the changes of level.
+// The time to allow for each row: a cold dot's full time and a gap for each full batch, and seven
+// more gaps for the changes of level.
 pub fn allowances(profile: Profile, rows: [Row], millivolts: Int, celsius: Int) -> List<Int> {
   limit = plain.dot_limit(profile, millivolts)
-  pulse = plain.cold_pulse(profile, millivolts, celsius, limit)
+  cold = plain.cold_full_time(profile, millivolts, celsius, limit)
   gap = Int(profile.head.burst_gap_micros)
   rows.map(row => {
     batches = row.count().ceil_div(limit)
-    if batches == 0 { 0 } else { batches * pulse + (batches + 7) * gap }
+    if batches == 0 { 0 } else { batches * cold + (batches + 7) * gap }
   })
 }
 
