@@ -1,16 +1,15 @@
 // Divides the heat that a row still owes into bursts.
 //
-// The dots are heated in batches of about equal size, coldest first, so that dots with like full
-// times share a batch. Each burst of a batch lasts until its warmest dots are done, and
-// the next carries on without them. So a dot gets its heat in one stretch, and not a little in each
-// of several passes over the row.
+// The dots are heated in batches, coldest first, so that dots with like full times share a batch.
+// Each burst of a batch lasts until its warmest dots are done, and the next carries on without
+// them. So a dot gets its heat in one stretch, and not a little in each of several passes over the
+// row.
 import ../profile { Head, Micros }
 import ../row { Dot, DotCount, Row, dots_per_row }
-import ./shares { Owed, Pulse }
+import ./shares { Owed, Pulse, unheated_full_time }
 import ./warmth { Level, Warmth }
 
-// Some dots that are equally warm, and are all owed `nanos` out of a full time of `full`. Until
-// they're first heated, that's 1,000 out of 1, which is the whole of any full time.
+// Some dots that are equally warm, and are all owed `nanos` out of a full time of `full`.
 data Group { dots: Row, level: Level, nanos: Int, full: Micros }
 
 pub type Work {
@@ -77,9 +76,10 @@ pub spec fn even_share(dots: Int, limit: Int) -> Int {
   (dots - 1) / batches + 1
 }
 
-// The size of batch that heats `dots` in as few batches as the limit allows, and as evenly. Even
-// batches pull the voltage down alike, and so print equally dark.
-fn even_batch_size(dots: DotCount, limit: DotCount) -> DotCount {
+// The smallest size of batch that heats `dots` in as few batches as the limit allows. The last
+// batch takes what's left, which may be just one dot. It keeps the others' full time but sags the
+// battery less, so its dots get more energy.
+fn batch_size_for(dots: DotCount, limit: DotCount) -> DotCount {
   require limit > 0
   claim result <= limit and (result > 0) == (dots > 0)
   claim result == even_share(dots, limit)
@@ -107,8 +107,8 @@ pub fn Work.begin_row(edit self, dots: Row, limit: DotCount) {
       and @owed(dot) == if dots.has(dot) { shares.whole() } else { shares.nothing() }
   }
 
-  @batch_size = even_batch_size(dots.count(), limit)
-  if not dots.is_white() { @groups.push(Group { dots, level: 0, nanos: 1000, full: 1 }) }
+  @batch_size = batch_size_for(dots.count(), limit)
+  if not dots.is_white() { @groups.push(Group.unheated(dots)) }
 }
 
 // Splits each group by its dots' levels. The parts stay in its place, so a batch that was
@@ -241,6 +241,10 @@ pub fn Work.credit(edit self, burst: Burst, micros: Micros, head: Head, cold: Mi
   }
 
   @batch_left = left
+}
+
+fn Group.unheated(dots: Row) -> Group {
+  Group { dots, level: 0, nanos: 1000 * unheated_full_time, full: unheated_full_time }
 }
 
 // The same share, out of the group's full time for a burst.

@@ -17,7 +17,7 @@ fn Work.heat(edit self, limit: DotCount) -> (Row, Int) {
   (burst.dots, burst.micros)
 }
 
-test even_batch_size {
+test batch_size_for {
   0, 64    => 0
   1, 64    => 1
   64, 64   => 64

@@ -44,6 +44,10 @@ pub proof fn one_more_pulse(owed: Owed, pulses: [Pulse], pulse: Pulse) {
   claim owed.less_all(pulses + [pulse]) == owed.less_all(pulses).less(pulse)
 }
 
+// A dot has no full time until its first burst, so until then it's owed the whole of this one. One
+// microsecond can be scaled to any other time with no division or rounding.
+pub const unheated_full_time = 1
+
 // The same share of another full time.
 pub fn rescaled(nanos: Int, from: Micros, to: Micros) -> Int {
   require from > 0
@@ -51,6 +55,6 @@ pub fn rescaled(nanos: Int, from: Micros, to: Micros) -> Int {
 
   // Nearly every call is one of these two, which save a slow division.
   if from == to { return nanos }
-  if from == 1 { return nanos * to }
+  if from == unheated_full_time { return nanos * to }
   nanos.mul_div(to, from, :ceiling) else panic("any full time fits in an Int of nanoseconds")
 }

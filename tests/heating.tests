@@ -24,7 +24,7 @@ test "a lone cold dot's time allows for the terminal's own load" {
   expect simulator.paper[0].heat[0] == micros
 }
 
-test "a row is heated in even batches, coldest first" {
+test "a row is heated in batches, coldest first" {
   // The 40 dots on the right have no black neighbors.
   solid = first_dots(40)
   var spaced = Row.white()
