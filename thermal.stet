@@ -55,7 +55,8 @@ pub unique type Printer {
   work: Work = Work.new(),
   // The rows that the paper has moved past.
   history: History = History.new(),
-  is_cooling: Bool = false,
+  // Whether the head has overheated, and hasn't yet been found cool enough to carry on.
+  is_resting: Bool = false,
   pace: Pace,
 }
   // The paper never moves on while heat is owed, and heat is only owed to the first row's dots.
@@ -139,7 +140,7 @@ spec fn Printer.is_head_ready(self) -> Bool {
   Mechanism.temperature.calls.size == 1
     and last Mechanism.temperature returned celsius
     and -40 <= celsius < @profile.head.pause_celsius
-    and (not @is_cooling or celsius <= @profile.head.resume_celsius)
+    and (not @is_resting or celsius <= @profile.head.resume_celsius)
 }
 
 // Whether this call has measured the battery, and last found that it could supply a dot.
@@ -339,7 +340,7 @@ pub fn Printer.advance(edit self) -> Status uses Mechanism {
       and after Mechanism.heaters_off() returned _ { Mechanism.temperature called }
   }
 
-  claim if @has_read_too_hot() { @is_cooling }
+  claim if @has_read_too_hot() { @is_resting }
   claim if (old self).is_idle() {
     Mechanism.temperature never called
       and Mechanism.battery never called
@@ -347,13 +348,13 @@ pub fn Printer.advance(edit self) -> Status uses Mechanism {
   }
 
   // Nothing else begins a rest, and just a cool reading before a row ends one.
-  claim if not @has_read_too_hot() { @is_cooling == (old @is_cooling and not @has_cooled()) }
+  claim if not @has_read_too_hot() { @is_resting == (old @is_resting and not @has_cooled()) }
 
   // Nothing is heated or moved while the head is too hot or resting, and only then is that the
   // reason.
   claim before Mechanism.heaters_on() { (old self).is_head_ready() }
   claim before Mechanism.step() { (old self).is_head_ready() }
-  claim if result is :paused(:overheated) { @is_cooling }
+  claim if result is :paused(:overheated) { @is_resting }
 
   // The paper only moves if there was no alarm when the driver last looked, after all its waiting.
   claim before Mechanism.step() { last Mechanism.alarm returned none }
@@ -402,28 +403,28 @@ pub fn Printer.advance(edit self) -> Status uses Mechanism {
 
   if @queue.size == 0 {
     // Cancelling or abandoning can empty the queue while the paper is moving.
-    if @pace.is_paper_moving { @stop() } else { @release_motor() }
+    if @pace.is_paper_moving { @stop_motor_and_read_head() } else { @stop_motor() }
     return :finished
   }
 
   @print_row() catch reason {
-    @stop()
+    @stop_motor_and_read_head()
     if reason is :paper_missing { _ = @spoil() }
     return :paused(reason)
   }
 
   if @queue.size > 0 { return :printing }
-  @stop()
+  @stop_motor_and_read_head()
   :finished
 }
 
 // The head is at its hottest now. By the next call it may be back under its limit, without a rest.
-fn Printer.stop(edit self) {
-  @release_motor()
-  if Mechanism.temperature() >= @profile.head.pause_celsius { @is_cooling = true }
+fn Printer.stop_motor_and_read_head(edit self) {
+  @stop_motor()
+  if Mechanism.temperature() >= @profile.head.pause_celsius { @is_resting = true }
 }
 
-fn Printer.release_motor(edit self) {
+fn Printer.stop_motor(edit self) {
   Mechanism.release_motor()
   @pace.stop()
 }
@@ -507,9 +508,9 @@ fn Printer.print_row(edit self) fails Pause {
 fn Printer.check_temperature(edit self) -> WorkingCelsius fails Pause {
   celsius = Mechanism.temperature()
   if celsius < -40 { fail :too_cold }
-  if celsius >= @profile.head.pause_celsius { @is_cooling = true }
-  if celsius <= @profile.head.resume_celsius { @is_cooling = false }
-  if @is_cooling { fail :overheated }
+  if celsius >= @profile.head.pause_celsius { @is_resting = true }
+  if celsius <= @profile.head.resume_celsius { @is_resting = false }
+  if @is_resting { fail :overheated }
   celsius
 }
 

@@ -13,7 +13,7 @@ pub type Model {
   pub readonly began: List<Int> = [],
   // The time that each dot of each row has had.
   pub readonly heat: List<List<Int>> = [],
-  is_cooling: Bool = false,
+  is_resting: Bool = false,
   // The rest are for the row under the head. These two are from when it was begun or last resumed.
   now: Int = 0,
   celsius: Int = 0,
@@ -69,7 +69,7 @@ pub fn Model.check_row(
 
   if not was_idle and status is not :printing {
     celsius = with Mechanism = edit simulator { Mechanism.temperature() }
-    if celsius >= @profile.head.pause_celsius { @is_cooling = true }
+    if celsius >= @profile.head.pause_celsius { @is_resting = true }
   }
 
   expect not simulator.is_heating and simulator.is_motor_powered == (status is :printing)
@@ -86,8 +86,8 @@ fn Model.before_advance(edit self, rows: [Row], printed: Int) -> Pause? {
   (now, millivolts, celsius) = (Mechanism.now(), Int(Mechanism.battery()), Mechanism.temperature())
   if celsius < -40 { return :too_cold }
   head = @profile.head
-  @is_cooling = celsius >= head.pause_celsius or (@is_cooling and celsius > head.resume_celsius)
-  if @is_cooling { return :overheated }
+  @is_resting = celsius >= head.pause_celsius or (@is_resting and celsius > head.resume_celsius)
+  if @is_resting { return :overheated }
   (@now, @celsius) = (now, celsius)
   if plain.dot_limit(@profile, millivolts) == 0 { return :battery_low }
   if @began.size > printed { return none }
