@@ -239,7 +239,8 @@ pub fn Printer.cancel(edit self, number: Int) -> Bool {
 // Returns the outcomes that haven't been collected yet, in the order that their receipts ended.
 pub fn Printer.collect_outcomes(edit self) -> List<Outcome> {
   claim never uses Mechanism
-  claim result == (old self).ledger().outcomes and @ledger() == (old self).ledger().emptied()
+  claim result == (old self).ledger().outcomes
+    and @ledger() == (old self).ledger().with_outcomes_collected()
 
   @queue.collect_outcomes()
 }

@@ -217,7 +217,7 @@ pub fn Queue.feed(edit self, rows: Int, is_row_begun: Bool) fails FeedOutOfRange
   claim @has_kept_begun_row(old self, is_row_begun)
 
   if rows < 1 or rows > max_feed_rows { fail FeedOutOfRange { rows } }
-  @entries.insert(Int(is_row_begun or @fed > 0), :blank(rows))
+  @entries.insert(Int(@is_first_entry_begun(is_row_begun)), :blank(rows))
   @size += rows
 }
 
@@ -280,9 +280,12 @@ pub fn Queue.cancel(edit self, number: Int, is_row_begun: Bool) -> Bool {
   false
 }
 
-// Only the first entry can be.
+// An entry begins with its first row, and stays begun between its rows.
+fn Queue.is_first_entry_begun(self, is_row_begun: Bool) -> Bool { is_row_begun or @fed > 0 }
+
+// Whether a copy is under way. Only the first entry can be one.
 fn Queue.is_under_way(self, is_row_begun: Bool) -> Bool {
-  @entries.first() is some(:receipt(_)) and (is_row_begun or @fed > 0)
+  @entries.first() is some(:receipt(_)) and @is_first_entry_begun(is_row_begun)
 }
 
 // Replaces the copy that's under way with its begun row and a gap. Any fresh copy goes behind the
@@ -360,7 +363,8 @@ pub fn Queue.abandon(edit self, is_row_begun: Bool) {
 }
 
 pub fn Queue.collect_outcomes(edit self) -> List<Outcome> {
-  claim result == (old self).ledger().outcomes and @ledger() == (old self).ledger().emptied()
+  claim result == (old self).ledger().outcomes
+    and @ledger() == (old self).ledger().with_outcomes_collected()
 
   @collected = proof_only(@collected + @outcomes)
   replace(edit @outcomes, [])

@@ -131,8 +131,7 @@ pub spec fn Ledger.abandoned(self, is_row_begun: Bool) -> Ledger {
   Ledger { ..self, jobs: @begun(is_row_begun), fed: 0, outcomes: @outcomes + cancellations(@jobs) }
 }
 
-// The outcomes have been collected.
-pub spec fn Ledger.emptied(self) -> Ledger {
+pub spec fn Ledger.with_outcomes_collected(self) -> Ledger {
   Ledger { ..self, outcomes: [], collected: @collected + @outcomes }
 }
 
