@@ -79,6 +79,10 @@ spec fn Entry.job(self) -> Job {
 
 spec fn Queue.jobs(self) -> [Job] { @entries.items().map(entry => entry.job()) }
 
+spec fn loose_jobs(row: Queued?) -> [Job] {
+  if row is some(queued) { [receipts.loose([queued.dots])] } else { [] }
+}
+
 pub spec fn Queue.ledger(self) -> Ledger {
   Ledger {
     jobs: @jobs(),
@@ -246,7 +250,9 @@ pub fn Queue.spoil(edit self, is_row_begun: Bool) -> Bool {
   }
 
   if not @is_under_way(is_row_begun) { return false }
-  @break_off(is_row_begun, is_spoiled: true)
+  begun_row = @break_off(is_row_begun)
+  @retry_or_fail_first()
+  @leave_gap(begun_row)
   true
 }
 
@@ -263,15 +269,11 @@ pub fn Queue.cancel(edit self, number: Int, is_row_begun: Bool) -> Bool {
     if receipt.number != number { continue }
     prove @jobs().find_where(job => number > 0 and job.number == number) == at
     if at == 0 and @is_under_way(is_row_begun) {
-      @break_off(is_row_begun, is_spoiled: false)
+      begun_row = @break_off(is_row_begun)
+      @cancel_waiting(0)
+      @leave_gap(begun_row)
     } else {
-      @outcomes.push(receipt.outcome(:cancelled))
-      @size -= receipt.size()
-      _ = @entries.remove(at)
-      prove @jobs() == (old self).jobs().without(at)
-      proof receipts.size_without((old self).jobs(), at)
-      proof receipts.first_and_rest((old self).jobs())
-      proof if at > 0 { receipts.first_and_rest(@jobs()) }
+      @cancel_waiting(at)
     }
 
     return true
@@ -288,51 +290,94 @@ fn Queue.is_under_way(self, is_row_begun: Bool) -> Bool {
   @entries.first() is some(:receipt(_)) and @is_first_entry_begun(is_row_begun)
 }
 
-// Replaces the copy that's under way with its begun row and a gap. Any fresh copy goes behind the
-// feeds that were waiting. If the copy isn't spoiled, it's cancelled.
-fn Queue.break_off(edit self, is_row_begun: Bool, is_spoiled: Bool) {
+// Gives up the copy that's under way, so that its receipt is waiting again, at the front of the
+// queue. Returns the row that has begun, if one has, for `leave_gap` to put back.
+fn Queue.break_off(edit self, is_row_begun: Bool) -> Queued? {
   proved require @is_under_way(is_row_begun)
-  claim @ledger()
-    == if is_spoiled {
-      (old self).ledger().spoiled(is_row_begun)
-    } else {
-      (old self).ledger().cancelled((old self).jobs()[0].number, is_row_begun)
-    }
-
-  claim @has_kept_begun_row(old self, is_row_begun) and @size > 0
+  claim @ledger() == Ledger { ..(old self).ledger(), fed: 0 }
+  claim loose_jobs(result) == (old self).ledger().begun(is_row_begun)
+  claim if is_row_begun { result?.dots == (old self).first_row() }
 
   proof receipts.first_and_rest(@jobs())
-  :receipt(broken) = @entries.remove(0) else panic("only a receipt has copies")
-  prove @jobs() == (old self).jobs()[1..]
+  under_head = @entries[0].row(@fed)
+  @size += @fed
+  @fed = 0
+  if is_row_begun { under_head } else { none }
+}
+
+// Counts a spoiled copy against the first receipt. Unless that fails it, it goes behind the feeds
+// that were waiting, for a fresh copy.
+fn Queue.retry_or_fail_first(edit self) {
+  proved require @fed == 0 and @entries.size > 0
+
+  spec before = (old self).ledger()
+  spec behind = before.jobs[1..]
+  spec fresh = Job { ..before.jobs[0], spoiled: before.jobs[0].spoiled + 1 }
+  claim @ledger()
+    == if fresh.spoiled < max_spoiled_copies {
+      Ledger { ..before, jobs: receipts.inserted(behind, receipts.leading_blanks(behind), fresh) }
+    } else {
+      Ledger { ..before, jobs: behind, outcomes: before.outcomes + [fresh.outcome(:failed)] }
+    }
+
+  proof receipts.first_and_rest(@jobs())
+  :receipt(spoiled) = @entries.remove(0) else panic("only a receipt has copies")
+  @size -= spoiled.size()
+  prove @jobs() == behind
   prove every number: Size {
-    @jobs().count(job => job.number == number) + Int(broken.number == number)
+    @jobs().count(job => job.number == number) + Int(spoiled.number == number)
       == (old self).jobs().count(job => job.number == number)
   }
 
-  under_head = broken.row(@fed)
-  @size += Int(is_row_begun) + gap_rows - (broken.size() - @fed)
-  @fed = 0
-
-  receipt = Receipt { ..broken, spoiled_copies: broken.spoiled_copies + Int(is_spoiled) }
-  if is_spoiled and receipt.spoiled_copies < max_spoiled_copies {
-    @size += receipt.size()
-    at = leading_blanks(@entries)
-    spec behind = @jobs()
-    spec fresh = Entry.receipt(receipt).job()
-    @entries.insert(at, :receipt(receipt))
-    prove @jobs() == receipts.inserted(behind, at, fresh)
-    proof receipts.inserting_adds_one(behind, at, fresh)
-  } else {
-    @outcomes.push(receipt.outcome(if is_spoiled { :failed } else { :cancelled }))
+  receipt = Receipt { ..spoiled, spoiled_copies: spoiled.spoiled_copies + 1 }
+  if receipt.spoiled_copies >= max_spoiled_copies {
+    @outcomes.push(receipt.outcome(:failed))
+    return
   }
 
-  prove @size == Int(is_row_begun) + gap_rows + receipts.rows_of(@jobs()).size
-  prove @ledger().counts_each_once()
-  spec after_gap = @jobs()
+  prove Entry.receipt(receipt).job() == fresh
+  @size += receipt.size()
+  at = leading_blanks(@entries)
+  @entries.insert(at, :receipt(receipt))
+  prove @jobs() == receipts.inserted(behind, at, fresh)
+  proof receipts.inserting_adds_one(behind, at, fresh)
+}
+
+// Cancels a receipt that has no copy under way.
+fn Queue.cancel_waiting(edit self, at: Size) {
+  proved require at < @entries.size and (at > 0 or @fed == 0)
+
+  spec before = (old self).ledger()
+  spec outcomes = before.outcomes + [before.jobs[at].outcome(:cancelled)]
+  claim @ledger() == Ledger { ..before, jobs: before.jobs.without(at), outcomes }
+  claim if at > 0 { @size > 0 and @first_row() == (old self).first_row() }
+
+  :receipt(receipt) = @entries.remove(at) else panic("only a receipt can be cancelled")
+  @size -= receipt.size()
+  @outcomes.push(receipt.outcome(:cancelled))
+  prove @jobs() == before.jobs.without(at)
+  proof receipts.size_without(before.jobs, at)
+  proof receipts.first_and_rest(before.jobs)
+  proof if at > 0 { receipts.first_and_rest(@jobs()) }
+}
+
+// Puts what's left of a copy that was broken off ahead of everything: its begun row, and a gap.
+fn Queue.leave_gap(edit self, begun_row: Queued?) {
+  proved require @fed == 0
+
+  spec jobs = loose_jobs(begun_row) + [receipts.gap()] + (old self).jobs()
+  claim @ledger() == Ledger { ..(old self).ledger(), jobs } and @size > 0
+  claim if begun_row is some(row) { @first_row() == row.dots }
+
   @entries.push_front(:blank(gap_rows))
-  prove @jobs() == [receipts.gap()] + after_gap
-  if is_row_begun { @entries.push_front(:loose(under_head)) }
-  prove @jobs() == (old self).ledger().begun(is_row_begun) + [receipts.gap()] + after_gap
+  @size += gap_rows
+  prove @jobs() == [receipts.gap()] + (old self).jobs()
+  if begun_row is some(row) {
+    @entries.push_front(:loose(row))
+    @size += 1
+  }
+
+  prove @jobs() == jobs
   proof receipts.first_and_rest(@jobs())
 }
 
