@@ -430,8 +430,11 @@ fn Printer.stop_motor(edit self) {
   @pace.stop()
 }
 
+// Begins or resumes the first row, heats it, and moves the paper past it.
 fn Printer.print_row(edit self) fails Pause {
   proved require @queue.size > 0
+
+  // A pause keeps what the next call needs: the shares, the batch size and when the row began.
   claim if fails {
     every dot in 0..dots_per_row {
       @owed(dot) == (old self).owed(dot).less_all(pulses_given(dot))
@@ -444,11 +447,17 @@ fn Printer.print_row(edit self) fails Pause {
 
   check_alarms()
   celsius = @check_temperature()
-  dots = @queue.first()
 
-  // A row that has begun is being resumed, and the rows above it have cooled meanwhile.
-  now = if @is_row_begun { @resume_row() } else { @begin_row(celsius) }
+  // The motor needs the battery, even if the row needs no more heat.
+  (battery, limit) = check_battery(@profile)
+  if not @is_row_begun { @choose_speed(celsius, battery, limit) }
+
+  (dots, now) = (@queue.first(), Mechanism.now())
+  if not @is_row_begun { @begin_row(now, limit) }
+
+  // A resumed row is graded again, since the rows above it have cooled meanwhile.
   if not @work.is_done() { @work.grade(@history.warmth(@profile.head, dots, now)) }
+
   spec start = Start {
     profile: @profile,
     dots,
@@ -458,48 +467,24 @@ fn Printer.print_row(edit self) fails Pause {
     now,
   }
 
-  // Later readings don't matter, so this is the easiest place to show it.
+  // The claims go by the board's first readings in this call. It's quickest to match those with the
+  // code's here, before the bursts add more.
   prove start == (old self).row_start() and @began == (old self).first_began()
 
-  spec first_reading = first_battery()
-  spec owed = @work
-  prove every dot in 0..dots_per_row { owed.owed(dot) == (old self).owed(dot) }
-  while not @work.is_done() {
-    invariant Mechanism.battery called and first_battery() == first_reading
-    invariant is_battery_ready(@profile)
-    invariant Mechanism.now called and Mechanism.temperature called
-    invariant start == (old self).row_start() and @began == (old self).first_began()
-    invariant every dot in 0..dots_per_row {
-      @work.owed(dot) == owed.owed(dot).less_all(pulses_given(dot))
-    }
+  heat_row(@profile, proof_only(start), celsius, edit @work)
+  @step_past(dots)
+}
 
-    invariant start.describes(@profile, celsius, @work)
+// Waits until the step is due, and moves the paper past the first row.
+fn Printer.step_past(edit self, dots: Row) fails Pause {
+  proved require @is_row_begun and @work.is_done()
 
-    // A burst that fails adds an empty pulse.
-    prove every dot in 0..dots_per_row {
-      @work.owed(dot) == owed.owed(dot).less_all(pulses_given(dot) + [pulse_of(none, dot)])
-    } by {
-      shares.one_more_pulse(owed.owed(dot), pulses_given(dot), pulse_of(none, dot))
-    }
-
-    spec earlier = heat_burst.calls
-    heated = heat_burst(@profile, proof_only(start), celsius, edit @work)
-    prove every dot in 0..dots_per_row {
-      @work.owed(dot) == owed.owed(dot).less_all(pulses_given(dot))
-    } by {
-      pulses = earlier.map(call => pulse_of(call.result, dot))
-      prove pulses_given(dot) == pulses + [pulse_of(heated, dot)]
-      shares.one_more_pulse(owed.owed(dot), pulses, pulse_of(heated, dot))
-    }
-  }
-
-  prove start == (old self).row_start() and @began == (old self).first_began()
   ready_at = Mechanism.now()
   asked_at = wait_until(@pace.step_due())
-  prove @began == (old self).first_began()
   if Mechanism.step() is :faulted { fail :motor_fault }
   @pace.record_step(ready_at, asked_at, Mechanism.now())
   @history.record(dots, @began)
+  proof receipts.stepping_keeps_blanks_first(@queue)
   @queue.record_step()
   @is_row_begun = false
 }
@@ -515,26 +500,7 @@ fn Printer.check_temperature(edit self) -> WorkingCelsius fails Pause {
   celsius
 }
 
-// Chooses the paper's speed and the row's batch size, and returns the time.
-fn Printer.begin_row(edit self, celsius: WorkingCelsius) -> Micros fails Pause {
-  proved require not @is_row_begun and @queue.size > 0
-
-  claim if succeeds {
-    @work.batch_size == (old self).row_start().batch_size
-      and @began == (old self).first_began()
-      and result == @began
-      and Mechanism.battery called
-      and Mechanism.now called
-  }
-
-  // Each black dot is owed one whole heating, and each white dot nothing.
-  claim every dot in 0..dots_per_row { @owed(dot) == (old self).owed(dot) }
-  claim @is_row_begun == succeeds
-  claim if fails {
-    fails :battery_low | :lid_open | :paper_missing | :motor_fault
-  }
-
-  (battery, limit) = check_battery(@profile)
+fn Printer.choose_speed(edit self, celsius: WorkingCelsius, battery: Millivolts, limit: DotCount) {
   if celsius >= @profile.head.pause_celsius - braking_degrees {
     @pace.brake()
   } else {
@@ -544,18 +510,20 @@ fn Printer.begin_row(edit self, celsius: WorkingCelsius) -> Micros fails Pause {
       longest_row_time(@profile, @queue.next_count(edit cursor), limit, cold)
     })
   }
-
-  @began = Mechanism.now()
-  @pace.begin_row(@began)
-  @work.begin_row(@queue.first(), limit)
-  @is_row_begun = true
-  @began
 }
 
-// Returns the time. The motor needs the battery, even if the row needs no more heat.
-fn Printer.resume_row(self) -> Micros fails Pause {
-  _ = check_battery(@profile)
-  Mechanism.now()
+fn Printer.begin_row(edit self, now: Micros, limit: DotCount) {
+  proved require not @is_row_begun and @queue.size > 0
+  claim @is_row_begun and @began == now
+  claim @work.batch_size == bursts.even_share(@first_row().count(), limit)
+
+  // Each black dot is owed one whole heating, and each white dot nothing.
+  claim every dot in 0..dots_per_row { @owed(dot) == (old self).owed(dot) }
+
+  @began = now
+  @pace.begin_row(now)
+  @work.begin_row(@queue.first(), limit)
+  @is_row_begun = true
 }
 
 // The time that a row takes if each of its dots has a cold dot's full time. Each batch is one
@@ -564,6 +532,44 @@ fn longest_row_time(printer: Profile, dots: DotCount, limit: DotCount, cold: Mic
   if dots == 0 { return 0 }
   gap = Int(printer.head.burst_gap_micros)
   dots.ceil_div(limit) * (cold + gap) + (warmth.levels - 1) * gap
+}
+
+// Heats bursts until no dot is owed anything. `start` is only for the claims.
+fn heat_row(printer: Profile, start: ProofOnly<Start>, celsius: WorkingCelsius, edit work: Work)
+    fails Pause {
+  proved require start.describes(printer, celsius, work)
+  claim every dot in 0..dots_per_row {
+    work.owed(dot) == (old work).owed(dot).less_all(pulses_given(dot))
+  }
+
+  while not work.is_done() {
+    invariant start.describes(printer, celsius, work)
+    invariant Mechanism.battery never called or is_battery_ready(printer)
+    invariant every dot in 0..dots_per_row {
+      if work.has(dot) { (old work).has(dot) }
+    }
+
+    invariant every dot in 0..dots_per_row {
+      work.owed(dot) == (old work).owed(dot).less_all(pulses_given(dot))
+    }
+
+    // A burst that fails adds an empty pulse.
+    prove every dot in 0..dots_per_row {
+      work.owed(dot) == (old work).owed(dot).less_all(pulses_given(dot) + [pulse_of(none, dot)])
+    } by {
+      shares.one_more_pulse((old work).owed(dot), pulses_given(dot), pulse_of(none, dot))
+    }
+
+    spec earlier = heat_burst.calls
+    heated = heat_burst(printer, start, celsius, edit work)
+    prove every dot in 0..dots_per_row {
+      work.owed(dot) == (old work).owed(dot).less_all(pulses_given(dot))
+    } by {
+      pulses = earlier.map(call => pulse_of(call.result, dot))
+      prove pulses_given(dot) == pulses + [pulse_of(heated, dot)]
+      shares.one_more_pulse((old work).owed(dot), pulses, pulse_of(heated, dot))
+    }
+  }
 }
 
 // Heats the next burst, or as much of it as there's time for before an alarm. `start` is only

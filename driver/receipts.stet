@@ -234,6 +234,12 @@ pub proof fn spoiling_keeps_blanks_first(ledger: Ledger, is_row_begun: Bool) {
   claim ledger.spoiled(is_row_begun).has_blanks_first(is_row_begun)
 }
 
+// Nor does anything else, as the paper moves past the row that has begun.
+pub proof fn stepping_keeps_blanks_first(queue: Queue) {
+  require queue.size > 0, queue.ledger().has_blanks_first(is_row_begun: true)
+  claim queue.ledger().stepped().has_blanks_first(is_row_begun: false)
+}
+
 // The rest are steps for the queue's proofs.
 pub proof fn first_and_rest(jobs: [Job]) {
   require jobs.size > 0
